@@ -31,6 +31,25 @@ pub type Shop {
   first_operations: List<OperationId>,
   changeovers: Map<(Size, Size), Int>,
 }
+  // Every operation is a step of a job, on the machine and with the kind and duration given there.
+  claim every operation in @operations { is_as_given(operation, @jobs, @machines, @kinds) }
+
+  // Every step of every job is exactly one operation.
+  claim @first_operations.size == @jobs.size
+  claim every id, operation in @operations {
+    id == @first_operations[operation.job] + operation.step
+  }
+  claim every job in 0..@jobs.size {
+    every step in 0..@jobs[job].route.size {
+      has_step_at(@operations, @first_operations[job] + step, job, step)
+    }
+  }
+
+  // One name is one machine.
+  claim every a in 0..@machines.size {
+    every b in 0..a { @machines[a] != @machines[b] }
+  }
+  claim every _, time in @changeovers { time >= 0 }
 
 pub type ShopError =
   | negative_duration(job: Size, step: Size)
@@ -52,11 +71,57 @@ ShopError is Shown {
 // Checks and numbers the work. Times are whole numbers in any one unit, and a pair of kinds that
 // isn't listed needs no changeover.
 pub fn Shop.new(jobs: [Job], changeovers: [Changeover] = []) -> Shop fails ShopError {
+  claim if succeeds { result.jobs == jobs }
+  claim if succeeds {
+    every from, first in result.operations {
+      every to, second in result.operations {
+        is_listed_time(
+          changeovers,
+          result.kinds[first.kind],
+          result.kinds[second.kind],
+          result.changeover(from, to),
+        )
+      }
+    }
+  }
+
   var machines = Names.new(), kinds = Names.new()
   var operations = List<Operation>(), first_operations = List<OperationId>()
   for job in 0..jobs.size {
+    invariant first_operations.size == job
+    invariant every operation in operations {
+      operation.job < job and is_as_given(operation, jobs, machines.list, kinds.list)
+    }
+
+    invariant every id, operation in operations {
+      id == first_operations[operation.job] + operation.step
+    }
+
+    invariant every done in 0..job {
+      every step in 0..jobs[done].route.size {
+        has_step_at(operations, first_operations[done] + step, done, step)
+      }
+    }
+
     first_operations.push(operations.size)
     for step, given in jobs[job].route {
+      invariant operations.size == first_operations[job] + step
+      invariant every operation in operations {
+        operation.job <= job and is_as_given(operation, jobs, machines.list, kinds.list)
+      }
+
+      invariant every id, operation in operations {
+        id == first_operations[operation.job] + operation.step
+      }
+
+      invariant every done in 0..job {
+        every at in 0..jobs[done].route.size {
+          has_step_at(operations, first_operations[done] + at, done, at)
+        }
+      }
+
+      invariant every at in 0..step { has_step_at(operations, first_operations[job] + at, job, at) }
+
       if given.duration < 0 { fail :negative_duration(job, step) }
       machine = machines.number(given.machine)
       kind = kinds.number(given.kind)
@@ -78,8 +143,14 @@ pub fn Shop.new(jobs: [Job], changeovers: [Changeover] = []) -> Shop fails ShopE
 }
 
 fn changeover_times(changeovers: [Changeover], edit kinds: Names) -> Map<(Size, Size), Int> {
+  claim (old kinds).list.is_prefix_of(kinds.list)
+  claim if succeeds { holds_times(result, changeovers, kinds.list) }
+
   var times = Map<(Size, Size), Int>()
-  for given in changeovers {
+  for at, given in changeovers {
+    invariant (old kinds).list.is_prefix_of(kinds.list)
+    invariant holds_times(times, changeovers[..at], kinds.list)
+
     if given.time < 0 { fail ShopError.negative_changeover(given.from, given.to) }
     pair = (kinds.number(given.from), kinds.number(given.to))
     if times.get(pair) is some(earlier) and earlier != given.time {
@@ -101,6 +172,9 @@ fn is_short_enough(operations: [Operation], changeovers: [Changeover]) -> Bool {
 
 // Returns the operation for a step of a job, or none if there's no such step.
 pub fn Shop.operation_id(self, job: Int, step: Int) -> OperationId? {
+  claim (result is not none) == (0 <= job < @jobs.size and 0 <= step < @jobs[job].route.size)
+  claim if result is some(id) { has_step_at(@operations, id, job, step) }
+
   route = try @jobs.get(job)?.route
   if 0 <= step < route.size { @first_operations[job] + step } else { none }
 }
@@ -108,6 +182,49 @@ pub fn Shop.operation_id(self, job: Int, step: Int) -> OperationId? {
 // The time that a machine needs between the end of one operation and the start of the next.
 pub fn Shop.changeover(self, from: OperationId, to: OperationId) -> Int {
   require from < @operations.size, to < @operations.size
+  claim result >= 0
 
   @changeovers.get((@operations[from].kind, @operations[to].kind)) else 0
+}
+
+// The claims above are written in terms of these definitions, which are never compiled.
+
+spec fn is_as_given(operation: Operation, jobs: [Job], machines: [Text], kinds: [Text]) -> Bool {
+  if operation.job >= jobs.size or operation.step >= jobs[operation.job].route.size { return false }
+  given = jobs[operation.job].route[operation.step]
+  (operation.machine < machines.size and machines[operation.machine] == given.machine)
+    and (operation.kind < kinds.size and kinds[operation.kind] == given.kind)
+    and operation.duration == given.duration
+    and operation.duration >= 0
+}
+
+spec fn has_step_at(operations: [Operation], id: Int, job: Int, step: Int) -> Bool {
+  0 <= id < operations.size and operations[id].job == job and operations[id].step == step
+}
+
+// Whether `time` is what the user's list says for a pair of kinds, or 0 if it says nothing.
+spec fn is_listed_time(changeovers: [Changeover], from: Str, to: Str, time: Int) -> Bool {
+  (every given in changeovers {
+    if given.from == from and given.to == to { given.time == time }
+  }) and (time == 0 or any given in changeovers { given.from == from and given.to == to })
+}
+
+// Whether the table has every listed changeover, and nothing else.
+spec fn holds_times(
+  times: Map<(Size, Size), Int>,
+  changeovers: [Changeover],
+  kinds: [Text],
+) -> Bool {
+  (every given in changeovers {
+    any pair, time in times { is_entry_for(given, pair, time, kinds) }
+  })
+    and every pair, time in times {
+      time >= 0 and any given in changeovers { is_entry_for(given, pair, time, kinds) }
+    }
+}
+
+spec fn is_entry_for(given: Changeover, pair: (Size, Size), time: Int, kinds: [Text]) -> Bool {
+  (pair.0 < kinds.size and kinds[pair.0] == given.from)
+    and (pair.1 < kinds.size and kinds[pair.1] == given.to)
+    and time == given.time
 }
