@@ -2,6 +2,8 @@
 
 pub module
 
+import ./src/schedule as schedules
+import ./src/sequences
 import ./src/shop as shops
 
 pub type Step = shops.Step
@@ -11,3 +13,7 @@ pub type Shop = shops.Shop
 pub type ShopError = shops.ShopError
 pub type Operation = shops.Operation
 pub type OperationId = shops.OperationId
+
+pub type Schedule = schedules.Schedule
+pub type Sequence = sequences.Sequence
+pub type SequenceError = sequences.SequenceError

@@ -10,6 +10,8 @@ pub type SequenceError =
   | not_for_this_machine(machine: Size, operation: OperationId)
   | repeated(OperationId)
   | left_out(OperationId)
+  // Each of these operations would wait for the next, and the last one for the first.
+  | circular_wait(List<OperationId>)
 
 SequenceError is Shown {
   fn text(self) -> Text {
@@ -18,6 +20,7 @@ SequenceError is Shown {
       :not_for_this_machine(machine, id) => "machine {machine} has no operation {id}"
       :repeated(id) => "operation {id} is in its machine's sequence twice"
       :left_out(id) => "operation {id} isn't in its machine's sequence"
+      :circular_wait(circle) => "operations {circle} would wait for each other in a circle"
     }
   }
 }
@@ -25,6 +28,7 @@ SequenceError is Shown {
 pub fn waits_in(shop: Shop, sequences: [Sequence]) -> List<Waits> fails SequenceError {
   claim succeeds == is_complete(shop, sequences)
   claim if succeeds { are_waits_in(shop, sequences, result) }
+  claim never fails :circular_wait(_)
 
   positions = positions_in(shop, sequences)
   var waits = List<Waits>()

@@ -1,0 +1,32 @@
+import ./samples
+import ./shop { Changeover, Job, Step }
+
+test "an operation starts when its job and its machine are both ready" {
+  schedule = Schedule.new(samples.crossing_jobs(), [[0, 3], [2, 1]])
+  expect schedule.starts == [0, 5, 0, 4] and schedule.end(1) == 7
+}
+
+test "the other direction has its own changeover" {
+  expect Schedule.new(samples.crossing_jobs(), [[0, 3], [1, 2]]).starts == [0, 3, 10, 14]
+}
+
+test "a machine changes over while the job is still on its way" {
+  expect Schedule.new(samples.crossing_jobs(), [[3, 0], [2, 1]]).starts == [5, 8, 0, 4]
+}
+
+test "a job that stays on one machine still waits for the changeover" {
+  route = ["red", "white"].map(kind => Step { machine: "booth", duration: 2, kind })
+  shop = Shop.new([Job { name: "sign", route }], [Changeover { from: "red", to: "white", time: 5 }])
+  expect Schedule.new(shop, [[0, 1]]).starts == [0, 7]
+  expect Schedule.new(shop, [[1, 0]]) fails :circular_wait([0, 1])
+}
+
+test "sequences with a circular wait are rejected" {
+  expect Schedule.new(samples.crossing_jobs(), [[3, 0], [1, 2]]) fails :circular_wait([0, 3, 2, 1])
+}
+
+test "a circular wait is rejected even if it takes no time" {
+  step = Step { machine: "saw", duration: 0 }
+  shop = Shop.new([Job { name: "shim", route: [step, step] }])
+  expect Schedule.new(shop, [[1, 0]]) fails :circular_wait([0, 1])
+}
