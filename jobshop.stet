@@ -2,6 +2,7 @@
 
 pub module
 
+import ./src/chain
 import ./src/schedule as schedules
 import ./src/sequences
 import ./src/shop as shops
@@ -17,3 +18,5 @@ pub type OperationId = shops.OperationId
 pub type Schedule = schedules.Schedule
 pub type Sequence = sequences.Sequence
 pub type SequenceError = sequences.SequenceError
+pub type Link = chain.Link
+pub type Cause = chain.Cause

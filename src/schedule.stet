@@ -1,4 +1,5 @@
 // A schedule, and the rules that every one of them keeps.
+import ./chain { Link, chain_to, length_of }
 import ./sequences {
   Sequence, SequenceError, are_waits_in, follows_in_job, follows_on_machine, is_complete, waits_in,
 }
@@ -12,11 +13,18 @@ pub type Schedule {
   pub readonly sequences: List<Sequence>,
   // There's one for each of `shop.operations`.
   pub readonly starts: List<Int>,
+  // When the last operation ends, or 0 if there's no work.
+  pub readonly finish: Int,
+  // The critical chain, from time 0 to the finish. It's empty only if there's no work.
+  pub readonly chain: List<Link>,
   waits: List<Waits>,
   order: Order,
 }
   claim is_complete(@shop, @sequences)
   claim is_feasible(@shop, @sequences, @starts)
+  claim every id in 0..@starts.size { end_of(@shop, @starts, id) <= @finish }
+  claim is_critical(@shop, @sequences, @starts, @finish, @chain)
+  claim length_of(@chain) == @finish
   claim are_waits_in(@shop, @sequences, @waits) and is_order(@waits, @order)
   claim are_earliest(@shop, @waits, @starts)
 
@@ -36,7 +44,14 @@ pub fn Schedule.new(shop: Shop, take sequences: List<Sequence>) -> Schedule fail
   }
 
   starts = earliest_starts(shop, waits, order)
-  Schedule { shop: Frozen.of(shop), sequences, starts, waits, order }
+  ends = List.filled_by(starts.size, id => starts[id] + shop.operations[id].duration)
+  var finish = 0, chain = List<Link>()
+  if ends.find_max_by(end => end) is some(last) {
+    finish = ends[last]
+    chain = chain_to(shop, waits, order, starts, last)
+  }
+
+  Schedule { shop: Frozen.of(shop), sequences, starts, finish, chain, waits, order }
 }
 
 pub fn Schedule.end(self, id: OperationId) -> Int {
@@ -59,6 +74,47 @@ pub spec fn is_feasible(shop: Shop, sequences: [Sequence], starts: [Int]) -> Boo
           }
       }
     }
+}
+
+// Whether the chain runs from time 0 to the finish, with no time lost between its operations.
+pub spec fn is_critical(
+  shop: Shop,
+  sequences: [Sequence],
+  starts: [Int],
+  finish: Int,
+  chain: [Link],
+) -> Bool {
+  if chain.is_empty() { return shop.operations.is_empty() }
+
+  starts.size == shop.operations.size
+    and (every link in chain {
+      link.operation < starts.size and link.duration == shop.operations[link.operation].duration
+    })
+    and chain[0].waited_for is :nothing
+    and chain[0].changeover == 0
+    and starts[chain[0].operation] == 0
+    and (every at in 1..chain.size {
+      is_held_up_by(shop, sequences, starts, chain[at], chain[at - 1].operation)
+    })
+    and end_of(shop, starts, chain[chain.size - 1].operation) == finish
+}
+
+pub spec fn is_held_up_by(
+  shop: Shop,
+  sequences: [Sequence],
+  starts: [Int],
+  link: Link,
+  first: OperationId,
+) -> Bool {
+  id = link.operation
+  if max(first, id) >= min(starts.size, shop.operations.size) { return false }
+
+  starts[id] == end_of(shop, starts, first) + link.changeover and match link.waited_for {
+    :nothing => false
+    :job => follows_in_job(shop, first, id) and link.changeover == 0
+    :machine =>
+      follows_on_machine(sequences, first, id) and link.changeover == shop.changeover(first, id)
+  }
 }
 
 // Whether each operation has to wait for the next, and the last one for the first.

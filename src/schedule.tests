@@ -30,3 +30,32 @@ test "a circular wait is rejected even if it takes no time" {
   shop = Shop.new([Job { name: "shim", route: [step, step] }])
   expect Schedule.new(shop, [[1, 0]]) fails :circular_wait([0, 1])
 }
+
+test "the chain says what each of its operations waited for" {
+  schedule = Schedule.new(samples.crossing_jobs(), [[0, 3], [1, 2]])
+  expect schedule.finish == 15
+  expect schedule.chain == [
+    Link { operation: 0, waited_for: :nothing, changeover: 0, duration: 3 },
+    Link { operation: 1, waited_for: :job, changeover: 0, duration: 2 },
+    Link { operation: 2, waited_for: :machine, changeover: 5, duration: 4 },
+    Link { operation: 3, waited_for: :job, changeover: 0, duration: 1 },
+  ]
+}
+
+test "the chain leaves out operations that have slack" {
+  schedule = Schedule.new(samples.crossing_jobs(), [[0, 3], [2, 1]])
+  expect schedule.finish == 7 and schedule.chain.map(link => link.operation) == [2, 1]
+}
+
+test "when the job and the machine are ready together, the chain follows the job" {
+  saw = Step { machine: "saw", duration: 2 }
+  drill = Step { machine: "drill", duration: 2 }
+  shop = Shop.new([Job { name: "a", route: [drill] }, Job { name: "b", route: [saw, drill] }])
+  chain = Schedule.new(shop, [[0, 2], [1]]).chain
+  expect chain.map(link => (link.operation, link.waited_for)) == [(1, :nothing), (2, :job)]
+}
+
+test "a shop with no work finishes at once" {
+  schedule = Schedule.new(Shop.new([Job { name: "idle", route: [] }]), [])
+  expect schedule.finish == 0 and schedule.chain.is_empty()
+}
