@@ -21,3 +21,32 @@ pub fn crossing_jobs() -> Shop {
     ],
   )
 }
+
+// Generated shops have few machines and kinds and short times, so that ties, repeated visits to a
+// machine and steps that take no time are common.
+pub type Few = Int where 0 <= it < 3
+pub type ShortTime = Int where 0 <= it <= 9
+pub data SmallStep { machine: Few, kind: Few, duration: ShortTime }
+pub type SmallRoute = List<SmallStep> where it.size <= 5
+pub type SmallRoutes = List<SmallRoute> where it.size <= 6
+pub data SmallShop { routes: SmallRoutes, changeovers: [[ShortTime; 3]; 3] }
+
+pub fn SmallShop.shop(self) -> Shop {
+  jobs = @routes.map(route => Job {
+    name: "job",
+    route: route.map(step => Step {
+      machine: "m{step.machine}",
+      duration: step.duration,
+      kind: "k{step.kind}",
+    }),
+  })
+
+  var changeovers = List<Changeover>()
+  for from, row in @changeovers {
+    for to, time in row {
+      changeovers.push(Changeover { from: "k{from}", to: "k{to}", time })
+    }
+  }
+
+  Shop.new(jobs, changeovers)
+}

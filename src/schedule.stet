@@ -1,5 +1,6 @@
 // A schedule, and the rules that every one of them keeps.
 import ./chain { Link, chain_to, length_of }
+import ./dispatch
 import ./sequences {
   Sequence, SequenceError, are_waits_in, follows_in_job, follows_on_machine, is_complete, waits_in,
 }
@@ -29,13 +30,34 @@ pub type Schedule {
   claim are_earliest(@shop, @waits, @starts)
 
 // Times the given sequences, starting each operation as early as they allow.
-pub fn Schedule.new(shop: Shop, take sequences: List<Sequence>) -> Schedule fails SequenceError {
+pub fn Schedule.new(take shop: Shop, take sequences: List<Sequence>) -> Schedule
+    fails SequenceError {
   claim if succeeds {
-    identical(result.shop, Frozen.of(shop)) and result.sequences == old sequences
+    identical(result.shop, Frozen.of(old shop)) and result.sequences == old sequences
   }
 
-  claim if fails :circular_wait(circle) { is_circular_wait(shop, old sequences, circle) }
-  claim if is_complete(shop, old sequences) { succeeds or fails :circular_wait(_) }
+  claim if fails :circular_wait(circle) { is_circular_wait(old shop, old sequences, circle) }
+  claim if is_complete(old shop, old sequences) { succeeds or fails :circular_wait(_) }
+
+  timed(Frozen.of(shop), sequences)
+}
+
+// Builds a schedule in one pass, with no search.
+pub fn Schedule.first(take shop: Shop) -> Schedule {
+  claim identical(result.shop, Frozen.of(old shop))
+
+  sequences = dispatch.first_sequences(shop)
+  Schedule.new(shop, sequences) catch e { panic("dispatching gave bad sequences: {e}") }
+}
+
+// This takes a shared shop, so that a swap doesn't have to copy it.
+fn timed(take shop: Frozen<Shop>, take sequences: List<Sequence>) -> Schedule fails SequenceError {
+  claim if succeeds {
+    identical(result.shop, old shop) and result.sequences == old sequences
+  }
+
+  claim if fails :circular_wait(circle) { is_circular_wait(old shop, old sequences, circle) }
+  claim if is_complete(old shop, old sequences) { succeeds or fails :circular_wait(_) }
 
   waits = waits_in(shop, sequences)
   order = match take order_or_circle(waits) {
@@ -51,13 +73,38 @@ pub fn Schedule.new(shop: Shop, take sequences: List<Sequence>) -> Schedule fail
     chain = chain_to(shop, waits, order, starts, last)
   }
 
-  Schedule { shop: Frozen.of(shop), sequences, starts, finish, chain, waits, order }
+  Schedule { shop, sequences, starts, finish, chain, waits, order }
 }
 
 pub fn Schedule.end(self, id: OperationId) -> Int {
   require id < @starts.size
 
   @starts[id] + @shop.operations[id].duration
+}
+
+// Exchanges two operations that are next to each other on a machine, named in either order, and
+// works out the times and the chain again. The new schedule may finish earlier or later.
+pub fn Schedule.swap(edit self, a: OperationId, b: OperationId) fails SequenceError {
+  spec wanted = exchanged(old @sequences, a, b)
+  spec are_neighbors =
+    follows_on_machine(old @sequences, a, b) or follows_on_machine(old @sequences, b, a)
+
+  claim if succeeds { @sequences == wanted and identical(@shop, old @shop) }
+  claim if fails { identical(self, old self) }
+  claim if are_neighbors { succeeds or fails :circular_wait(_) } else { fails :not_neighbors(_, _) }
+  claim if fails :circular_wait(circle) { is_circular_wait(@shop, wanted, circle) }
+
+  if max(a, b) >= @waits.size or not (@waits[b].machine == a or @waits[a].machine == b) {
+    fail :not_neighbors(a, b)
+  }
+
+  var sequences = copy @sequences
+  edit sequence = sequences[@shop.operations[a].machine]
+  a_at = sequence.find(a) else panic("every operation is in its machine's sequence")
+  sequence.swap(a_at, if @waits[b].machine == a { a_at + 1 } else { a_at - 1 })
+  prove every machine in 0..sequences.size { sequences[machine] == wanted[machine] }
+  prove sequences == wanted
+  self = timed(@shop, sequences)
 }
 
 // The claims are written in terms of these definitions, which are never compiled.
@@ -126,4 +173,8 @@ pub spec fn is_circular_wait(shop: Shop, sequences: [Sequence], circle: [Operati
 
 pub spec fn waits_for(shop: Shop, sequences: [Sequence], second: Int, first: Int) -> Bool {
   follows_in_job(shop, first, second) or follows_on_machine(sequences, first, second)
+}
+
+pub spec fn exchanged(sequences: [Sequence], a: OperationId, b: OperationId) -> [Sequence] {
+  sequences.map(sequence => sequence.map(id => if id == a { b } else if id == b { a } else { id }))
 }

@@ -59,3 +59,30 @@ test "a shop with no work finishes at once" {
   schedule = Schedule.new(Shop.new([Job { name: "idle", route: [] }]), [])
   expect schedule.finish == 0 and schedule.chain.is_empty()
 }
+
+test "a swap retimes the schedule, and swapping again undoes it" {
+  var schedule = Schedule.new(samples.crossing_jobs(), [[0, 3], [1, 2]])
+  schedule.swap(1, 2)
+  expect schedule.sequences == [[0, 3], [2, 1]] and schedule.finish == 7
+  schedule.swap(1, 2)
+  expect schedule.sequences == [[0, 3], [1, 2]] and schedule.finish == 15
+}
+
+test "a swap that would create a circular wait changes nothing" {
+  var schedule = Schedule.new(samples.crossing_jobs(), [[0, 3], [1, 2]])
+  expect schedule.swap(0, 3) fails :circular_wait([0, 3, 2, 1])
+  expect schedule.sequences == [[0, 3], [1, 2]] and schedule.starts == [0, 3, 10, 14]
+}
+
+test "only neighbors on one machine can be swapped" {
+  job = Job { name: "plank", route: [Step { machine: "saw", duration: 1 }] }
+  drilled = Job { name: "peg", route: [Step { machine: "drill", duration: 1 }] }
+  var schedule = Schedule.new(Shop.new([job, job, job, drilled]), [[0, 1, 2], [3]])
+  other = each(0, 2, 3, 4)
+  expect schedule.swap(0, other) fails :not_neighbors(0, _)
+}
+
+test "every shop has a first schedule" (small: samples.SmallShop) {
+  schedule = Schedule.first(small.shop())
+  expect schedule.starts.size == small.routes.sum(route => route.size)
+}

@@ -10,6 +10,7 @@ pub type SequenceError =
   | not_for_this_machine(machine: Size, operation: OperationId)
   | repeated(OperationId)
   | left_out(OperationId)
+  | not_neighbors(OperationId, OperationId)
   // Each of these operations would wait for the next, and the last one for the first.
   | circular_wait(List<OperationId>)
 
@@ -20,6 +21,7 @@ SequenceError is Shown {
       :not_for_this_machine(machine, id) => "machine {machine} has no operation {id}"
       :repeated(id) => "operation {id} is in its machine's sequence twice"
       :left_out(id) => "operation {id} isn't in its machine's sequence"
+      :not_neighbors(a, b) => "operations {a} and {b} aren't next to each other on a machine"
       :circular_wait(circle) => "operations {circle} would wait for each other in a circle"
     }
   }
