@@ -56,12 +56,13 @@ fn link_for(shop: Shop, waits: [Waits], starts: [Int], id: OperationId) -> Link 
     duration: shop.operations[id].duration,
   }
 
+  if starts[id] == 0 { return link }
   if waits[id].job is some(first)
       and starts[first] + shop.operations[first].duration == starts[id] {
     return Link { ..link, waited_for: :job }
   }
 
-  first = waits[id].machine else return link
+  first = waits[id].machine else panic("only its job or its machine can delay an operation")
   Link { ..link, waited_for: :machine, changeover: shop.changeover(first, id) }
 }
 

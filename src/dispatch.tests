@@ -45,3 +45,8 @@ test "it makes the same choices as a plain version" (small: SmallShop) {
   shop = small.shop()
   expect first_sequences(shop) == plain_sequences(shop)
 }
+
+test "it does so in busy shops" {
+  shop = samples.busy_shop(each(0..20), 12, 5)
+  expect first_sequences(shop) == plain_sequences(shop)
+}

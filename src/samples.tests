@@ -1,4 +1,6 @@
 // Shops for the other tests to use.
+import random
+
 import ./shop { Changeover, Job, Shop, Step }
 
 // The saw (machine 0) has operations 0 and 3, and the booth (machine 1) has 1 and 2.
@@ -48,5 +50,22 @@ pub fn SmallShop.shop(self) -> Shop {
     }
   }
 
+  Shop.new(jobs, changeovers)
+}
+
+// Generated shops are mostly nearly empty. Each job here has `steps` steps on random machines.
+pub fn busy_shop(seed: Int, job_count: Size, steps: Size) -> Shop {
+  var rng = random.new(seed)
+  jobs = List.filled_by(job_count, job => Job {
+    name: "job {job}",
+    route: List.filled_by(steps, _ => Step {
+      machine: "m{rng.below(steps)}",
+      duration: rng.below(10),
+      kind: "k{rng.below(3)}",
+    }),
+  })
+
+  changeovers =
+    List.filled_by(9, at => Changeover { from: "k{at / 3}", to: "k{at % 3}", time: rng.below(15) })
   Shop.new(jobs, changeovers)
 }

@@ -86,3 +86,9 @@ test "every shop has a first schedule" (small: samples.SmallShop) {
   schedule = Schedule.first(small.shop())
   expect schedule.starts.size == small.routes.sum(route => route.size)
 }
+
+test "an operation that starts at time 0 waited for nothing" {
+  jobs = [0, 2].map(duration => Job { name: "job", route: [Step { machine: "saw", duration }] })
+  chain = Schedule.new(Shop.new(jobs), [[0, 1]]).chain
+  expect chain == [Link { operation: 1, waited_for: :nothing, changeover: 0, duration: 2 }]
+}

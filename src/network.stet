@@ -1,0 +1,189 @@
+// The search's working copy of a schedule. It reverses a pair of neighbors in place, retimes only
+// what that can affect, and estimates a reversal's result without making it.
+import ./sequences { Sequence }
+import ./shop { OperationId, Shop }
+import ./waits { Order, Waits }
+
+type Node {
+  duration: Int,
+  job_before: OperationId,
+  job_after: OperationId,
+  machine_before: OperationId,
+  machine_after: OperationId,
+  // The changeover from `machine_before` to this operation.
+  changeover: Int = 0,
+  end: Int = 0,
+  // The longest chain that begins with this operation, including its own duration.
+  tail: Int = 0,
+}
+
+pub type Network {
+  pub readonly finish: Int = 0,
+  shop: Frozen<Shop>,
+  // After the operations comes one more node, `nobody`, which stands for a missing neighbor. Its
+  // times are always 0, so the loops that retime don't need to test for it.
+  nodes: List<Node>,
+  nobody: OperationId,
+  order: Order,
+  // The last operation of each job. One of them always ends at the finish.
+  job_ends: List<OperationId>,
+}
+
+// Two neighbors on a machine, in the order that it runs them.
+pub data Pair { first: OperationId, second: OperationId }
+
+pub fn Network.new(take shop: Frozen<Shop>, waits: [Waits], take order: Order) -> Network {
+  nobody = waits.size
+  blank = Node {
+    duration: 0,
+    job_before: nobody,
+    job_after: nobody,
+    machine_before: nobody,
+    machine_after: nobody,
+  }
+
+  var network = Network { shop, nodes: List.filled(nobody + 1, blank), nobody, order, job_ends: [] }
+  for id, awaited in waits {
+    network.nodes[id].duration = network.shop.operations[id].duration
+    if awaited.machine is some(before) { network.join(before, id) }
+    if awaited.job is some(before) {
+      network.nodes[id].job_before = before
+      network.nodes[before].job_after = id
+    }
+  }
+
+  for id in 0..nobody {
+    if network.nodes[id].job_after == nobody { network.job_ends.push(id) }
+  }
+
+  network.retime(0, nobody)
+  network
+}
+
+pub fn Network.sequences(self) -> List<Sequence> {
+  var sequences = List<Sequence>.filled(@shop.machines.size, [])
+  for id in @order.ids { sequences[@shop.operations[id].machine].push(id) }
+  sequences
+}
+
+// Returns the neighbors on a machine that are also neighbors on the critical chain, from the finish
+// backward.
+pub fn Network.critical_pairs(self) -> List<Pair> {
+  var pairs = List<Pair>()
+  var id = @job_ends.first_where(last => @nodes[last].end == @finish) else @nobody
+  while id != @nobody {
+    node = @nodes[id]
+    if node.end - node.duration == @nodes[node.job_before].end {
+      id = node.job_before
+    } else {
+      pairs.push(Pair { first: node.machine_before, second: id })
+      id = node.machine_before
+    }
+  }
+
+  pairs
+}
+
+// Returns the length of the longest chain that would pass through either of the pair once it's
+// reversed. The new finish can't be earlier than that, and is usually the same.
+pub fn Network.estimate(self, pair: Pair) -> Int {
+  first = @nodes[pair.first]
+  second = @nodes[pair.second]
+  between = @changeover(pair.second, pair.first)
+
+  machine_ready = @nodes[first.machine_before].end + @changeover(first.machine_before, pair.second)
+  second_end = max(machine_ready, @nodes[second.job_before].end) + second.duration
+  first_end = max(second_end + between, @nodes[first.job_before].end) + first.duration
+
+  machine_tail = @changeover(pair.first, second.machine_after) + @nodes[second.machine_after].tail
+  through_first = first_end + max(machine_tail, @nodes[first.job_after].tail)
+  max(through_first, second_end + @nodes[second.job_after].tail)
+}
+
+// Reverses the pair. If that would create a circular wait, it changes nothing and returns false.
+pub fn Network.reverse(edit self, pair: Pair) -> Bool {
+  require pair.first < @nobody and @nodes[pair.first].machine_after == pair.second
+  require pair.second < @nobody
+
+  from = @order.ranks[pair.first]
+  to = @order.ranks[pair.second]
+  is_held = @held_up_by_first(from, to)
+
+  // If the second's job needs the first to be done, the second can't go ahead of it.
+  if @is_marked(is_held, from, @nodes[pair.second].job_before) { return false }
+
+  before = @nodes[pair.first].machine_before
+  after = @nodes[pair.second].machine_after
+  @join(before, pair.second)
+  @join(pair.second, pair.first)
+  @join(pair.first, after)
+
+  @move_back(is_held, from)
+  @retime(from, to + 1)
+  true
+}
+
+// Says, for each rank from `from` to `to`, whether it's the pair's first operation or has to wait
+// for it. The last rank is the pair's second operation, which is always false.
+fn Network.held_up_by_first(self, from: Size, to: Size) -> List<Bool> {
+  var is_held = List.filled(to - from + 1, false)
+  is_held[0] = true
+  for rank in from + 1..to {
+    node = @nodes[@order.ids[rank]]
+    is_held[rank - from] =
+      @is_marked(is_held, from, node.job_before) or @is_marked(is_held, from, node.machine_before)
+  }
+
+  is_held
+}
+
+fn Network.is_marked(self, marks: [Bool], from: Size, id: OperationId) -> Bool {
+  id != @nobody and @order.ranks[id] >= from and marks[@order.ranks[id] - from]
+}
+
+// Mends the order by moving the marked operations behind the others that `marks` covers.
+fn Network.move_back(edit self, marks: [Bool], from: Size) {
+  var moved = List<OperationId>(), next = from
+  for at, is_marked in marks {
+    id = @order.ids[from + at]
+    if is_marked {
+      moved.push(id)
+    } else {
+      @order.ids[next] = id
+      next += 1
+    }
+  }
+
+  @order.ids[next..from + marks.size].copy_from(moved)
+  for rank in from..from + marks.size { @order.ranks[@order.ids[rank]] = rank }
+}
+
+fn Network.join(edit self, first: OperationId, second: OperationId) {
+  if first != @nobody { @nodes[first].machine_after = second }
+  if second != @nobody {
+    @nodes[second].machine_before = first
+    @nodes[second].changeover = @changeover(first, second)
+  }
+}
+
+fn Network.changeover(self, from: OperationId, to: OperationId) -> Int {
+  if from == @nobody or to == @nobody { 0 } else { @shop.changeover(from, to) }
+}
+
+// A change to the ranks `from..to` can't affect an earlier operation's end, or a later one's tail.
+fn Network.retime(edit self, from: Size, to: Size) {
+  for id in @order.ids[from..] {
+    node = @nodes[id]
+    start = max(@nodes[node.job_before].end, @nodes[node.machine_before].end + node.changeover)
+    @nodes[id].end = start + node.duration
+  }
+
+  for id in reverse @order.ids[..to] {
+    node = @nodes[id]
+    next = @nodes[node.machine_after]
+    @nodes[id].tail = node.duration + max(@nodes[node.job_after].tail, next.changeover + next.tail)
+  }
+
+  @finish = 0
+  for id in @job_ends { @finish = max(@finish, @nodes[id].end) }
+}
