@@ -4,6 +4,7 @@ pub module
 
 import ./src/chain
 import ./src/schedule as schedules
+import ./src/search
 import ./src/sequences
 import ./src/shop as shops
 
@@ -20,3 +21,13 @@ pub type Sequence = sequences.Sequence
 pub type SequenceError = sequences.SequenceError
 pub type Link = chain.Link
 pub type Cause = chain.Cause
+pub type Options = search.Options
+
+// Builds a first schedule and improves it.
+pub fn solve(shop: Shop, options: Options = Options {}) -> Schedule {
+  claim identical(result.shop, Frozen.of(shop))
+
+  var schedule = Schedule.first(shop)
+  schedule.improve(options)
+  schedule
+}

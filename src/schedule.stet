@@ -1,6 +1,8 @@
 // A schedule, and the rules that every one of them keeps.
 import ./chain { Link, chain_to, length_of }
 import ./dispatch
+import ./network { Network }
+import ./search { Options }
 import ./sequences {
   Sequence, SequenceError, are_waits_in, follows_in_job, follows_on_machine, is_complete, waits_in,
 }
@@ -105,6 +107,20 @@ pub fn Schedule.swap(edit self, a: OperationId, b: OperationId) fails SequenceEr
   prove every machine in 0..sequences.size { sequences[machine] == wanted[machine] }
   prove sequences == wanted
   self = timed(@shop, sequences)
+}
+
+// Searches for an earlier finish by reversing neighbors on the critical chain, and keeps the best
+// schedule that it sees.
+pub fn Schedule.improve(edit self, options: Options = Options {}) {
+  claim identical(@shop, old @shop)
+  claim @finish < old @finish or identical(self, old self)
+
+  best = search.best_from(Network.new(@shop, @waits, @order), options)
+  if best.finish >= @finish { return }
+
+  // The search isn't proved, so only its sequences are used, and they're checked and timed afresh.
+  self = timed(@shop, best.sequences()) catch e { panic("the search gave bad sequences: {e}") }
+  if @finish != best.finish { panic("the search's times differ from the schedule's") }
 }
 
 // The claims are written in terms of these definitions, which are never compiled.

@@ -1,0 +1,101 @@
+// A tabu search. Each step reverses the most promising pair of neighbors on the critical chain,
+// even if that makes things worse for now, and forbids putting them back for a while.
+import random
+
+import ./network { Network, Pair }
+
+// `max_steps` limits the swaps that the search makes. The same options always give the same result,
+// and another seed gives a different search.
+pub data Options { max_steps: Size = 100_000, seed: Int = 0 }
+
+// A swap can't be undone for a random number of steps in this range.
+const shortest_ban = 6
+const longest_ban = 12
+
+// After this many steps with no new best, the search goes back to the best schedule, and leaves it
+// by a few random swaps.
+const patience = 5_000
+const random_swaps = 10
+
+type Search {
+  current: Network,
+  rng: random.Rng,
+  // The step at which each pair may be reversed again.
+  bans: Map<Pair, Int> = Map(),
+}
+
+// Candidates that have an estimate are tried first, lowest first, and then the rest in random
+// order.
+data Candidate { pair: Pair, estimate: Int?, tie_break: u64 }
+
+// Returns the best network that it finds, which is `start` unless another finishes earlier.
+pub fn best_from(start: Network, options: Options) -> Network {
+  claim result.finish <= start.finish
+
+  var search = Search { current: start, rng: random.new(options.seed) }
+  var best = start, steps_from_best = 0, random_left = 0
+  for step in 0..options.max_steps {
+    has_moved = search.take_step(step, best.finish, random_left > 0)
+    if not has_moved and steps_from_best == 0 { break }
+
+    steps_from_best += 1
+    if random_left > 0 { random_left -= 1 }
+    if search.current.finish < best.finish {
+      best = search.current
+      steps_from_best = 0
+    } else if not has_moved or steps_from_best == patience {
+      search.current = best
+      search.bans.clear()
+      steps_from_best = 0
+      random_left = random_swaps
+    }
+  }
+
+  best
+}
+
+// Returns false if no pair on the chain can be reversed.
+fn Search.take_step(edit self, step: Int, best_finish: Int, is_random: Bool) -> Bool {
+  @bans.retain((_, until) => until > step)
+  pairs = @current.critical_pairs()
+  var candidates = List<Candidate>()
+  for at, pair in pairs {
+    estimate = if is_random { none } else { @estimate_if_allowed(pairs, at, best_finish) }
+    candidates.push(Candidate { pair, estimate, tie_break: @rng.next() })
+  }
+
+  while candidates.find_min_by(priority) is some(at) {
+    decreases candidates.size
+
+    pair = candidates.swap_remove(at).pair
+    if not @current.reverse(pair) { continue }
+    ban = @rng.between(shortest_ban, longest_ban)
+    @bans[Pair { first: pair.second, second: pair.first }] = step + 1 + ban
+    return true
+  }
+
+  false
+}
+
+fn priority(candidate: Candidate) -> (Int, u64) {
+  (candidate.estimate else Int.max_value(), candidate.tie_break)
+}
+
+fn Search.estimate_if_allowed(self, pairs: [Pair], at: Size, best_finish: Int) -> Int? {
+  estimate = @current.estimate(pairs[at])
+
+  // A ban is lifted for a swap that may beat the best schedule so far.
+  if estimate >= best_finish and @bans.has(pairs[at]) { return none }
+
+  // Shuffling the middle of one machine's run leaves the chain just as long, unless changeovers
+  // differ. Such swaps look better than any that's uphill, so they could use up the whole search.
+  if estimate == @current.finish and is_inside_run(pairs, at) { return none }
+  estimate
+}
+
+// Whether the chain stays on the pair's machine both before it and after it.
+fn is_inside_run(pairs: [Pair], at: Size) -> Bool {
+  0 < at < pairs.size - 1
+    and pairs[at - 1].first == pairs[at].second
+    and pairs[at + 1].second == pairs[at].first
+}
