@@ -1,4 +1,6 @@
 // A schedule, and the rules that every one of them keeps.
+part laws
+
 import ./chain { Link, chain_to, length_of }
 import ./dispatch
 import ./network { Network }
@@ -6,9 +8,9 @@ import ./search { Options }
 import ./sequences {
   Sequence, SequenceError, are_waits_in, follows_in_job, follows_on_machine, is_complete, waits_in,
 }
-import ./shop { OperationId, Shop }
+import ./shop { OperationId, Shop, Step }
 import ./timing { are_earliest, earliest_starts, end_of, ready_after }
-import ./waits { Order, Waits, is_order, order_or_circle }
+import ./waits { Order, Waits, is_before, is_order, order_or_circle }
 
 pub type Schedule {
   pub readonly shop: Frozen<Shop>,

@@ -1,5 +1,5 @@
 import ./samples
-import ./shop { Changeover, Job, Step }
+import ./shop { Changeover, Job }
 
 test "an operation starts when its job and its machine are both ready" {
   schedule = Schedule.new(samples.crossing_jobs(), [[0, 3], [2, 1]])
