@@ -179,6 +179,20 @@ pub fn Shop.operation_id(self, job: Int, step: Int) -> OperationId? {
   if 0 <= step < route.size { @first_operations[job] + step } else { none }
 }
 
+// Returns the job that an operation belongs to.
+pub fn Shop.job_of(self, id: OperationId) -> read Job {
+  require id < @operations.size
+
+  @jobs[@operations[id].job]
+}
+
+// Returns an operation as it was given, with the names of its machine and its kind.
+pub fn Shop.step_of(self, id: OperationId) -> read Step {
+  require id < @operations.size
+
+  @job_of(id).route[@operations[id].step]
+}
+
 // The time that a machine needs between the end of one operation and the start of the next.
 pub fn Shop.changeover(self, from: OperationId, to: OperationId) -> Int {
   require from < @operations.size, to < @operations.size

@@ -22,6 +22,7 @@ test "steps are numbered job by job" {
     Operation { job: 2, step: 0, machine: 1, kind: 1, duration: 0 },
   ]
 
+  expect shop.job_of(2).name == "sign" and shop.step_of(1).kind == "red"
   expect shop.operation_id(0, 1) == 1 and shop.operation_id(2, 0) == 2
   (job, step) = each((0, 2), (0, -1), (1, 0), (3, 0), (-1, 0))
   expect shop.operation_id(job, step) is none
