@@ -1,0 +1,53 @@
+// Schedules shops that are far larger than those in the other tests, in several shapes.
+import random
+
+import jobshop { Changeover, Job, Options, Schedule, Shop, Step }
+
+const kind_count = 10
+
+// Each job visits every machine once, in its own order.
+fn random_shop(job_count: Size, machine_count: Size) -> Shop {
+  var rng = random.new(1), machines = List.filled_by(machine_count, machine => "m{machine}")
+  var jobs = List<Job>(), changeovers = List<Changeover>()
+  for job in 0..job_count {
+    rng.shuffle(edit machines)
+    kind = "k{rng.below(kind_count)}"
+    route = machines.map(machine => Step { machine, duration: rng.between(1, 99), kind })
+    jobs.push(Job { name: "job {job}", route })
+  }
+
+  for from in 0..kind_count {
+    for to in 0..kind_count {
+      if from != to {
+        changeovers.push(Changeover { from: "k{from}", to: "k{to}", time: rng.between(10, 40) })
+      }
+    }
+  }
+
+  Shop.new(jobs, changeovers)
+}
+
+// Returns how much time the search saved.
+fn solve(job_count: Size, machine_count: Size, max_steps: Size) -> Int {
+  began = Clock.monotonic()
+  var schedule = Schedule.first(random_shop(job_count, machine_count))
+  first_finish = schedule.finish
+  schedule.improve(Options { max_steps })
+  took = Clock.monotonic() - began
+  Console.print("{job_count} by {machine_count}: {first_finish}, then {schedule.finish}, in {took}")
+
+  if schedule.chain.sum(link => link.changeover + link.duration) != schedule.finish {
+    panic("the chain doesn't add up to the finish")
+  }
+
+  first_finish - schedule.finish
+}
+
+fn main() {
+  if solve(100, 20, 10_000) <= 0 { panic("2,000 operations weren't improved") }
+  if solve(1_000, 100, 500) <= 0 { panic("100,000 operations weren't improved") }
+
+  // In these two, the chain is the whole shop.
+  _ = solve(5_000, 1, 100)
+  if solve(1, 200_000, 100) != 0 { panic("one job has only one schedule") }
+}
