@@ -27,7 +27,6 @@ pub fn chain_to(
   var backward = List<Link>(), id = last
   loop {
     decreases order.ranks[id]
-    invariant id < waits.size
     invariant length_of(backward) + end_of(shop, starts, id) == end_of(shop, starts, last)
     invariant every link in backward { is_tight(shop, waits, starts, link) }
     invariant every at in 1..backward.size {

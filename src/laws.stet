@@ -10,7 +10,6 @@ pub proof fn no_machine_runs_two_at_once(schedule: Schedule, a: OperationId, b: 
     or schedule.starts[b] + given_step(schedule.shop, b).duration <= schedule.starts[a]
 
   machine = schedule.shop.operations[a].machine
-  prove schedule.shop.operations[b].machine == machine
   sequence = schedule.sequences[machine]
   if sequence.find(a) is some(a_at) and sequence.find(b) is some(b_at) {
     sequence_is_in_time_order(schedule, machine, min(a_at, b_at), max(a_at, b_at))
@@ -22,8 +21,6 @@ proof fn sequence_is_in_time_order(schedule: Schedule, machine: Size, earlier: I
   claim end_of(schedule.shop, schedule.starts, schedule.sequences[machine][earlier])
     <= schedule.starts[schedule.sequences[machine][later]]
 
-  sequence = schedule.sequences[machine]
-  prove follows_on_machine(schedule.sequences, sequence[later - 1], sequence[later])
   if earlier < later - 1 {
     sequence_is_in_time_order(schedule, machine, earlier, later - 1)
   }
@@ -35,11 +32,6 @@ pub proof fn routes_are_kept(schedule: Schedule, job: Size, earlier: Size, later
   claim schedule.shop.operation_id(job, earlier) is some(a)
     and schedule.shop.operation_id(job, later) is some(b)
     and schedule.starts[a] + schedule.shop.jobs[job].route[earlier].duration <= schedule.starts[b]
-
-  if schedule.shop.operation_id(job, later - 1) is some(a)
-      and schedule.shop.operation_id(job, later) is some(b) {
-    prove follows_in_job(schedule.shop, a, b)
-  }
 
   if earlier < later - 1 { routes_are_kept(schedule, job, earlier, later - 1) }
 }
@@ -67,8 +59,6 @@ proof fn waiting_leads_backward(schedule: Schedule, circle: [OperationId], at: I
 proof fn waits_for_earlier(schedule: Schedule, second: OperationId, first: OperationId) {
   require waits_for(schedule.shop, schedule.sequences, second, first)
   claim is_before(schedule.order, first, second)
-
-  prove second < schedule.waits.size and schedule.waits[second].includes(first)
 }
 
 // However else the same sequences are timed, no operation can start earlier.
@@ -93,16 +83,7 @@ pub proof fn the_chain_has_no_slack(schedule: Schedule, other: [Int], at: Size) 
   spec last = schedule.chain[schedule.chain.size - 1].operation
   claim end_of(schedule.shop, other, last) - schedule.finish >= other[id] - schedule.starts[id]
 
-  if at + 1 < schedule.chain.size {
-    prove is_held_up_by(
-      schedule.shop,
-      schedule.sequences,
-      schedule.starts,
-      schedule.chain[at + 1],
-      id,
-    )
-    the_chain_has_no_slack(schedule, other, at + 1)
-  }
+  if at + 1 < schedule.chain.size { the_chain_has_no_slack(schedule, other, at + 1) }
 }
 
 // The step as the user wrote it.

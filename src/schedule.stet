@@ -1,7 +1,7 @@
 // A schedule, and the rules that every one of them keeps.
 part laws
 
-import ./chain { Link, chain_to, length_of }
+import ./chain { Link, chain_to, is_tight, length_of }
 import ./dispatch
 import ./network { Network }
 import ./search { Options }
@@ -75,6 +75,16 @@ fn timed(take shop: Frozen<Shop>, take sequences: List<Sequence>) -> Schedule fa
   if ends.find_max_by(end => end) is some(last) {
     finish = ends[last]
     chain = chain_to(shop, waits, order, starts, last)
+
+    // The chain was found by following `waits`, and this restates it in terms of the sequences.
+    prove every at in 1..chain.size {
+      is_held_up_by(shop, sequences, starts, chain[at], chain[at - 1].operation)
+    } by {
+      spec id = chain[at].operation
+      prove is_tight(shop, waits, starts, chain[at])
+      prove sequences[shop.operations[id].machine].has(id)
+      cases chain[at].waited_for
+    }
   }
 
   Schedule { shop, sequences, starts, finish, chain, waits, order }

@@ -53,8 +53,6 @@ fn positions_in(shop: Shop, sequences: [Sequence]) -> List<Size?> fails Sequence
   if sequences.size != shop.machines.size { fail :wrong_machine_count(shop.machines.size) }
   var positions = List<Size?>.filled(shop.operations.size, none)
   for machine, sequence in sequences {
-    invariant are_right_so_far(shop, sequences, positions, machine, 0)
-
     for position, id in sequence {
       invariant are_right_so_far(shop, sequences, positions, machine, position)
 

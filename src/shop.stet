@@ -105,23 +105,6 @@ pub fn Shop.new(jobs: [Job], changeovers: [Changeover] = []) -> Shop fails ShopE
 
     first_operations.push(operations.size)
     for step, given in jobs[job].route {
-      invariant operations.size == first_operations[job] + step
-      invariant every operation in operations {
-        operation.job <= job and is_as_given(operation, jobs, machines.list, kinds.list)
-      }
-
-      invariant every id, operation in operations {
-        id == first_operations[operation.job] + operation.step
-      }
-
-      invariant every done in 0..job {
-        every at in 0..jobs[done].route.size {
-          has_step_at(operations, first_operations[done] + at, done, at)
-        }
-      }
-
-      invariant every at in 0..step { has_step_at(operations, first_operations[job] + at, job, at) }
-
       if given.duration < 0 { fail :negative_duration(job, step) }
       machine = machines.number(given.machine)
       kind = kinds.number(given.kind)

@@ -8,12 +8,7 @@ pub fn earliest_starts(shop: Shop, waits: [Waits], order: Order) -> List<Int> {
   claim are_earliest(shop, waits, result)
 
   var starts = List.filled(waits.size, 0)
-  for rank, id in order.ids {
-    invariant starts.size == waits.size and every start in starts { start >= 0 }
-    invariant every done in 0..waits.size {
-      if order.ranks[done] < rank { is_earliest(shop, waits, starts, done) }
-    }
-
+  for id in order.ids {
     var start = 0
     if waits[id].job is some(first) { start = starts[first] + shop.operations[first].duration }
     if waits[id].machine is some(first) {

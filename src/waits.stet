@@ -25,13 +25,15 @@ pub fn order_or_circle(waits: [Waits]) -> Outcome {
   for root in 0..waits.size {
     invariant path.is_empty() and is_path(waits, visits, path)
     invariant is_order_so_far(waits, visits, order)
-    invariant every id in 0..root { visits[id] is :done }
 
     if visits[root] is :done { continue }
     visits[root] = :on_path(0)
     path.push(root)
     while path.last() is some(id) {
       decreases 2 * visits.count(visit => visit is :unseen) + path.size
+
+      // Each operation on the path waits for the next, so meeting one of them again closes a
+      // circle.
       invariant is_path(waits, visits, path) and is_order_so_far(waits, visits, order)
       invariant every earlier in 0..root { visits[earlier] is :done }
       invariant visits[root] is not :unseen
