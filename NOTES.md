@@ -20,3 +20,23 @@ SPEC.md is silent on these. Each has the answer that the package gives today.
 6. The critical chain has no slack, and its durations and changeovers add up exactly to the
    finishing time.
 7. Improving a schedule never makes it finish later.
+
+## Other rules
+- A step may take no time. It still has a place in its machine's sequence, needs its changeovers, and
+  can be part of a circular wait.
+- A job may have no steps, and may visit a machine more than once. Two steps in a row on one machine
+  need their changeover like any others.
+- A changeover from a kind to itself applies if it's listed. A step with no kind has the kind "".
+- A changeover may name kinds that no step has, and may be listed again with the same time.
+- Job names are only labels, and may repeat. Machine and kind names are compared exactly as written.
+- A shop is refused if its durations, plus the longest listed changeover once for each step, come to
+  more than 10^18.
+- A shop with no work finishes at 0, and has an empty chain.
+- In the first schedule, the operation that can start soonest goes next. Ties go to the job with the
+  most work left, and then to the one that was listed first.
+- Where several chains are critical, the one returned ends at the first listed operation that ends
+  last. Going back from there, it follows the job rather than the machine when both were ready
+  together, and stops at an operation that starts at 0.
+- `improve` leaves a schedule exactly as it was unless it finds an earlier finish.
+- Looking up an id that isn't in the shop panics, as a bad index does. `swap` and `Schedule.new` fail
+  with an error instead.
