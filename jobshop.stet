@@ -26,6 +26,7 @@ pub type Options = search.Options
 // Builds a first schedule and improves it.
 pub fn solve(shop: Shop, options: Options = Options {}) -> Schedule {
   claim identical(result.shop, Frozen.of(shop))
+  claim result.finish <= Schedule.first(shop).finish
 
   var schedule = Schedule.first(shop)
   schedule.improve(options)

@@ -92,6 +92,8 @@ fn timed(take shop: Frozen<Shop>, take sequences: List<Sequence>) -> Schedule fa
 
 pub fn Schedule.end(self, id: OperationId) -> Int {
   require id < @starts.size
+  claim result == @starts[id] + @shop.step_of(id).duration
+  claim @starts[id] <= result <= @finish
 
   @starts[id] + @shop.operations[id].duration
 }

@@ -45,6 +45,9 @@ pub type Shop {
     }
   }
 
+  // The jobs keep the order that they were given in.
+  claim every id in 1..@operations.size { @operations[id - 1].job <= @operations[id].job }
+
   // One name is one machine.
   claim every a in 0..@machines.size {
     every b in 0..a { @machines[a] != @machines[b] }
@@ -97,6 +100,7 @@ pub fn Shop.new(jobs: [Job], changeovers: [Changeover] = []) -> Shop fails ShopE
       id == first_operations[operation.job] + operation.step
     }
 
+    invariant every id in 1..operations.size { operations[id - 1].job <= operations[id].job }
     invariant every done in 0..job {
       every step in 0..jobs[done].route.size {
         has_step_at(operations, first_operations[done] + step, done, step)
@@ -128,6 +132,13 @@ pub fn Shop.new(jobs: [Job], changeovers: [Changeover] = []) -> Shop fails ShopE
 fn changeover_times(changeovers: [Changeover], edit kinds: Names) -> Map<(Size, Size), Int> {
   claim (old kinds).list.is_prefix_of(kinds.list)
   claim if succeeds { holds_times(result, changeovers, kinds.list) }
+  claim if succeeds {
+    every from, from_name in kinds.list {
+      every to, to_name in kinds.list {
+        is_listed_time(changeovers, from_name, to_name, result.get((from, to)) else 0)
+      }
+    }
+  }
 
   var times = Map<(Size, Size), Int>()
   for at, given in changeovers {
@@ -157,6 +168,7 @@ fn is_short_enough(operations: [Operation], changeovers: [Changeover]) -> Bool {
 pub fn Shop.operation_id(self, job: Int, step: Int) -> OperationId? {
   claim (result is not none) == (0 <= job < @jobs.size and 0 <= step < @jobs[job].route.size)
   claim if result is some(id) { has_step_at(@operations, id, job, step) }
+  claim never panics
 
   route = try @jobs.get(job)?.route
   if 0 <= step < route.size { @first_operations[job] + step } else { none }
@@ -165,6 +177,12 @@ pub fn Shop.operation_id(self, job: Int, step: Int) -> OperationId? {
 // Returns the job that an operation belongs to.
 pub fn Shop.job_of(self, id: OperationId) -> read Job {
   require id < @operations.size
+  claim never panics
+  claim every job, given in @jobs {
+    every step in 0..given.route.size {
+      if @operation_id(job, step) == id { result == given }
+    }
+  }
 
   @jobs[@operations[id].job]
 }
@@ -172,6 +190,16 @@ pub fn Shop.job_of(self, id: OperationId) -> read Job {
 // Returns an operation as it was given, with the names of its machine and its kind.
 pub fn Shop.step_of(self, id: OperationId) -> read Step {
   require id < @operations.size
+  claim never panics
+  claim every job, given in @jobs {
+    every step in 0..given.route.size {
+      if @operation_id(job, step) == id { result == given.route[step] }
+    }
+  }
+
+  claim result.machine == @machines[@operations[id].machine]
+  claim result.kind == @kinds[@operations[id].kind]
+  claim result.duration == @operations[id].duration
 
   @job_of(id).route[@operations[id].step]
 }
@@ -180,6 +208,7 @@ pub fn Shop.step_of(self, id: OperationId) -> read Step {
 pub fn Shop.changeover(self, from: OperationId, to: OperationId) -> Int {
   require from < @operations.size, to < @operations.size
   claim result >= 0
+  claim never panics
 
   @changeovers.get((@operations[from].kind, @operations[to].kind)) else 0
 }
@@ -201,6 +230,8 @@ spec fn has_step_at(operations: [Operation], id: Int, job: Int, step: Int) -> Bo
 
 // Whether `time` is what the user's list says for a pair of kinds, or 0 if it says nothing.
 spec fn is_listed_time(changeovers: [Changeover], from: Str, to: Str, time: Int) -> Bool {
+  opaque
+
   (every given in changeovers {
     if given.from == from and given.to == to { given.time == time }
   }) and (time == 0 or any given in changeovers { given.from == from and given.to == to })
