@@ -74,6 +74,10 @@ ShopError is Shown {
 // Checks and numbers the work. Times are whole numbers in any one unit, and a pair of kinds that
 // isn't listed needs no changeover.
 pub fn Shop.new(jobs: [Job], changeovers: [Changeover] = []) -> Shop fails ShopError {
+  claim never panics
+  claim terminates
+  claim succeeds == is_valid(jobs, changeovers)
+  claim if fails error { is_fault(error, jobs, changeovers) }
   claim if succeeds { result.jobs == jobs }
   claim if succeeds {
     every from, first in result.operations {
@@ -102,6 +106,12 @@ pub fn Shop.new(jobs: [Job], changeovers: [Changeover] = []) -> Shop fails ShopE
 
     invariant every id in 1..operations.size { operations[id - 1].job <= operations[id].job }
     invariant every done in 0..job {
+      every step in jobs[done].route { step.duration >= 0 }
+    }
+
+    invariant operations.size == step_count(jobs[..job])
+    invariant operations.sum(operation => operation.duration) == total_duration(jobs[..job])
+    invariant every done in 0..job {
       every step in 0..jobs[done].route.size {
         has_step_at(operations, first_operations[done] + step, done, step)
       }
@@ -109,6 +119,11 @@ pub fn Shop.new(jobs: [Job], changeovers: [Changeover] = []) -> Shop fails ShopE
 
     first_operations.push(operations.size)
     for step, given in jobs[job].route {
+      invariant every done in 0..step { jobs[job].route[done].duration >= 0 }
+      invariant operations.size == step_count(jobs[..job]) + step
+      invariant operations.sum(operation => operation.duration)
+        == total_duration(jobs[..job]) + jobs[job].route[..step].sum(each => each.duration)
+
       if given.duration < 0 { fail :negative_duration(job, step) }
       machine = machines.number(given.machine)
       kind = kinds.number(given.kind)
@@ -131,6 +146,11 @@ pub fn Shop.new(jobs: [Job], changeovers: [Changeover] = []) -> Shop fails ShopE
 
 fn changeover_times(changeovers: [Changeover], edit kinds: Names) -> Map<(Size, Size), Int> {
   claim (old kinds).list.is_prefix_of(kinds.list)
+  claim succeeds == are_consistent(changeovers)
+  claim if fails error {
+    every jobs: List<Job> { is_fault(error, jobs, changeovers) }
+  }
+
   claim if succeeds { holds_times(result, changeovers, kinds.list) }
   claim if succeeds {
     every from, from_name in kinds.list {
@@ -144,6 +164,7 @@ fn changeover_times(changeovers: [Changeover], edit kinds: Names) -> Map<(Size, 
   for at, given in changeovers {
     invariant (old kinds).list.is_prefix_of(kinds.list)
     invariant holds_times(times, changeovers[..at], kinds.list)
+    invariant are_consistent(changeovers[..at])
 
     if given.time < 0 { fail ShopError.negative_changeover(given.from, given.to) }
     pair = (kinds.number(given.from), kinds.number(given.to))
@@ -160,6 +181,12 @@ fn changeover_times(changeovers: [Changeover], edit kinds: Names) -> Map<(Size, 
 // The longest that a schedule could be is every operation in turn, each after the longest
 // changeover.
 fn is_short_enough(operations: [Operation], changeovers: [Changeover]) -> Bool {
+  proved require are_consistent(changeovers)
+  claim result
+    == (operations.sum(operation => operation.duration)
+        + operations.size * longest_time(changeovers)
+      <= 10.power(18))
+
   longest = changeovers.map(changeover => changeover.time).max() else 0
   operations.sum(operation => i128(operation.duration) + longest) <= max_total_time
 }
@@ -214,6 +241,61 @@ pub fn Shop.changeover(self, from: OperationId, to: OperationId) -> Int {
 }
 
 // The claims above are written in terms of these definitions, which are never compiled.
+
+// Whether a shop has to be accepted. The limit is written out, so that it doesn't follow the
+// code's.
+spec fn is_valid(jobs: [Job], changeovers: [Changeover]) -> Bool {
+  has_no_negative_duration(jobs)
+    and are_consistent(changeovers)
+    and worst_case(jobs, changeovers) <= 10.power(18)
+}
+
+// Whether what the error says is true of what the user gave.
+spec fn is_fault(error: ShopError, jobs: [Job], changeovers: [Changeover]) -> Bool {
+  match error {
+    :negative_duration(job, step) =>
+      job < jobs.size and step < jobs[job].route.size and jobs[job].route[step].duration < 0
+    :negative_changeover(from, to) => any given in changeovers {
+      given.from == from and given.to == to and given.time < 0
+    }
+    :conflicting_changeovers(from, to) => any a in changeovers {
+      a.from == from and a.to == to and any b in changeovers { are_in_conflict(a, b) }
+    }
+    :too_long => worst_case(jobs, changeovers) > 10.power(18)
+  }
+}
+
+spec fn has_no_negative_duration(jobs: [Job]) -> Bool {
+  every job in jobs {
+    every step in job.route { step.duration >= 0 }
+  }
+}
+
+spec fn are_consistent(changeovers: [Changeover]) -> Bool {
+  every a in changeovers {
+    a.time >= 0 and every b in changeovers { not are_in_conflict(a, b) }
+  }
+}
+
+spec fn are_in_conflict(a: Changeover, b: Changeover) -> Bool {
+  a.from == b.from and a.to == b.to and a.time != b.time
+}
+
+// All the durations, and the longest listed changeover once for each step.
+spec fn worst_case(jobs: [Job], changeovers: [Changeover]) -> Int {
+  total_duration(jobs) + step_count(jobs) * longest_time(changeovers)
+}
+
+spec fn total_duration(jobs: [Job]) -> Int { jobs.sum(job => job.route.sum(step => step.duration)) }
+spec fn step_count(jobs: [Job]) -> Int { jobs.sum(job => job.route.size) }
+
+spec fn longest_time(changeovers: [Changeover]) -> Int {
+  claim result >= 0 and every given in changeovers { given.time <= result }
+  claim result == 0 or any given in changeovers { given.time == result }
+
+  last = changeovers.last() else return 0
+  max(longest_time(changeovers[..changeovers.size - 1]), last.time)
+}
 
 spec fn is_as_given(operation: Operation, jobs: [Job], machines: [Text], kinds: [Text]) -> Bool {
   if operation.job >= jobs.size or operation.step >= jobs[operation.job].route.size { return false }
