@@ -8,7 +8,7 @@ import ./search { Options }
 import ./sequences {
   Sequence, SequenceError, are_waits_in, follows_in_job, follows_on_machine, is_complete, waits_in,
 }
-import ./shop { OperationId, Shop, Step }
+import ./shop { OperationId, Shop, Step, max_total_time }
 import ./timing { are_earliest, earliest_starts, end_of, ready_after }
 import ./waits { Order, Waits, is_before, is_order, order_or_circle }
 
@@ -30,6 +30,7 @@ pub type Schedule {
   claim every id in 0..@starts.size { end_of(@shop, @starts, id) <= @finish }
   claim is_critical(@shop, @sequences, @starts, @finish, @chain)
   claim length_of(@chain) == @finish
+  claim @finish <= max_total_time
   claim are_waits_in(@shop, @sequences, @waits) and is_order(@waits, @order)
   claim are_earliest(@shop, @waits, @starts)
 
@@ -42,6 +43,8 @@ pub fn Schedule.new(take shop: Shop, take sequences: List<Sequence>) -> Schedule
 
   claim if fails :circular_wait(circle) { is_circular_wait(old shop, old sequences, circle) }
   claim if is_complete(old shop, old sequences) { succeeds or fails :circular_wait(_) }
+  claim never panics
+  claim terminates
 
   timed(Frozen.of(shop), sequences)
 }
@@ -62,6 +65,7 @@ fn timed(take shop: Frozen<Shop>, take sequences: List<Sequence>) -> Schedule fa
 
   claim if fails :circular_wait(circle) { is_circular_wait(old shop, old sequences, circle) }
   claim if is_complete(old shop, old sequences) { succeeds or fails :circular_wait(_) }
+  claim never panics
 
   waits = waits_in(shop, sequences)
   order = match take order_or_circle(waits) {
@@ -94,6 +98,7 @@ pub fn Schedule.end(self, id: OperationId) -> Int {
   require id < @starts.size
   claim result == @starts[id] + @shop.step_of(id).duration
   claim @starts[id] <= result <= @finish
+  claim never panics
 
   @starts[id] + @shop.operations[id].duration
 }
@@ -109,18 +114,53 @@ pub fn Schedule.swap(edit self, a: OperationId, b: OperationId) fails SequenceEr
   claim if fails { identical(self, old self) }
   claim if are_neighbors { succeeds or fails :circular_wait(_) } else { fails :not_neighbors(_, _) }
   claim if fails :circular_wait(circle) { is_circular_wait(@shop, wanted, circle) }
+  claim never panics
+  claim terminates
 
   if max(a, b) >= @waits.size or not (@waits[b].machine == a or @waits[a].machine == b) {
     fail :not_neighbors(a, b)
   }
 
-  var sequences = copy @sequences
-  edit sequence = sequences[@shop.operations[a].machine]
-  a_at = sequence.find(a) else panic("every operation is in its machine's sequence")
-  sequence.swap(a_at, if @waits[b].machine == a { a_at + 1 } else { a_at - 1 })
-  prove every machine in 0..sequences.size { sequences[machine] == wanted[machine] }
+  (first, second) = if @waits[b].machine == a { (a, b) } else { (b, a) }
+  prove follows_on_machine(@sequences, first, second) by {
+    prove @sequences[@shop.operations[second].machine].has(second)
+  }
+
+  sequences = with_pair_reversed(@shop, @sequences, first, second)
   prove sequences == wanted
   self = timed(@shop, sequences)
+}
+
+fn with_pair_reversed(
+  shop: Shop,
+  sequences: [Sequence],
+  first: OperationId,
+  second: OperationId,
+) -> List<Sequence> {
+  proved require is_complete(shop, sequences) and follows_on_machine(sequences, first, second)
+  claim result == exchanged(sequences, first, second)
+    and result == exchanged(sequences, second, first)
+  claim is_complete(shop, result)
+  claim never panics
+
+  machine = shop.operations[first].machine
+  at = sequences[machine].find(first) else panic("every operation is in its machine's sequence")
+  prove at + 1 < sequences[machine].size and sequences[machine][at + 1] == second
+  var changed = copy sequences
+  changed[machine].swap(at, at + 1)
+  prove every each in 0..changed.size {
+    changed[each] == exchanged(sequences, first, second)[each]
+  } by {
+    cases each == machine
+  }
+
+  prove every each in 0..changed.size {
+    changed[each] == exchanged(sequences, second, first)[each]
+  } by {
+    cases each == machine
+  }
+
+  changed
 }
 
 // Searches for an earlier finish by reversing neighbors on the critical chain, and keeps the best

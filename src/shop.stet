@@ -30,6 +30,7 @@ pub type Shop {
   pub readonly operations: List<Operation>,
   first_operations: List<OperationId>,
   changeovers: Map<(Size, Size), Int>,
+  longest_changeover: Int,
 }
   // Every operation is a step of a job, on the machine and with the kind and duration given there.
   claim every operation in @operations { is_as_given(operation, @jobs, @machines, @kinds) }
@@ -52,7 +53,11 @@ pub type Shop {
   claim every a in 0..@machines.size {
     every b in 0..a { @machines[a] != @machines[b] }
   }
-  claim every _, time in @changeovers { time >= 0 }
+
+  // There's time for every operation in turn, each after the longest changeover.
+  claim @longest_changeover >= 0
+  claim every _, time in @changeovers { 0 <= time <= @longest_changeover }
+  claim @operations.sum(operation => operation.duration + @longest_changeover) <= max_total_time
 
 pub type ShopError =
   | negative_duration(job: Size, step: Size)
@@ -132,7 +137,9 @@ pub fn Shop.new(jobs: [Job], changeovers: [Changeover] = []) -> Shop fails ShopE
   }
 
   times = changeover_times(changeovers, edit kinds)
-  if not is_short_enough(operations, changeovers) { fail :too_long }
+  longest_changeover = changeovers.map(changeover => changeover.time).max() else 0
+  prove longest_changeover == longest_time(changeovers)
+  if not is_short_enough(operations, longest_changeover) { fail :too_long }
 
   Shop {
     jobs: copy jobs,
@@ -141,6 +148,7 @@ pub fn Shop.new(jobs: [Job], changeovers: [Changeover] = []) -> Shop fails ShopE
     operations,
     first_operations,
     changeovers: times,
+    longest_changeover,
   }
 }
 
@@ -180,15 +188,13 @@ fn changeover_times(changeovers: [Changeover], edit kinds: Names) -> Map<(Size, 
 
 // The longest that a schedule could be is every operation in turn, each after the longest
 // changeover.
-fn is_short_enough(operations: [Operation], changeovers: [Changeover]) -> Bool {
-  proved require are_consistent(changeovers)
+fn is_short_enough(operations: [Operation], longest_changeover: Int) -> Bool {
+  spec durations = operations.sum(operation => operation.duration)
+  claim result == (durations + operations.size * longest_changeover <= max_total_time)
   claim result
-    == (operations.sum(operation => operation.duration)
-        + operations.size * longest_time(changeovers)
-      <= 10.power(18))
+    == (operations.sum(operation => operation.duration + longest_changeover) <= max_total_time)
 
-  longest = changeovers.map(changeover => changeover.time).max() else 0
-  operations.sum(operation => i128(operation.duration) + longest) <= max_total_time
+  operations.sum(operation => i128(operation.duration) + longest_changeover) <= max_total_time
 }
 
 // Returns the operation for a step of a job, or none if there's no such step.
@@ -234,13 +240,59 @@ pub fn Shop.step_of(self, id: OperationId) -> read Step {
 // The time that a machine needs between the end of one operation and the start of the next.
 pub fn Shop.changeover(self, from: OperationId, to: OperationId) -> Int {
   require from < @operations.size, to < @operations.size
-  claim result >= 0
+  claim 0 <= result and @operations[to].duration + result <= @allowance(to) <= max_total_time
   claim never panics
 
   @changeovers.get((@operations[from].kind, @operations[to].kind)) else 0
 }
 
 // The claims above are written in terms of these definitions, which are never compiled.
+
+// The most that an operation can add to a schedule: its duration, and the longest changeover.
+pub spec fn Shop.allowance(self, id: Int) -> Int {
+  claim result >= 0
+
+  if 0 <= id < @operations.size { @operations[id].duration + @longest_changeover } else { 0 }
+}
+
+pub spec fn Shop.allowance_for(self, ids: [OperationId]) -> Int {
+  claim result >= 0
+
+  ids.sum(id => @allowance(id))
+}
+
+// Any operations fit in the limit, if none is counted twice.
+pub proof fn allowances_fit(shop: Shop, ids: [OperationId]) {
+  require every later in 0..ids.size {
+    every earlier in 0..later { ids[earlier] != ids[later] }
+  }
+
+  claim shop.allowance_for(ids) <= max_total_time
+
+  allowances_fit_below(shop, ids, shop.operations.size)
+}
+
+proof fn allowances_fit_below(shop: Shop, ids: [OperationId], limit: Int) {
+  require every later in 0..ids.size {
+    every earlier in 0..later { ids[earlier] != ids[later] }
+  }
+
+  require 0 <= limit <= shop.operations.size
+  claim ids.sum(id => if id < limit { shop.allowance(id) } else { 0 })
+    <= shop.operations[..limit].sum(operation => operation.duration + shop.longest_changeover)
+
+  if limit > 0 {
+    allowances_fit_below(shop, ids, limit - 1)
+    if ids.find(limit - 1) is some(at) {
+      sum_differs_at(
+        ids,
+        at,
+        id => if id < limit { shop.allowance(id) } else { 0 },
+        id => if id < limit - 1 { shop.allowance(id) } else { 0 },
+      )
+    }
+  }
+}
 
 // Whether a shop has to be accepted. The limit is written out, so that it doesn't follow the
 // code's.

@@ -1,14 +1,28 @@
 // Works out when each operation starts.
-import ./shop { OperationId, Shop }
+import ./shop { OperationId, Shop, allowances_fit, max_total_time }
 import ./waits { Order, Waits, is_order }
 
 // Starts each operation as soon as both its job and its machine are ready for it.
 pub fn earliest_starts(shop: Shop, waits: [Waits], order: Order) -> List<Int> {
   proved require waits.size == shop.operations.size and is_order(waits, order)
   claim are_earliest(shop, waits, result)
+  claim every id in 0..result.size { end_of(shop, result, id) <= max_total_time }
+  claim never panics
 
   var starts = List.filled(waits.size, 0)
-  for id in order.ids {
+  for rank, id in order.ids {
+    invariant starts.size == waits.size and shop.allowance_for(order.ids[..rank]) <= max_total_time
+    invariant every done in 0..waits.size {
+      starts[done] >= 0
+        and if order.ranks[done] < rank {
+          is_earliest(shop, waits, starts, done)
+            and end_of(shop, starts, done) <= shop.allowance_for(order.ids[..rank])
+        }
+    }
+
+    proof allowances_fit(shop, order.ids[..rank + 1])
+    prove shop.allowance_for(order.ids[..rank + 1])
+      == shop.allowance_for(order.ids[..rank]) + shop.allowance(id)
     var start = 0
     if waits[id].job is some(first) { start = starts[first] + shop.operations[first].duration }
     if waits[id].machine is some(first) {
