@@ -1,7 +1,9 @@
 // Builds the first sequences by playing the shop forward in time. The operation that can start
 // soonest, counting its changeover, always goes next. Ties go to the job with the most work left.
-import ./sequences { Sequence }
-import ./shop { OperationId, Shop }
+part dispatch_proof
+
+import ./sequences { Sequence, is_circular_wait, is_complete, waits_for }
+import ./shop { OperationId, Shop, allowances_fit, max_total_time }
 
 // An operation whose job has finished all its earlier steps by `ready`.
 data Arrival { id: OperationId, ready: Int, work_left: Int }
@@ -18,28 +20,80 @@ type Machine {
 
 // Since an operation is only added after all that it waits for, there can be no circular wait.
 pub fn first_sequences(shop: Shop) -> List<Sequence> {
+  claim is_complete(shop, result)
+  claim every circle: List<OperationId> { not is_circular_wait(shop, result, circle) }
+  claim never panics
+  claim terminates
+
   var machines = List.filled(shop.machines.size, Machine {}), offers = Heap<Offer>()
+  spec var history = History { ids: [], ranks: shop.operations.map(_ => -1) }
   for job, given in shop.jobs {
+    invariant are_sound(shop, history, machines) and are_offered(shop, machines, offers.items())
+    invariant every id, operation in shop.operations {
+      if operation.step == 0 and operation.job < job { machines[operation.machine].has_queued(id) }
+    }
+
     id = shop.operation_id(job, 0) else continue
     arrival = Arrival { id, ready: 0, work_left: given.route.sum(step => step.duration) }
     machines[shop.operations[id].machine].admit(shop, arrival, edit offers)
   }
 
   while offers.pop(goes_before) is some(offer) {
+    decreases (history.ranks.count(rank => rank < 0), offers.size)
+    invariant history.is_sound(shop)
+    invariant are_sound(shop, history, machines)
+    invariant are_offered(shop, machines, offers.items())
+    invariant every id, operation in shop.operations {
+      if history.is_next(shop, id) { machines[operation.machine].has_queued(id) }
+    }
+
     operation = shop.operations[offer.id]
 
     // An offer stays in the heap after its machine has made another.
     if machines[operation.machine].best != offer { continue }
 
+    spec earlier = history
+    spec before = machines
+    prove machines[operation.machine].is_sound(shop, history, operation.machine)
+    prove history.is_next(shop, offer.id)
+    spec history = history.with_next(offer.id)
+    proof history_grows(shop, earlier, offer.id)
+    prove 0 <= offer.start and offer.start + operation.duration <= shop.allowance_for(history.ids)
+
     end = offer.start + operation.duration
     machines[operation.machine].run(shop, offer.id, end, edit offers)
+    prove are_sound(shop, history, machines) by {
+      prove every number in 0..machines.size {
+        machines[number].is_sound(shop, history, number)
+      } by {
+        if number == operation.machine {
+          run_is_sound(shop, earlier, before[number], machines[number], offer.id, end)
+        } else {
+          bystander_is_sound(shop, earlier, before[number], number, offer.id)
+        }
+      }
+    }
+
+    prove are_offered(shop, machines, offers.items())
+    prove every id, each in shop.operations {
+      if history.is_next(shop, id) and not (id == offer.id + 1 and each.step > 0) {
+        machines[each.machine].has_queued(id)
+      }
+    }
+
     if shop.operation_id(operation.job, operation.step + 1) is some(id) {
       arrival = Arrival { id, ready: end, work_left: offer.work_left - operation.duration }
       machines[shop.operations[id].machine].admit(shop, arrival, edit offers)
     }
   }
 
-  machines.map(machine => machine.sequence)
+  sequences = machines.map(machine => machine.sequence)
+  proof everything_has_run(shop, history)
+  prove every circle: List<OperationId> { not is_circular_wait(shop, sequences, circle) } by {
+    no_circle_in_rank_order(shop, sequences, history.ranks, circle)
+  }
+
+  sequences
 }
 
 fn goes_before(a: Offer, b: Offer) -> Bool {
@@ -47,16 +101,44 @@ fn goes_before(a: Offer, b: Offer) -> Bool {
 }
 
 fn Machine.admit(edit self, shop: Shop, arrival: Arrival, edit offers: Heap<Offer>) {
+  proved require @is_in_range(shop) and arrival.id < shop.operations.size and @has_best(shop)
+  claim identical(self, Machine { ..old self, queue: @queue, best: @best })
+  claim @queue == old @queue + [arrival] and @has_best(shop)
+  claim every offer in (old offers).items() { offers.items().has(offer) }
+  claim every offer in offers.items() { offer.id == arrival.id or (old offers).items().has(offer) }
+  claim @best is some(best) and (old @best == best or offers.items().has(best))
+  claim never panics
+
   @queue.push(arrival)
   if @consider(shop, arrival) is some(offer) { offers.push(offer, goes_before) }
 }
 
 fn Machine.run(edit self, shop: Shop, id: OperationId, end: Int, edit offers: Heap<Offer>) {
+  proved require @is_in_range(shop) and id < shop.operations.size and 0 <= end <= max_total_time
+  claim @has_run(old self, id, end) and @has_best(shop)
+  claim every offer in (old offers).items() { offers.items().has(offer) }
+  claim every offer in offers.items() {
+    offer.id < shop.operations.size or (old offers).items().has(offer)
+  }
+
+  claim if @best is some(best) { offers.items().has(best) }
+  claim never panics
+
   @sequence.push(id)
   @free_at = end
   @queue.retain(arrival => arrival.id != id)
   @best = none
-  for at in 0..@queue.size { _ = @consider(shop, @queue[at]) }
+  for at in 0..@queue.size {
+    invariant @has_run(old self, id, end) and @is_in_range(shop)
+    invariant if @best is some(best) {
+      any arrival in @queue { @is_offer_for(shop, arrival, best) }
+    } else {
+      at == 0
+    }
+
+    _ = @consider(shop, @queue[at])
+  }
+
   if @best is some(offer) { offers.push(offer, goes_before) }
 }
 

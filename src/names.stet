@@ -4,6 +4,9 @@
 pub type Names { pub readonly list: List<Text> = [], numbers: Map<Text, Size> = Map() }
   claim every name, number in @numbers { number < @list.size and @list[number] == name }
   claim every number, name in @list { @numbers.get(name) == number }
+  claim every a in 0..@list.size {
+    every b in 0..a { @list[a] != @list[b] }
+  }
 
 pub fn Names.new() -> Names { Names {} }
 

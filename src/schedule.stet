@@ -6,7 +6,8 @@ import ./dispatch
 import ./network { Network }
 import ./search { Options }
 import ./sequences {
-  Sequence, SequenceError, are_waits_in, follows_in_job, follows_on_machine, is_complete, waits_in,
+  Sequence, SequenceError, are_waits_in, follows_in_job, follows_on_machine, is_circular_wait,
+  is_complete, waits_for, waits_in,
 }
 import ./shop { OperationId, Shop, Step, max_total_time }
 import ./timing { are_earliest, earliest_starts, end_of, ready_after }
@@ -52,6 +53,8 @@ pub fn Schedule.new(take shop: Shop, take sequences: List<Sequence>) -> Schedule
 // Builds a schedule in one pass, with no search.
 pub fn Schedule.first(take shop: Shop) -> Schedule {
   claim identical(result.shop, Frozen.of(old shop))
+  claim never panics
+  claim terminates
 
   sequences = dispatch.first_sequences(shop)
   Schedule.new(shop, sequences) catch e { panic("dispatching gave bad sequences: {e}") }
@@ -232,17 +235,6 @@ pub spec fn is_held_up_by(
     :machine =>
       follows_on_machine(sequences, first, id) and link.changeover == shop.changeover(first, id)
   }
-}
-
-// Whether each operation has to wait for the next, and the last one for the first.
-pub spec fn is_circular_wait(shop: Shop, sequences: [Sequence], circle: [OperationId]) -> Bool {
-  circle.size > 0
-    and (every at in 1..circle.size { waits_for(shop, sequences, circle[at - 1], circle[at]) })
-    and waits_for(shop, sequences, circle[circle.size - 1], circle[0])
-}
-
-pub spec fn waits_for(shop: Shop, sequences: [Sequence], second: Int, first: Int) -> Bool {
-  follows_in_job(shop, first, second) or follows_on_machine(sequences, first, second)
 }
 
 pub spec fn exchanged(sequences: [Sequence], a: OperationId, b: OperationId) -> [Sequence] {

@@ -101,6 +101,17 @@ pub spec fn follows_on_machine(sequences: [Sequence], first: Int, second: Int) -
   }
 }
 
+// Whether each operation has to wait for the next, and the last one for the first.
+pub spec fn is_circular_wait(shop: Shop, sequences: [Sequence], circle: [OperationId]) -> Bool {
+  circle.size > 0
+    and (every at in 1..circle.size { waits_for(shop, sequences, circle[at - 1], circle[at]) })
+    and waits_for(shop, sequences, circle[circle.size - 1], circle[0])
+}
+
+pub spec fn waits_for(shop: Shop, sequences: [Sequence], second: Int, first: Int) -> Bool {
+  follows_in_job(shop, first, second) or follows_on_machine(sequences, first, second)
+}
+
 pub spec fn are_waits_in(shop: Shop, sequences: [Sequence], waits: [Waits]) -> Bool {
   waits.size == shop.operations.size
     and (every id, operation in shop.operations {

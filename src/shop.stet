@@ -35,19 +35,7 @@ pub type Shop {
   // Every operation is a step of a job, on the machine and with the kind and duration given there.
   claim every operation in @operations { is_as_given(operation, @jobs, @machines, @kinds) }
 
-  // Every step of every job is exactly one operation.
-  claim @first_operations.size == @jobs.size
-  claim every id, operation in @operations {
-    id == @first_operations[operation.job] + operation.step
-  }
-  claim every job in 0..@jobs.size {
-    every step in 0..@jobs[job].route.size {
-      has_step_at(@operations, @first_operations[job] + step, job, step)
-    }
-  }
-
-  // The jobs keep the order that they were given in.
-  claim every id in 1..@operations.size { @operations[id - 1].job <= @operations[id].job }
+  claim are_numbered(@jobs, @operations, @first_operations)
 
   // One name is one machine.
   claim every a in 0..@machines.size {
@@ -58,6 +46,8 @@ pub type Shop {
   claim @longest_changeover >= 0
   claim every _, time in @changeovers { 0 <= time <= @longest_changeover }
   claim @operations.sum(operation => operation.duration + @longest_changeover) <= max_total_time
+  claim has_no_negative_duration(@jobs)
+  claim every job in @jobs { job.route.sum(step => step.duration) <= max_total_time }
 
 pub type ShopError =
   | negative_duration(job: Size, step: Size)
@@ -98,6 +88,45 @@ pub fn Shop.new(jobs: [Job], changeovers: [Changeover] = []) -> Shop fails ShopE
   }
 
   var machines = Names.new(), kinds = Names.new()
+  (operations, first_operations) = number_steps(jobs, edit machines, edit kinds)
+  times = changeover_times(changeovers, edit kinds)
+  longest_changeover = changeovers.map(changeover => changeover.time).max() else 0
+  prove longest_changeover == longest_time(changeovers)
+  if not is_short_enough(operations, longest_changeover) { fail :too_long }
+  proof each_job_is_within_the_total(jobs)
+  prove total_duration(jobs) <= max_total_time
+
+  Shop {
+    jobs: copy jobs,
+    machines: machines.list,
+    kinds: kinds.list,
+    operations,
+    first_operations,
+    changeovers: times,
+    longest_changeover,
+  }
+}
+
+// Returns the operations, and the id that each job's steps begin at.
+fn number_steps(
+  jobs: [Job],
+  edit machines: Names,
+  edit kinds: Names,
+) -> (List<Operation>, List<OperationId>) fails ShopError {
+  claim succeeds == has_no_negative_duration(jobs)
+  claim if fails error {
+    every changeovers: List<Changeover> { is_fault(error, jobs, changeovers) }
+  }
+
+  claim if succeeds {
+    (every operation in result.0 { is_as_given(operation, jobs, machines.list, kinds.list) })
+      and are_numbered(jobs, result.0, result.1)
+      and result.0.size == step_count(jobs)
+      and result.0.sum(operation => operation.duration) == total_duration(jobs)
+  }
+
+  claim never panics
+
   var operations = List<Operation>(), first_operations = List<OperationId>()
   for job in 0..jobs.size {
     invariant first_operations.size == job
@@ -136,20 +165,7 @@ pub fn Shop.new(jobs: [Job], changeovers: [Changeover] = []) -> Shop fails ShopE
     }
   }
 
-  times = changeover_times(changeovers, edit kinds)
-  longest_changeover = changeovers.map(changeover => changeover.time).max() else 0
-  prove longest_changeover == longest_time(changeovers)
-  if not is_short_enough(operations, longest_changeover) { fail :too_long }
-
-  Shop {
-    jobs: copy jobs,
-    machines: machines.list,
-    kinds: kinds.list,
-    operations,
-    first_operations,
-    changeovers: times,
-    longest_changeover,
-  }
+  (operations, first_operations)
 }
 
 fn changeover_times(changeovers: [Changeover], edit kinds: Names) -> Map<(Size, Size), Int> {
@@ -261,6 +277,13 @@ pub spec fn Shop.allowance_for(self, ids: [OperationId]) -> Int {
   ids.sum(id => @allowance(id))
 }
 
+proof fn each_job_is_within_the_total(jobs: [Job]) {
+  require has_no_negative_duration(jobs)
+  claim every job in jobs { job.route.sum(step => step.duration) <= total_duration(jobs) }
+
+  prove every job in jobs { job.route.sum(step => step.duration) >= 0 }
+}
+
 // Any operations fit in the limit, if none is counted twice.
 pub proof fn allowances_fit(shop: Shop, ids: [OperationId]) {
   require every later in 0..ids.size {
@@ -356,6 +379,24 @@ spec fn is_as_given(operation: Operation, jobs: [Job], machines: [Text], kinds: 
     and (operation.kind < kinds.size and kinds[operation.kind] == given.kind)
     and operation.duration == given.duration
     and operation.duration >= 0
+}
+
+// Whether every step of every job is exactly one operation, in the order that they were given.
+spec fn are_numbered(
+  jobs: [Job],
+  operations: [Operation],
+  first_operations: [OperationId],
+) -> Bool {
+  first_operations.size == jobs.size
+    and (every id, operation in operations {
+      operation.job < jobs.size and id == first_operations[operation.job] + operation.step
+    })
+    and (every job in 0..jobs.size {
+      every step in 0..jobs[job].route.size {
+        has_step_at(operations, first_operations[job] + step, job, step)
+      }
+    })
+    and every id in 1..operations.size { operations[id - 1].job <= operations[id].job }
 }
 
 spec fn has_step_at(operations: [Operation], id: Int, job: Int, step: Int) -> Bool {
