@@ -48,6 +48,18 @@ test "it finds the best finish for Lawrence's first 10 by 5" {
   expect jobshop.solve(shop, Options { max_steps: 2_000, seed: each(0..5) }).finish == 666
 }
 
+test "with no options, it searches for 100,000 steps" {
+  expect Options {} == Options { max_steps: 100_000, seed: 0 }
+
+  shop = shop_with_changeovers(0, 10, 5, 3)
+  solved = jobshop.solve(shop)
+  expect solved.finish < jobshop.solve(shop, Options { max_steps: 1_000 }).finish
+
+  var improved = Schedule.first(shop)
+  improved.improve()
+  expect improved.sequences == solved.sequences
+}
+
 // Three jobs that each visit three machines, in their own order.
 fn small_shop(seed: Int) -> Shop {
   var rng = random.new(seed)
@@ -83,4 +95,94 @@ fn best_of_all_sequences(shop: Shop) -> Int {
 test "with changeovers, it does as well as trying every order" {
   shop = small_shop(each(0..40))
   expect jobshop.solve(shop, Options { max_steps: 1_000 }).finish == best_of_all_sequences(shop)
+}
+
+// Each job visits every machine in its own order, and the jobs take the kinds in turn.
+fn shop_with_changeovers(seed: Int, job_count: Size, machine_count: Size, kinds: Size) -> Shop {
+  var rng = random.new(seed), machines = List.filled_by(machine_count, machine => "m{machine}")
+  jobs = List.filled_by(job_count, job => {
+    rng.shuffle(edit machines)
+    kind = "k{job % kinds}"
+    route = machines.map(machine => Step { machine, duration: rng.between(1, 20), kind })
+    Job { name: "job", route }
+  })
+
+  Shop.new(jobs, List.filled_by(kinds * kinds, at => Changeover {
+    from: "k{at / kinds}",
+    to: "k{at % kinds}",
+    time: if at / kinds == at % kinds { 0 } else { rng.below(10) },
+  }))
+}
+
+// Tries every way to place the operations that have no end yet, in the order that they start.
+// Returns the earliest finish, or `best` if none is earlier.
+fn exact_finish(
+  shop: Shop,
+  edit ends: List<Int?>,
+  edit lasts: List<Size?>,
+  now: Int,
+  best: Int,
+) -> Int {
+  var finish = 0, job_work = List.filled(shop.jobs.size, now)
+  var machine_work = List.filled(shop.machines.size, now)
+  for id, operation in shop.operations {
+    if ends[id] is some(end) {
+      finish = max(finish, end)
+      job_work[operation.job] = max(job_work[operation.job], end)
+    } else {
+      job_work[operation.job] += operation.duration
+      machine_work[operation.machine] += operation.duration
+      finish = max(finish, max(job_work[operation.job], machine_work[operation.machine]))
+    }
+  }
+
+  if finish >= best or not ends.has(none) { return min(finish, best) }
+
+  var found = best
+  for id, operation in shop.operations {
+    if ends[id] is not none { continue }
+    var start = if operation.step == 0 { 0 } else { ends[id - 1] else continue }
+    previous = lasts[operation.machine]
+    if previous is some(last) {
+      start = max(start, (ends[last] else panic("it has run")) + shop.changeover(last, id))
+    }
+
+    if start < now { continue }
+    ends[id] = start + operation.duration
+    lasts[operation.machine] = id
+    found = exact_finish(shop, edit ends, edit lasts, start, found)
+    ends[id] = none
+    lasts[operation.machine] = previous
+  }
+
+  found
+}
+
+fn best_finish(shop: Shop) -> Int {
+  var ends = List<Int?>.filled(shop.operations.size, none)
+  var lasts = List<Size?>.filled(shop.machines.size, none)
+  exact_finish(shop, edit ends, edit lasts, 0, Schedule.first(shop).finish)
+}
+
+test "the exact search agrees with trying every order" {
+  shop = small_shop(each(0..10))
+  expect best_finish(shop) == best_of_all_sequences(shop)
+}
+
+test "with changeovers and five to seven jobs, it finds the best finish" {
+  (jobs, machines) = each((5, 3), (6, 2), (7, 1))
+  shop = shop_with_changeovers(each(0..8), jobs, machines, jobs)
+  expect jobshop.solve(shop, Options { max_steps: 3_000 }).finish == best_finish(shop)
+}
+
+// These shops are too large to solve exactly, so each limit is a little above the worst total that
+// twenty different sets of search seeds gave. Lower a limit if the search gets better.
+test "with changeovers and up to twenty jobs, it's no worse than it has been" {
+  (jobs, machines, kinds, limit) = each((10, 5, 3, 3_010), (20, 5, 2, 5_140), (20, 10, 2, 6_060))
+  finishes = List.filled_by(20, seed => {
+    shop = shop_with_changeovers(seed, jobs, machines, kinds)
+    jobshop.solve(shop, Options { max_steps: 3_000, seed }).finish
+  })
+
+  expect finishes.sum() <= limit
 }
