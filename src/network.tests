@@ -6,7 +6,7 @@ import ./schedule { Schedule }
 import ./sequences { waits_in }
 import ./waits { order_or_circle }
 
-fn network_of(schedule: Schedule) -> Network {
+pub fn network_of(schedule: Schedule) -> Network {
   waits = waits_in(schedule.shop, schedule.sequences)
   :order(order) = order_or_circle(waits) else panic("a schedule has no circular wait")
   Network.new(schedule.shop, waits, order)

@@ -19,9 +19,13 @@ const random_swaps = 10
 
 type Search {
   current: Network,
+  best: Network,
   rng: random.Rng,
   // The step at which each pair may be reversed again.
   bans: Map<Pair, Int> = Map(),
+  steps_from_best: Int = 0,
+  // How many of the next steps are random.
+  random_left: Int = 0,
 }
 
 // Candidates that have an estimate are tried first, lowest first, and then the rest in random
@@ -32,35 +36,46 @@ data Candidate { pair: Pair, estimate: Int?, tie_break: u64 }
 pub fn best_from(start: Network, options: Options) -> Network {
   claim result.finish <= start.finish
 
-  var search = Search { current: start, rng: random.new(options.seed) }
-  var best = start, steps_from_best = 0, random_left = 0
+  var search = Search.new(start, options.seed)
   for step in 0..options.max_steps {
-    has_moved = search.take_step(step, best.finish, random_left > 0)
-    if not has_moved and steps_from_best == 0 { break }
-
-    steps_from_best += 1
-    if random_left > 0 { random_left -= 1 }
-    if search.current.finish < best.finish {
-      best = search.current
-      steps_from_best = 0
-    } else if not has_moved or steps_from_best == patience {
-      search.current = best
-      search.bans.clear()
-      steps_from_best = 0
-      random_left = random_swaps
-    }
+    if not search.advance(step) { break }
   }
 
-  best
+  search.best
+}
+
+fn Search.new(start: Network, seed: Int) -> Search {
+  Search { current: start, best: start, rng: random.new(seed) }
+}
+
+// Takes a step, and then keeps a new best or goes back to the old one. Returns false if there's
+// nowhere to go from the best.
+fn Search.advance(edit self, step: Int) -> Bool {
+  has_moved = @take_step(step)
+  if not has_moved and @steps_from_best == 0 { return false }
+
+  @steps_from_best += 1
+  if @random_left > 0 { @random_left -= 1 }
+  if @current.finish < @best.finish {
+    @best = @current
+    @steps_from_best = 0
+  } else if not has_moved or @steps_from_best == patience {
+    @current = @best
+    @bans.clear()
+    @steps_from_best = 0
+    @random_left = random_swaps
+  }
+
+  true
 }
 
 // Returns false if no pair on the chain can be reversed.
-fn Search.take_step(edit self, step: Int, best_finish: Int, is_random: Bool) -> Bool {
+fn Search.take_step(edit self, step: Int) -> Bool {
   @bans.retain((_, until) => until > step)
   pairs = @current.critical_pairs()
   var candidates = List<Candidate>()
   for at, pair in pairs {
-    estimate = if is_random { none } else { @estimate_if_allowed(pairs, at, best_finish) }
+    estimate = if @random_left > 0 { none } else { @estimate_if_allowed(pairs, at) }
     candidates.push(Candidate { pair, estimate, tie_break: @rng.next() })
   }
 
@@ -81,11 +96,11 @@ fn priority(candidate: Candidate) -> (Int, u64) {
   (candidate.estimate else Int.max_value(), candidate.tie_break)
 }
 
-fn Search.estimate_if_allowed(self, pairs: [Pair], at: Size, best_finish: Int) -> Int? {
+fn Search.estimate_if_allowed(self, pairs: [Pair], at: Size) -> Int? {
   estimate = @current.estimate(pairs[at])
 
   // A ban is lifted for a swap that may beat the best schedule so far.
-  if estimate >= best_finish and @bans.has(pairs[at]) { return none }
+  if estimate >= @best.finish and @bans.has(pairs[at]) { return none }
 
   // Shuffling the middle of one machine's run leaves the chain just as long, unless changeovers
   // differ. Such swaps look better than any that's uphill, so they could use up the whole search.

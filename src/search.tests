@@ -1,3 +1,4 @@
+import ./network { network_of }
 import ./samples { SmallShop }
 import ./schedule { Schedule }
 import ./shop { Changeover, Job, Shop, Step, max_total_time }
@@ -44,4 +45,119 @@ test "the longest work that a shop accepts doesn't overflow" {
   saw = Step { machine: "saw", duration: time }
   jobs: List<Job> = [Job { name: "a", route: [saw, saw] }, Job { name: "b", route: [saw, saw] }]
   expect improved(Shop.new(jobs, [Changeover { from: "", to: "", time }]), 100).finish == 7 * time
+}
+
+// The tests below watch single steps, since a broken rule often costs too little on average for the
+// tests of quality to notice.
+
+fn search_from(schedule: Schedule) -> Search { Search.new(network_of(schedule), 0) }
+
+fn busy_search(seed: Int) -> Search { search_from(Schedule.first(samples.busy_shop(seed, 8, 5))) }
+
+// Takes a step, and returns the pair that it reversed, unless it went back to the best.
+fn Search.watch(edit self, step: Int) -> Pair? {
+  before = copy @current
+  expect @advance(step)
+  sequences = @current.sequences()
+  before.critical_pairs().first_where(pair => {
+    var tried = copy before
+    tried.reverse(pair) and tried.sequences() == sequences
+  })
+}
+
+// The lowest estimate of the swaps that are allowed and possible.
+fn Search.lowest_estimate(self) -> Int? {
+  pairs = @current.critical_pairs()
+  estimates = List.filled_by(pairs.size, at => {
+    var tried = copy @current
+    if tried.reverse(pairs[at]) { @estimate_if_allowed(pairs, at) } else { none }
+  })
+
+  estimates.filter_map(estimate => estimate).min()
+}
+
+// Takes a step, and returns whether it passed over a swap that looked better.
+fn Search.strays(edit self, step: Int) -> Bool {
+  @bans.retain((_, until) => until > step)
+  before = copy @current
+  lowest = @lowest_estimate()
+  pair = @watch(step) else panic("a busy shop always has a swap")
+  lowest is some(estimate) and before.estimate(pair) != estimate
+}
+
+test "each step takes the allowed swap that looks best" {
+  var search = busy_search(each(0..5))
+  for step in 0..200 { expect not search.strays(step) }
+}
+
+test "undoing a swap is banned for 6 to 12 steps, and then allowed again" {
+  var search = busy_search(each(0..5)), made_at = Map<Pair, Int>()
+  for step in 0..200 {
+    pair = search.watch(step) else panic("a busy shop always has a swap")
+    made_at[Pair { first: pair.second, second: pair.first }] = step
+    for undo, made in made_at {
+      if step - made <= 6 { expect search.bans.has(undo) }
+      if step - made > 12 { expect not search.bans.has(undo) }
+    }
+  }
+}
+
+test "a banned swap is allowed only if it may beat the best" {
+  var search = search_from(Schedule.new(samples.crossing_jobs(), [[0, 3], [1, 2]]))
+  pairs = search.current.critical_pairs()
+  search.bans[pairs[0]] = 10
+  expect search.estimate_if_allowed(pairs, 0) == 7
+
+  search.best = network_of(Schedule.new(samples.crossing_jobs(), [[0, 3], [2, 1]]))
+  expect search.estimate_if_allowed(pairs, 0) is none
+  search.bans.clear()
+  expect search.estimate_if_allowed(pairs, 0) == 7
+}
+
+// The estimates for a booth that paints four things in turn, from the last pair to the first.
+fn booth_estimates(changeovers: [Changeover]) -> List<Int?> {
+  jobs = ["a", "b", "c", "d"].map(kind => Job {
+    name: kind,
+    route: [Step { machine: "booth", duration: 1, kind }],
+  })
+
+  search = search_from(Schedule.new(Shop.new(jobs, changeovers), [[0, 1, 2, 3]]))
+  pairs = search.current.critical_pairs()
+  List.filled_by(pairs.size, at => search.estimate_if_allowed(pairs, at))
+}
+
+test "a swap in the middle of a run is put off, unless changeovers make it matter" {
+  expect booth_estimates([]) == [4, none, 4]
+  expect booth_estimates([Changeover { from: "b", to: "c", time: 5 }]) == [4, 4, 4]
+  expect booth_estimates([Changeover { from: "c", to: "b", time: 5 }]) == [4, 9, 4]
+}
+
+test "after 5,000 steps with no new best, it goes back to the best and leaves it at random" {
+  var search = busy_search(each(0..5)), step = 0, fruitless = 0
+  while fruitless < 5_000 {
+    best_finish = search.best.finish
+    expect search.advance(step)
+    step += 1
+    fruitless = if search.best.finish < best_finish { 0 } else { fruitless + 1 }
+    expect search.bans.is_empty() == (fruitless == 5_000)
+  }
+
+  expect search.current.sequences() == search.best.sequences()
+  strayed = List.filled_by(50, later => search.strays(step + later))
+  expect strayed[..10].has(true) and not strayed[10..].has(true)
+}
+
+test "at a dead end it goes back to the best, and it stops if that's a dead end too" {
+  // The chain is all in one job here, so there's nothing to swap.
+  long = Job {
+    name: "long",
+    route: [Step { machine: "saw", duration: 1 }, Step { machine: "drill", duration: 9 }],
+  }
+
+  short = Job { name: "short", route: [Step { machine: "saw", duration: 1 }] }
+  shop = Shop.new([long, short])
+  var search = search_from(Schedule.new(shop, [[0, 2], [1]]))
+  search.steps_from_best = 3
+  expect search.advance(3) and search.random_left > 0
+  expect not search.advance(4)
 }
