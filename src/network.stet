@@ -18,7 +18,7 @@ type Node {
 }
 
 pub type Network {
-  pub readonly finish: Int = 0,
+  pub readonly finish: Int,
   shop: Frozen<Shop>,
   // After the operations comes one more node, `nobody`, which stands for a missing neighbor. Its
   // times are always 0, so the loops that retime don't need to test for it.
@@ -42,22 +42,24 @@ pub fn Network.new(take shop: Frozen<Shop>, waits: [Waits], take order: Order) -
     machine_after: nobody,
   }
 
-  var network = Network { shop, nodes: List.filled(nobody + 1, blank), nobody, order, job_ends: [] }
+  var nodes = List.filled(nobody + 1, blank)
   for id, awaited in waits {
-    network.nodes[id].duration = network.shop.operations[id].duration
-    if awaited.machine is some(before) { network.join(before, id) }
+    nodes[id].duration = shop.operations[id].duration
+    if awaited.machine is some(before) { join(shop, edit nodes, before, id) }
     if awaited.job is some(before) {
-      network.nodes[id].job_before = before
-      network.nodes[before].job_after = id
+      nodes[id].job_before = before
+      nodes[before].job_after = id
     }
   }
 
+  var job_ends = List<OperationId>()
   for id in 0..nobody {
-    if network.nodes[id].job_after == nobody { network.job_ends.push(id) }
+    if nodes[id].job_after == nobody { job_ends.push(id) }
   }
 
-  network.retime(0, nobody)
-  network
+  retime(edit nodes, order, 0, nobody)
+  finish = latest_end(nodes, job_ends)
+  Network { finish, shop, nodes, nobody, order, job_ends }
 }
 
 pub fn Network.sequences(self) -> List<Sequence> {
@@ -89,13 +91,15 @@ pub fn Network.critical_pairs(self) -> List<Pair> {
 pub fn Network.estimate(self, pair: Pair) -> Int {
   first = @nodes[pair.first]
   second = @nodes[pair.second]
-  between = @changeover(pair.second, pair.first)
+  between = changeover(@shop, pair.second, pair.first)
 
-  machine_ready = @nodes[first.machine_before].end + @changeover(first.machine_before, pair.second)
+  machine_ready =
+    @nodes[first.machine_before].end + changeover(@shop, first.machine_before, pair.second)
   second_end = max(machine_ready, @nodes[second.job_before].end) + second.duration
   first_end = max(second_end + between, @nodes[first.job_before].end) + first.duration
 
-  machine_tail = @changeover(pair.first, second.machine_after) + @nodes[second.machine_after].tail
+  machine_tail =
+    changeover(@shop, pair.first, second.machine_after) + @nodes[second.machine_after].tail
   through_first = first_end + max(machine_tail, @nodes[first.job_after].tail)
   max(through_first, second_end + @nodes[second.job_after].tail)
 }
@@ -114,12 +118,13 @@ pub fn Network.reverse(edit self, pair: Pair) -> Bool {
 
   before = @nodes[pair.first].machine_before
   after = @nodes[pair.second].machine_after
-  @join(before, pair.second)
-  @join(pair.second, pair.first)
-  @join(pair.first, after)
+  join(@shop, edit @nodes, before, pair.second)
+  join(@shop, edit @nodes, pair.second, pair.first)
+  join(@shop, edit @nodes, pair.first, after)
 
-  @move_back(is_held, from)
-  @retime(from, to + 1)
+  move_back(edit @order, is_held, from)
+  retime(edit @nodes, @order, from, to + 1)
+  @finish = latest_end(@nodes, @job_ends)
   true
 }
 
@@ -141,49 +146,56 @@ fn Network.is_marked(self, marks: [Bool], from: Size, id: OperationId) -> Bool {
   id != @nobody and @order.ranks[id] >= from and marks[@order.ranks[id] - from]
 }
 
+// The functions below are used while a network is half changed, so they're given just its parts.
+
 // Mends the order by moving the marked operations behind the others that `marks` covers.
-fn Network.move_back(edit self, marks: [Bool], from: Size) {
+fn move_back(edit order: Order, marks: [Bool], from: Size) {
   var moved = List<OperationId>(), next = from
   for at, is_marked in marks {
-    id = @order.ids[from + at]
+    id = order.ids[from + at]
     if is_marked {
       moved.push(id)
     } else {
-      @order.ids[next] = id
+      order.ids[next] = id
       next += 1
     }
   }
 
-  @order.ids[next..from + marks.size].copy_from(moved)
-  for rank in from..from + marks.size { @order.ranks[@order.ids[rank]] = rank }
+  order.ids[next..from + marks.size].copy_from(moved)
+  for rank in from..from + marks.size { order.ranks[order.ids[rank]] = rank }
 }
 
-fn Network.join(edit self, first: OperationId, second: OperationId) {
-  if first != @nobody { @nodes[first].machine_after = second }
-  if second != @nobody {
-    @nodes[second].machine_before = first
-    @nodes[second].changeover = @changeover(first, second)
+fn join(shop: Shop, edit nodes: [Node], first: OperationId, second: OperationId) {
+  nobody = shop.operations.size
+  if first != nobody { nodes[first].machine_after = second }
+  if second != nobody {
+    nodes[second].machine_before = first
+    nodes[second].changeover = changeover(shop, first, second)
   }
 }
 
-fn Network.changeover(self, from: OperationId, to: OperationId) -> Int {
-  if from == @nobody or to == @nobody { 0 } else { @shop.changeover(from, to) }
+fn changeover(shop: Shop, from: OperationId, to: OperationId) -> Int {
+  nobody = shop.operations.size
+  if from == nobody or to == nobody { 0 } else { shop.changeover(from, to) }
 }
 
 // A change to the ranks `from..to` can't affect an earlier operation's end, or a later one's tail.
-fn Network.retime(edit self, from: Size, to: Size) {
-  for id in @order.ids[from..] {
-    node = @nodes[id]
-    start = max(@nodes[node.job_before].end, @nodes[node.machine_before].end + node.changeover)
-    @nodes[id].end = start + node.duration
+fn retime(edit nodes: [Node], order: Order, from: Size, to: Size) {
+  for id in order.ids[from..] {
+    node = nodes[id]
+    start = max(nodes[node.job_before].end, nodes[node.machine_before].end + node.changeover)
+    nodes[id].end = start + node.duration
   }
 
-  for id in reverse @order.ids[..to] {
-    node = @nodes[id]
-    next = @nodes[node.machine_after]
-    @nodes[id].tail = node.duration + max(@nodes[node.job_after].tail, next.changeover + next.tail)
+  for id in reverse order.ids[..to] {
+    node = nodes[id]
+    next = nodes[node.machine_after]
+    nodes[id].tail = node.duration + max(nodes[node.job_after].tail, next.changeover + next.tail)
   }
+}
 
-  @finish = 0
-  for id in @job_ends { @finish = max(@finish, @nodes[id].end) }
+fn latest_end(nodes: [Node], ids: [OperationId]) -> Int {
+  var latest = 0
+  for id in ids { latest = max(latest, nodes[id].end) }
+  latest
 }
