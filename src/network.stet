@@ -1,8 +1,10 @@
 // The search's working copy of a schedule. It reverses a pair of neighbors in place, retimes only
 // what that can affect, and estimates a reversal's result without making it.
-import ./sequences { Sequence }
-import ./shop { OperationId, Shop }
-import ./waits { Order, Waits }
+part network_proof
+
+import ./sequences { Sequence, are_waits_in, is_complete }
+import ./shop { OperationId, Shop, allowances_fit, max_total_time }
+import ./waits { Order, Waits, is_order }
 
 type Node {
   duration: Int,
@@ -28,11 +30,19 @@ pub type Network {
   // The last operation of each job. One of them always ends at the finish.
   job_ends: List<OperationId>,
 }
+  claim @nobody == @shop.operations.size and is_wired(@shop, @nodes, @order)
+  claim have_right_ends(@nodes, @order, @nobody) and have_right_tails(@nodes, @order, 0)
+  claim are_in_limit(@nodes)
+  claim are_job_ends(@nodes, @job_ends) and is_latest_end(@nodes, @job_ends, @finish)
 
 // Two neighbors on a machine, in the order that it runs them.
 pub data Pair { first: OperationId, second: OperationId }
 
 pub fn Network.new(take shop: Frozen<Shop>, waits: [Waits], take order: Order) -> Network {
+  proved require are_in_line(shop, waits, order)
+  claim identical(result.shop, old shop)
+  claim never panics
+
   nobody = waits.size
   blank = Node {
     duration: 0,
@@ -44,6 +54,12 @@ pub fn Network.new(take shop: Frozen<Shop>, waits: [Waits], take order: Order) -
 
   var nodes = List.filled(nobody + 1, blank)
   for id, awaited in waits {
+    invariant nodes.size == nobody + 1 and nodes[nobody] == blank
+    invariant every each in 0..nobody { is_built(shop, waits, nodes[each], each, id) }
+    invariant every each in 0..id {
+      if waits[each].machine is some(before) { nodes[before].machine_after == each }
+    }
+
     nodes[id].duration = shop.operations[id].duration
     if awaited.machine is some(before) { join(shop, edit nodes, before, id) }
     if awaited.job is some(before) {
@@ -52,12 +68,13 @@ pub fn Network.new(take shop: Frozen<Shop>, waits: [Waits], take order: Order) -
     }
   }
 
+  proof building_wires(shop, waits, order, nodes)
   var job_ends = List<OperationId>()
   for id in 0..nobody {
     if nodes[id].job_after == nobody { job_ends.push(id) }
   }
 
-  retime(edit nodes, order, 0, nobody)
+  retime(shop, edit nodes, order, 0, nobody)
   finish = latest_end(nodes, job_ends)
   Network { finish, shop, nodes, nobody, order, job_ends }
 }
@@ -108,6 +125,9 @@ pub fn Network.estimate(self, pair: Pair) -> Int {
 pub fn Network.reverse(edit self, pair: Pair) -> Bool {
   require pair.first < @nobody and @nodes[pair.first].machine_after == pair.second
   require pair.second < @nobody
+  claim identical(@shop, old @shop)
+  claim result or identical(self, old self)
+  claim never panics
 
   from = @order.ranks[pair.first]
   to = @order.ranks[pair.second]
@@ -122,8 +142,10 @@ pub fn Network.reverse(edit self, pair: Pair) -> Bool {
   join(@shop, edit @nodes, pair.second, pair.first)
   join(@shop, edit @nodes, pair.first, after)
 
+  prove are_relinked(@shop, old @nodes, @nodes, pair)
   move_back(edit @order, is_held, from)
-  retime(edit @nodes, @order, from, to + 1)
+  proof reversal_keeps_the_wiring(@shop, old @nodes, old @order, @nodes, @order, pair, is_held)
+  retime(@shop, edit @nodes, @order, from, to + 1)
   @finish = latest_end(@nodes, @job_ends)
   true
 }
@@ -131,9 +153,22 @@ pub fn Network.reverse(edit self, pair: Pair) -> Bool {
 // Says, for each rank from `from` to `to`, whether it's the pair's first operation or has to wait
 // for it. The last rank is the pair's second operation, which is always false.
 fn Network.held_up_by_first(self, from: Size, to: Size) -> List<Bool> {
+  proved require from < to < @nobody
+  claim result.size == to - from + 1 and are_held(@nodes, @order, result, from)
+  claim never panics
+
   var is_held = List.filled(to - from + 1, false)
   is_held[0] = true
   for rank in from + 1..to {
+    invariant is_held.size == to - from + 1 and is_held[0] and not is_held[to - from]
+    invariant every id, done in @order.ranks {
+      if from < done < rank {
+        is_held[done - from]
+          == (is_marked_in(@order, is_held, from, @nodes[id].job_before)
+            or is_marked_in(@order, is_held, from, @nodes[id].machine_before))
+      }
+    }
+
     node = @nodes[@order.ids[rank]]
     is_held[rank - from] =
       @is_marked(is_held, from, node.job_before) or @is_marked(is_held, from, node.machine_before)
@@ -150,19 +185,61 @@ fn Network.is_marked(self, marks: [Bool], from: Size, id: OperationId) -> Bool {
 
 // Mends the order by moving the marked operations behind the others that `marks` covers.
 fn move_back(edit order: Order, marks: [Bool], from: Size) {
+  proved require is_ranked(order, order.ranks.size) and from + marks.size <= order.ranks.size
+  claim is_moved_back(old order, order, marks, from)
+  claim never panics
+
   var moved = List<OperationId>(), next = from
+  spec var kept: List<OperationId> = []
   for at, is_marked in marks {
+    invariant order.ranks == old order.ranks and order.ids.size == order.ranks.size
+    invariant next == from + kept.size and kept.size + moved.size == at
+    invariant every rank, id in order.ids {
+      id == if from <= rank < next { kept[rank - from] } else { (old order).ids[rank] }
+    }
+
+    invariant are_picked(old order, marks, from, at, false, kept)
+    invariant are_picked(old order, marks, from, at, true, moved)
+
     id = order.ids[from + at]
     if is_marked {
       moved.push(id)
     } else {
       order.ids[next] = id
       next += 1
+      spec kept = kept + [id]
     }
   }
 
   order.ids[next..from + marks.size].copy_from(moved)
-  for rank in from..from + marks.size { order.ranks[order.ids[rank]] = rank }
+  prove every at, id in kept { order.ids[from + at] == id }
+  prove every at, id in moved { order.ids[next + at] == id }
+  prove every rank, id in order.ids {
+    if from <= rank < from + marks.size {
+      is_covered(old order, marks, from, id)
+    } else {
+      id == (old order).ids[rank]
+    }
+  }
+
+  prove every later, id in order.ids {
+    every earlier in 0..later { order.ids[earlier] != id }
+  }
+
+  spec ids = order.ids
+  for rank in from..from + marks.size {
+    invariant order.ids == ids and order.ranks.size == ids.size
+    invariant every done in from..rank { order.ranks[ids[done]] == done }
+    invariant every id, place in (old order).ranks {
+      is_covered(old order, marks, from, id) or order.ranks[id] == place
+    }
+
+    order.ranks[order.ids[rank]] = rank
+  }
+
+  prove every at, id in kept { order.ranks[id] == from + at }
+  prove every at, id in moved { order.ranks[id] == next + at }
+  proof partition_moves_back(old order, order, marks, from, kept, moved)
 }
 
 fn join(shop: Shop, edit nodes: [Node], first: OperationId, second: OperationId) {
@@ -180,21 +257,53 @@ fn changeover(shop: Shop, from: OperationId, to: OperationId) -> Int {
 }
 
 // A change to the ranks `from..to` can't affect an earlier operation's end, or a later one's tail.
-fn retime(edit nodes: [Node], order: Order, from: Size, to: Size) {
-  for id in order.ids[from..] {
+fn retime(shop: Shop, edit nodes: [Node], order: Order, from: Size, to: Size) {
+  proved require is_wired(shop, nodes, order) and max(from, to) <= order.ids.size
+  proved require have_right_ends(nodes, order, from) and have_right_tails(nodes, order, to)
+  claim is_wired(shop, nodes, order) and differ_only_in_times(nodes, old nodes)
+  claim have_right_ends(nodes, order, order.ids.size) and have_right_tails(nodes, order, 0)
+  claim are_in_limit(nodes)
+  claim never panics
+
+  for at, id in order.ids[from..] {
+    invariant differ_only_in_times(nodes, old nodes)
+      and nodes[order.ids.size] == (old nodes)[order.ids.size]
+    invariant every each, node in nodes { node.tail == (old nodes)[each].tail }
+    invariant have_right_ends(nodes, order, from + at)
+
+    proof times_leave_the_wiring(shop, old nodes, nodes, order)
+    proof ends_fit(shop, nodes, order, from + at)
+    prove id == order.ids[from + at] and order.ranks[id] == from + at
     node = nodes[id]
     start = max(nodes[node.job_before].end, nodes[node.machine_before].end + node.changeover)
     nodes[id].end = start + node.duration
   }
 
-  for id in reverse order.ids[..to] {
+  spec with_ends = nodes
+  for at, id in reverse order.ids[..to] {
+    invariant differ_only_in_times(nodes, old nodes)
+      and nodes[order.ids.size] == (old nodes)[order.ids.size]
+    invariant every each, node in nodes { node.end == with_ends[each].end }
+    invariant have_right_tails(nodes, order, at)
+
+    proof times_leave_the_wiring(shop, old nodes, nodes, order)
+    proof tails_fit(shop, nodes, order, at + 1)
+    prove id == order.ids[at] and order.ranks[id] == at
     node = nodes[id]
     next = nodes[node.machine_after]
     nodes[id].tail = node.duration + max(nodes[node.job_after].tail, next.changeover + next.tail)
   }
+
+  proof times_leave_the_wiring(shop, old nodes, nodes, order)
+  proof ends_fit(shop, nodes, order, order.ids.size)
+  proof tails_fit(shop, nodes, order, 0)
 }
 
 fn latest_end(nodes: [Node], ids: [OperationId]) -> Int {
+  proved require every id in ids { id < nodes.size }
+  claim is_latest_end(nodes, ids, result)
+  claim never panics
+
   var latest = 0
   for id in ids { latest = max(latest, nodes[id].end) }
   latest

@@ -172,6 +172,7 @@ pub fn Schedule.improve(edit self, options: Options = Options {}) {
   claim identical(@shop, old @shop)
   claim @finish < old @finish or identical(self, old self)
 
+  proof network.sequences_are_in_line(@shop, @sequences, @waits, @order)
   best = search.best_from(Network.new(@shop, @waits, @order), options)
   if best.finish >= @finish { return }
 
