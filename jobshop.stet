@@ -27,6 +27,8 @@ pub type Options = search.Options
 pub fn solve(shop: Shop, options: Options = Options {}) -> Schedule {
   claim identical(result.shop, Frozen.of(shop))
   claim result.finish <= Schedule.first(shop).finish
+  claim never panics
+  claim terminates
 
   var schedule = Schedule.first(shop)
   schedule.improve(options)

@@ -2,7 +2,7 @@
 // soonest, counting its changeover, always goes next. Ties go to the job with the most work left.
 part dispatch_proof
 
-import ./sequences { Sequence, is_circular_wait, is_complete, waits_for }
+import ./sequences { Sequence, is_circular_wait, is_complete, no_circle_in_rank_order }
 import ./shop { OperationId, Shop, allowances_fit, max_total_time }
 
 // An operation whose job has finished all its earlier steps by `ready`.

@@ -140,26 +140,3 @@ proof fn everything_has_run(shop: Shop, history: History) {
     every id in 0..shop.operations.size { not history.is_next(shop, id) }
   claim every id in 0..shop.operations.size { history.has(id) }
 }
-
-// Going round a circle would have to lower the rank at every step.
-proof fn no_circle_in_rank_order(
-  shop: Shop,
-  sequences: [Sequence],
-  ranks: [Int],
-  circle: [OperationId],
-) {
-  require every second: OperationId {
-    every first: OperationId {
-      if waits_for(shop, sequences, second, first) {
-        max(first, second) < ranks.size and ranks[first] < ranks[second]
-      }
-    }
-  }
-
-  claim not is_circular_wait(shop, sequences, circle)
-
-  if is_circular_wait(shop, sequences, circle) {
-    prove every id in circle { id < ranks.size }
-    prove every at in 0..circle.size { ranks[circle[at]] <= ranks[circle[0]] }
-  }
-}

@@ -2,8 +2,11 @@
 // what that can affect, and estimates a reversal's result without making it.
 part network_proof
 
-import ./sequences { Sequence, are_waits_in, is_complete }
+import ./sequences {
+  Sequence, are_waits_in, is_circular_wait, is_complete, no_circle_in_rank_order,
+}
 import ./shop { OperationId, Shop, allowances_fit, max_total_time }
+import ./timing { are_earliest, end_of }
 import ./waits { Order, Waits, is_order }
 
 type Node {
@@ -21,7 +24,7 @@ type Node {
 
 pub type Network {
   pub readonly finish: Int,
-  shop: Frozen<Shop>,
+  pub readonly shop: Frozen<Shop>,
   // After the operations comes one more node, `nobody`, which stands for a missing neighbor. Its
   // times are always 0, so the loops that retime don't need to test for it.
   nodes: List<Node>,
@@ -80,17 +83,42 @@ pub fn Network.new(take shop: Frozen<Shop>, waits: [Waits], take order: Order) -
 }
 
 pub fn Network.sequences(self) -> List<Sequence> {
+  claim is_complete(@shop, result) and @has_sequences(result)
+  claim every circle: List<OperationId> { not is_circular_wait(@shop, result, circle) }
+  claim never panics
+
   var sequences = List<Sequence>.filled(@shop.machines.size, [])
-  for id in @order.ids { sequences[@shop.operations[id].machine].push(id) }
+  for rank, id in @order.ids {
+    invariant sequences.size == @shop.machines.size
+    invariant every machine, sequence in sequences {
+      is_sequence_until(self, sequence, machine, rank)
+    }
+
+    proof sequence_grows(self, sequences[@shop.operations[id].machine], rank)
+    sequences[@shop.operations[id].machine].push(id)
+  }
+
+  prove is_complete(@shop, sequences) and @has_sequences(sequences)
+  prove every circle: List<OperationId> { not is_circular_wait(@shop, sequences, circle) } by {
+    no_circle_in_rank_order(@shop, sequences, @order.ranks.map(rank => Int(rank)), circle)
+  }
+
   sequences
 }
 
 // Returns the neighbors on a machine that are also neighbors on the critical chain, from the finish
 // backward.
 pub fn Network.critical_pairs(self) -> List<Pair> {
+  claim every pair in result { @has_pair(pair) }
+  claim never panics
+
   var pairs = List<Pair>()
   var id = @job_ends.first_where(last => @nodes[last].end == @finish) else @nobody
   while id != @nobody {
+    decreases if id < @nobody { @order.ranks[id] + 1 } else { 0 }
+    invariant id <= @nobody and every pair in pairs { @has_pair(pair) }
+
+    prove has_right_end(@nodes, id)
     node = @nodes[id]
     if node.end - node.duration == @nodes[node.job_before].end {
       id = node.job_before
@@ -106,6 +134,9 @@ pub fn Network.critical_pairs(self) -> List<Pair> {
 // Returns the length of the longest chain that would pass through either of the pair once it's
 // reversed. The new finish can't be earlier than that, and is usually the same.
 pub fn Network.estimate(self, pair: Pair) -> Int {
+  proved require @has_pair(pair)
+  claim never panics
+
   first = @nodes[pair.first]
   second = @nodes[pair.second]
   between = changeover(@shop, pair.second, pair.first)
@@ -243,6 +274,8 @@ fn move_back(edit order: Order, marks: [Bool], from: Size) {
 }
 
 fn join(shop: Shop, edit nodes: [Node], first: OperationId, second: OperationId) {
+  proved require max(first, second) <= shop.operations.size
+
   nobody = shop.operations.size
   if first != nobody { nodes[first].machine_after = second }
   if second != nobody {
@@ -252,6 +285,10 @@ fn join(shop: Shop, edit nodes: [Node], first: OperationId, second: OperationId)
 }
 
 fn changeover(shop: Shop, from: OperationId, to: OperationId) -> Int {
+  proved require max(from, to) <= shop.operations.size
+  claim 0 <= result <= max_total_time
+  claim never panics
+
   nobody = shop.operations.size
   if from == nobody or to == nobody { 0 } else { shop.changeover(from, to) }
 }

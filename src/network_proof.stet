@@ -34,6 +34,124 @@ spec fn is_in_line(shop: Shop, waits: [Waits], order: Order, id: Size, other: Si
     and if is_ahead { order.ranks[other] <= order.ranks[before] }
 }
 
+// Whether the pair are neighbors on a machine.
+pub spec fn Network.has_pair(self, pair: Pair) -> Bool {
+  max(pair.first, pair.second) < @nobody and @nodes[pair.first].machine_after == pair.second
+}
+
+// Whether the sequences follow the links.
+pub spec fn Network.has_sequences(self, sequences: [Sequence]) -> Bool {
+  every sequence in sequences { follows_links(self, sequence) }
+}
+
+spec fn follows_links(network: Network, sequence: [OperationId]) -> Bool {
+  every at, id in sequence {
+    id < network.nobody
+      and network.nodes[id].machine_before
+        == if at == 0 { network.nobody } else { sequence[at - 1] }
+  }
+}
+
+// Whether the sequence is one machine's share of the first ranks.
+spec fn is_sequence_until(
+  network: Network,
+  sequence: [OperationId],
+  machine: Int,
+  until: Int,
+) -> Bool {
+  ranks = network.order.ranks
+  follows_links(network, sequence)
+    and (every id in sequence {
+      network.shop.operations[id].machine == machine and ranks[id] < until
+    })
+    and (every later, id in sequence {
+      every earlier in 0..later { ranks[sequence[earlier]] < ranks[id] }
+    })
+    and every id, operation in network.shop.operations {
+      if operation.machine == machine and ranks[id] < until { sequence.has(id) }
+    }
+}
+
+proof fn sequence_grows(network: Network, sequence: [OperationId], rank: Size) {
+  require rank < network.nobody
+
+  spec id = network.order.ids[rank]
+  spec machine = network.shop.operations[id].machine
+
+  require is_sequence_until(network, sequence, machine, rank)
+
+  claim is_sequence_until(network, sequence + [id], machine, rank + 1)
+
+  before = network.nodes[id].machine_before
+  prove if before < network.nobody { sequence.has(before) }
+  if sequence.last() is some(last) {
+    prove does_not_skip(network.shop, network.nodes, network.order, id, last)
+    prove before == last
+  }
+
+  prove follows_links(network, sequence + [id])
+}
+
+// Timing a network's sequences afresh gives the finish that the network has.
+pub proof fn fresh_timing_agrees(
+  network: Network,
+  sequences: [Sequence],
+  waits: [Waits],
+  starts: [Int],
+) {
+  spec shop = network.shop
+
+  require network.has_sequences(sequences), is_complete(shop, sequences)
+  require are_waits_in(shop, sequences, waits), are_earliest(shop, waits, starts)
+
+  claim every id in 0..starts.size { end_of(shop, starts, id) <= network.finish }
+  claim network.finish == 0
+    or any id in 0..starts.size { end_of(shop, starts, id) == network.finish }
+
+  prove every id in 0..starts.size { has_same_waits(network, waits, id) } by {
+    prove sequences[shop.operations[id].machine].has(id)
+    prove follows_links(network, sequences[shop.operations[id].machine])
+  }
+
+  prove every id in 0..starts.size {
+    end_of(shop, starts, id) == network.nodes[id].end <= network.finish
+  } by {
+    ends_agree(network, waits, starts, id)
+    ends_by_the_finish(network, id)
+  }
+}
+
+spec fn has_same_waits(network: Network, waits: [Waits], id: Size) -> Bool {
+  id < min(waits.size, network.nobody)
+    and waits[id].job != network.nobody
+    and waits[id].machine != network.nobody
+    and network.nodes[id].job_before == (waits[id].job else network.nobody)
+    and network.nodes[id].machine_before == (waits[id].machine else network.nobody)
+}
+
+proof fn ends_agree(network: Network, waits: [Waits], starts: [Int], id: Size) {
+  require are_earliest(network.shop, waits, starts), id < network.nobody
+  require every each in 0..network.nobody { has_same_waits(network, waits, each) }
+  decreases network.order.ranks[id]
+  claim end_of(network.shop, starts, id) == network.nodes[id].end
+
+  prove has_same_waits(network, waits, id) and has_right_end(network.nodes, id)
+
+  if waits[id].job is some(first) { ends_agree(network, waits, starts, first) }
+  if waits[id].machine is some(first) { ends_agree(network, waits, starts, first) }
+}
+
+proof fn ends_by_the_finish(network: Network, id: Size) {
+  require id < network.nobody
+  decreases network.nobody - id
+  claim network.nodes[id].end <= network.finish
+
+  if network.nodes[id].job_after != network.nobody {
+    ends_by_the_finish(network, id + 1)
+    prove has_right_end(network.nodes, id + 1)
+  }
+}
+
 // Whether the links and the order describe the shop's routes, and one sequence for each machine.
 spec fn is_wired(shop: Shop, nodes: [Node], order: Order) -> Bool {
   is_ranked(order, shop.operations.size)

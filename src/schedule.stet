@@ -31,7 +31,7 @@ pub type Schedule {
   claim every id in 0..@starts.size { end_of(@shop, @starts, id) <= @finish }
   claim is_critical(@shop, @sequences, @starts, @finish, @chain)
   claim length_of(@chain) == @finish
-  claim @finish <= max_total_time
+  claim 0 <= @finish <= max_total_time
   claim are_waits_in(@shop, @sequences, @waits) and is_order(@waits, @order)
   claim are_earliest(@shop, @waits, @starts)
 
@@ -171,13 +171,17 @@ fn with_pair_reversed(
 pub fn Schedule.improve(edit self, options: Options = Options {}) {
   claim identical(@shop, old @shop)
   claim @finish < old @finish or identical(self, old self)
+  claim never panics
+  claim terminates
 
   proof network.sequences_are_in_line(@shop, @sequences, @waits, @order)
   best = search.best_from(Network.new(@shop, @waits, @order), options)
   if best.finish >= @finish { return }
 
-  // The search isn't proved, so only its sequences are used, and they're checked and timed afresh.
-  self = timed(@shop, best.sequences()) catch e { panic("the search gave bad sequences: {e}") }
+  // The network has no chain, so its sequences are timed afresh. Neither panic can be reached.
+  sequences = best.sequences()
+  self = timed(@shop, sequences) catch e { panic("the search gave bad sequences: {e}") }
+  proof network.fresh_timing_agrees(best, @sequences, @waits, @starts)
   if @finish != best.finish { panic("the search's times differ from the schedule's") }
 }
 

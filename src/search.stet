@@ -34,10 +34,14 @@ data Candidate { pair: Pair, estimate: Int?, tie_break: u64 }
 
 // Returns the best network that it finds, which is `start` unless another finishes earlier.
 pub fn best_from(start: Network, options: Options) -> Network {
-  claim result.finish <= start.finish
+  claim result.finish <= start.finish and identical(result.shop, start.shop)
+  claim never panics
 
   var search = Search.new(start, options.seed)
   for step in 0..options.max_steps {
+    invariant identical(search.current.shop, start.shop) and identical(search.best.shop, start.shop)
+    invariant search.best.finish <= start.finish and search.steps_from_best <= step
+
     if not search.advance(step) { break }
   }
 
@@ -50,7 +54,7 @@ fn Search.new(start: Network, seed: Int) -> Search {
 
 // Takes a step, and then keeps a new best or goes back to the old one. Returns false if there's
 // nowhere to go from the best.
-fn Search.advance(edit self, step: Int) -> Bool {
+fn Search.advance(edit self, step: Size) -> Bool {
   has_moved = @take_step(step)
   if not has_moved and @steps_from_best == 0 { return false }
 
@@ -70,7 +74,11 @@ fn Search.advance(edit self, step: Int) -> Bool {
 }
 
 // Returns false if no pair on the chain can be reversed.
-fn Search.take_step(edit self, step: Int) -> Bool {
+fn Search.take_step(edit self, step: Size) -> Bool {
+  claim identical(@current.shop, old @current.shop) and identical(@best, old @best)
+  claim @steps_from_best == old @steps_from_best
+  claim never panics
+
   @bans.retain((_, until) => until > step)
   pairs = @current.critical_pairs()
   var candidates = List<Candidate>()
@@ -81,6 +89,8 @@ fn Search.take_step(edit self, step: Int) -> Bool {
 
   while candidates.find_min_by(priority) is some(at) {
     decreases candidates.size
+    invariant identical(@current, old @current)
+    invariant every candidate in candidates { @current.has_pair(candidate.pair) }
 
     pair = candidates.swap_remove(at).pair
     if not @current.reverse(pair) { continue }
@@ -97,6 +107,8 @@ fn priority(candidate: Candidate) -> (Int, u64) {
 }
 
 fn Search.estimate_if_allowed(self, pairs: [Pair], at: Size) -> Int? {
+  proved require at < pairs.size and @current.has_pair(pairs[at])
+
   estimate = @current.estimate(pairs[at])
 
   // A ban is lifted for a swap that may beat the best schedule so far.

@@ -163,3 +163,26 @@ spec fn are_right_so_far(
       }
     }
 }
+
+// Going round a circle would have to lower the rank at every step.
+pub proof fn no_circle_in_rank_order(
+  shop: Shop,
+  sequences: [Sequence],
+  ranks: [Int],
+  circle: [OperationId],
+) {
+  require every second: OperationId {
+    every first: OperationId {
+      if waits_for(shop, sequences, second, first) {
+        max(first, second) < ranks.size and ranks[first] < ranks[second]
+      }
+    }
+  }
+
+  claim not is_circular_wait(shop, sequences, circle)
+
+  if is_circular_wait(shop, sequences, circle) {
+    prove every id in circle { id < ranks.size }
+    prove every at in 0..circle.size { ranks[circle[at]] <= ranks[circle[0]] }
+  }
+}
