@@ -92,3 +92,17 @@ test "an operation that starts at time 0 waited for nothing" {
   chain = Schedule.new(Shop.new(jobs), [[0, 1]]).chain
   expect chain == [Link { operation: 1, waited_for: :nothing, changeover: 0, duration: 2 }]
 }
+
+test "where several chains are critical, the first listed operation ends the chain" {
+  jobs = [("saw", 1), ("drill", 2), ("booth", 2)].map(((machine, duration)) => Job {
+    name: "job",
+    route: [Step { machine, duration }],
+  })
+
+  expect Schedule.first(Shop.new(jobs)).chain.map(link => link.operation) == [1]
+}
+
+test "a refused swap says which operations are at fault" {
+  var schedule = Schedule.new(samples.crossing_jobs(), [[0, 3], [1, 2]])
+  expect schedule.swap(2, 0) fails :not_neighbors(2, 0)
+}

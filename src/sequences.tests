@@ -17,3 +17,16 @@ test "sequences have to list each operation once, on its own machine" {
   expect waits_in(shop, [[0, 3], [2, 1, 2]]) fails :repeated(2)
   expect waits_in(shop, [[0], [2, 1]]) fails :left_out(3)
 }
+
+test "each error says what's wrong" {
+  (error, text): (SequenceError, Str) = each(
+    (:wrong_machine_count(2), "there has to be a sequence for each of 2 machines"),
+    (:not_for_this_machine(1, 4), "machine 1 has no operation 4"),
+    (:repeated(3), "operation 3 is in its machine's sequence twice"),
+    (:left_out(3), "operation 3 isn't in its machine's sequence"),
+    (:not_neighbors(0, 2), "operations 0 and 2 aren't next to each other on a machine"),
+    (:circular_wait([0, 1]), "operations [0, 1] would wait for each other in a circle"),
+  )
+
+  expect "{error}" == text
+}

@@ -69,3 +69,14 @@ test "work that could overflow is refused" {
   _ = Shop.new(one_job([0, 0]), [slow])
   expect Shop.new(one_job([0, 1]), [slow]) fails :too_long
 }
+
+test "each error says what's wrong" {
+  (error, text): (ShopError, Str) = each(
+    (:negative_duration(2, 5), "step 5 of job 2 has a negative duration"),
+    (:negative_changeover("red", "white"), "the changeover from red to white has a negative time"),
+    (:conflicting_changeovers("red", "white"), "the changeover from red to white has two times"),
+    (:too_long, "the durations and changeovers could add up to more than 1000000000000000000"),
+  )
+
+  expect "{error}" == text
+}
