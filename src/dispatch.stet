@@ -52,6 +52,7 @@ pub fn first_sequences(shop: Shop) -> List<Sequence> {
     // An offer stays in the heap after its machine has made another.
     if machines[operation.machine].best != offer { continue }
 
+    // The operation joins the history, which every machine still agrees with once it has run.
     spec earlier = history
     spec before = machines
     prove machines[operation.machine].is_sound(shop, history, operation.machine)
@@ -128,17 +129,7 @@ fn Machine.run(edit self, shop: Shop, id: OperationId, end: Int, edit offers: He
   @free_at = end
   @queue.retain(arrival => arrival.id != id)
   @best = none
-  for at in 0..@queue.size {
-    invariant @has_run(old self, id, end) and @is_in_range(shop)
-    invariant if @best is some(best) {
-      any arrival in @queue { @is_offer_for(shop, arrival, best) }
-    } else {
-      at == 0
-    }
-
-    _ = @consider(shop, @queue[at])
-  }
-
+  for at in 0..@queue.size { _ = @consider(shop, @queue[at]) }
   if @best is some(offer) { offers.push(offer, goes_before) }
 }
 

@@ -169,6 +169,13 @@ pub fn Network.reverse(edit self, pair: Pair) -> Bool {
 
   before = @nodes[pair.first].machine_before
   after = @nodes[pair.second].machine_after
+
+  // Neither neighbor is one of the pair, so no join undoes another.
+  prove @nodes[pair.second].machine_before == pair.first and pair.first != pair.second
+  prove before != pair.first
+    and before != pair.second
+    and after != pair.first
+    and after != pair.second
   join(@shop, edit @nodes, before, pair.second)
   join(@shop, edit @nodes, pair.second, pair.first)
   join(@shop, edit @nodes, pair.first, after)
@@ -191,7 +198,6 @@ fn Network.held_up_by_first(self, from: Size, to: Size) -> List<Bool> {
   var is_held = List.filled(to - from + 1, false)
   is_held[0] = true
   for rank in from + 1..to {
-    invariant is_held.size == to - from + 1 and is_held[0] and not is_held[to - from]
     invariant every id, done in @order.ranks {
       if from < done < rank {
         is_held[done - from]
@@ -223,7 +229,6 @@ fn move_back(edit order: Order, marks: [Bool], from: Size) {
   var moved = List<OperationId>(), next = from
   spec var kept: List<OperationId> = []
   for at, is_marked in marks {
-    invariant order.ranks == old order.ranks and order.ids.size == order.ranks.size
     invariant next == from + kept.size and kept.size + moved.size == at
     invariant every rank, id in order.ids {
       id == if from <= rank < next { kept[rank - from] } else { (old order).ids[rank] }
@@ -243,23 +248,10 @@ fn move_back(edit order: Order, marks: [Bool], from: Size) {
   }
 
   order.ids[next..from + marks.size].copy_from(moved)
-  prove every at, id in kept { order.ids[from + at] == id }
   prove every at, id in moved { order.ids[next + at] == id }
-  prove every rank, id in order.ids {
-    if from <= rank < from + marks.size {
-      is_covered(old order, marks, from, id)
-    } else {
-      id == (old order).ids[rank]
-    }
-  }
-
-  prove every later, id in order.ids {
-    every earlier in 0..later { order.ids[earlier] != id }
-  }
 
   spec ids = order.ids
   for rank in from..from + marks.size {
-    invariant order.ids == ids and order.ranks.size == ids.size
     invariant every done in from..rank { order.ranks[ids[done]] == done }
     invariant every id, place in (old order).ranks {
       is_covered(old order, marks, from, id) or order.ranks[id] == place
@@ -316,11 +308,9 @@ fn retime(shop: Shop, edit nodes: [Node], order: Order, from: Size, to: Size) {
     nodes[id].end = start + node.duration
   }
 
-  spec with_ends = nodes
   for at, id in reverse order.ids[..to] {
     invariant differ_only_in_times(nodes, old nodes)
       and nodes[order.ids.size] == (old nodes)[order.ids.size]
-    invariant every each, node in nodes { node.end == with_ends[each].end }
     invariant have_right_tails(nodes, order, at)
 
     proof times_leave_the_wiring(shop, old nodes, nodes, order)
@@ -331,7 +321,6 @@ fn retime(shop: Shop, edit nodes: [Node], order: Order, from: Size, to: Size) {
     nodes[id].tail = node.duration + max(nodes[node.job_after].tail, next.changeover + next.tail)
   }
 
-  proof times_leave_the_wiring(shop, old nodes, nodes, order)
   proof ends_fit(shop, nodes, order, order.ids.size)
   proof tails_fit(shop, nodes, order, 0)
 }

@@ -86,10 +86,7 @@ proof fn sequence_grows(network: Network, sequence: [OperationId], rank: Size) {
   prove if before < network.nobody { sequence.has(before) }
   if sequence.last() is some(last) {
     prove does_not_skip(network.shop, network.nodes, network.order, id, last)
-    prove before == last
   }
-
-  prove follows_links(network, sequence + [id])
 }
 
 // Timing a network's sequences afresh gives the finish that the network has.
@@ -108,10 +105,7 @@ pub proof fn fresh_timing_agrees(
   claim network.finish == 0
     or any id in 0..starts.size { end_of(shop, starts, id) == network.finish }
 
-  prove every id in 0..starts.size { has_same_waits(network, waits, id) } by {
-    prove sequences[shop.operations[id].machine].has(id)
-    prove follows_links(network, sequences[shop.operations[id].machine])
-  }
+  prove every id in 0..starts.size { has_same_waits(network, waits, id) }
 
   prove every id in 0..starts.size {
     end_of(shop, starts, id) == network.nodes[id].end <= network.finish
@@ -146,10 +140,7 @@ proof fn ends_by_the_finish(network: Network, id: Size) {
   decreases network.nobody - id
   claim network.nodes[id].end <= network.finish
 
-  if network.nodes[id].job_after != network.nobody {
-    ends_by_the_finish(network, id + 1)
-    prove has_right_end(network.nodes, id + 1)
-  }
+  if network.nodes[id].job_after != network.nobody { ends_by_the_finish(network, id + 1) }
 }
 
 // Whether the links and the order describe the shop's routes, and one sequence for each machine.
@@ -303,11 +294,6 @@ proof fn building_wires(shop: Shop, waits: [Waits], order: Order, nodes: [Node])
   }
 
   claim is_wired(shop, nodes, order)
-
-  prove is_ranked(order, nobody)
-  prove follows_routes(shop, nodes)
-  prove are_linked(shop, nodes)
-  prove point_forward(nodes, order)
 }
 
 // Any sequences that have an order can be made into a network.
@@ -327,8 +313,6 @@ pub proof fn sequences_are_in_line(
   } by {
     sequence = sequences[shop.operations[id].machine]
     ranks_rise(waits, order, sequence)
-    prove sequence.has(id)
-    prove if shop.operations[other].machine == shop.operations[id].machine { sequence.has(other) }
   }
 }
 
@@ -356,9 +340,6 @@ proof fn ends_fit(shop: Shop, nodes: [Node], order: Order, until: Int) {
   if until > 0 {
     ends_fit(shop, nodes, order, until - 1)
     id = order.ids[until - 1]
-    prove shop.allowance_for(order.ids[..until])
-      == shop.allowance_for(order.ids[..until - 1]) + shop.allowance(id)
-    prove has_right_end(nodes, id)
     prove 0 <= nodes[id].end <= shop.allowance_for(order.ids[..until])
   }
 }
@@ -378,15 +359,7 @@ proof fn tails_fit(shop: Shop, nodes: [Node], order: Order, from: Int) {
   }
 
   allowances_fit(shop, order.ids[from..])
-  if from < order.ids.size {
-    tails_fit(shop, nodes, order, from + 1)
-    id = order.ids[from]
-    prove shop.allowance_for(order.ids[from..])
-      == shop.allowance_for(order.ids[from + 1..]) + shop.allowance(id)
-    prove has_right_tail(nodes, id)
-    prove 0 <= nodes[id].tail
-      and nodes[id].changeover + nodes[id].tail <= shop.allowance_for(order.ids[from..])
-  }
+  if from < order.ids.size { tails_fit(shop, nodes, order, from + 1) }
 }
 
 proof fn times_leave_the_wiring(shop: Shop, before: [Node], after: [Node], order: Order) {
@@ -623,7 +596,6 @@ proof fn only_the_pair_crosses(
   claim keeps_its_place(shop, order, new_order, pair, a, b)
 
   if shop.operations[a].machine == shop.operations[b].machine and order.ranks[a] < order.ranks[b] {
-    prove does_not_skip(shop, nodes, order, pair.second, a)
     if is_marked_in(order, marks, from, a) and order.ranks[b] < order.ranks[pair.second] {
       marks_spread_along_a_machine(shop, nodes, order, marks, from, a, b)
     }
@@ -647,7 +619,6 @@ proof fn marks_spread_along_a_machine(
   claim is_marked_in(order, marks, from, b)
 
   if order.ranks[a] < order.ranks[b] {
-    prove does_not_skip(shop, nodes, order, b, a)
     marks_spread_along_a_machine(shop, nodes, order, marks, from, a, nodes[b].machine_before)
   }
 }
@@ -673,21 +644,11 @@ proof fn reversal_does_not_skip(
 
   claim does_not_skip(shop, new_nodes, new_order, id, other)
 
-  before = new_nodes[id].machine_before
   prove nodes[pair.second].machine_before == pair.first
-  prove shop.operations[pair.first].machine == shop.operations[pair.second].machine
   prove order.ranks[pair.first] < order.ranks[pair.second]
   prove keeps_its_place(shop, order, new_order, pair, id, other)
   prove keeps_its_place(shop, order, new_order, pair, pair.first, pair.second)
   prove does_not_skip(shop, nodes, order, id, other)
-  prove does_not_skip(shop, nodes, order, pair.first, other)
   prove does_not_skip(shop, nodes, order, pair.second, other)
-  if before < nobody {
-    prove keeps_its_place(shop, order, new_order, pair, other, before)
-    prove if order.ranks[other] == order.ranks[before] { other == before }
-  }
-
-  prove if order.ranks[other] == order.ranks[id] { other == id }
-  prove if order.ranks[other] == order.ranks[pair.first] { other == pair.first }
   prove if order.ranks[other] == order.ranks[pair.second] { other == pair.second }
 }

@@ -88,9 +88,7 @@ fn timed(take shop: Frozen<Shop>, take sequences: List<Sequence>) -> Schedule fa
       is_held_up_by(shop, sequences, starts, chain[at], chain[at - 1].operation)
     } by {
       spec id = chain[at].operation
-      prove is_tight(shop, waits, starts, chain[at])
       prove sequences[shop.operations[id].machine].has(id)
-      cases chain[at].waited_for
     }
   }
 
@@ -130,7 +128,6 @@ pub fn Schedule.swap(edit self, a: OperationId, b: OperationId) fails SequenceEr
   }
 
   sequences = with_pair_reversed(@shop, @sequences, first, second)
-  prove sequences == wanted
   self = timed(@shop, sequences)
 }
 
@@ -148,21 +145,8 @@ fn with_pair_reversed(
 
   machine = shop.operations[first].machine
   at = sequences[machine].find(first) else panic("every operation is in its machine's sequence")
-  prove at + 1 < sequences[machine].size and sequences[machine][at + 1] == second
   var changed = copy sequences
   changed[machine].swap(at, at + 1)
-  prove every each in 0..changed.size {
-    changed[each] == exchanged(sequences, first, second)[each]
-  } by {
-    cases each == machine
-  }
-
-  prove every each in 0..changed.size {
-    changed[each] == exchanged(sequences, second, first)[each]
-  } by {
-    cases each == machine
-  }
-
   changed
 }
 

@@ -89,7 +89,6 @@ fn Search.take_step(edit self, step: Size) -> Bool {
 
   while candidates.find_min_by(priority) is some(at) {
     decreases candidates.size
-    invariant identical(@current, old @current)
     invariant every candidate in candidates { @current.has_pair(candidate.pair) }
 
     pair = candidates.swap_remove(at).pair

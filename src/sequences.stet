@@ -35,6 +35,21 @@ pub fn waits_in(shop: Shop, sequences: [Sequence]) -> List<Waits> fails Sequence
   positions = positions_in(shop, sequences)
   var waits = List<Waits>()
   for id, operation in shop.operations {
+    // The proof can do without this, but then takes a long search.
+    invariant waits.size == id and every done, each in waits {
+      positions[done] is some(at)
+        and (if each.job is some(first) {
+          follows_in_job(shop, first, done)
+        } else {
+          shop.operations[done].step == 0
+        })
+        and if each.machine is some(first) {
+          at > 0 and sequences[shop.operations[done].machine][at - 1] == first
+        } else {
+          at == 0
+        }
+    }
+
     position = positions[id] else fail :left_out(id)
     waits.push(Waits {
       job: if operation.step > 0 { id - 1 } else { none },
@@ -180,9 +195,4 @@ pub proof fn no_circle_in_rank_order(
   }
 
   claim not is_circular_wait(shop, sequences, circle)
-
-  if is_circular_wait(shop, sequences, circle) {
-    prove every id in circle { id < ranks.size }
-    prove every at in 0..circle.size { ranks[circle[at]] <= ranks[circle[0]] }
-  }
 }

@@ -134,16 +134,6 @@ fn number_steps(
       operation.job < job and is_as_given(operation, jobs, machines.list, kinds.list)
     }
 
-    invariant every id, operation in operations {
-      id == first_operations[operation.job] + operation.step
-    }
-
-    invariant every id in 1..operations.size { operations[id - 1].job <= operations[id].job }
-    invariant every done in 0..job {
-      every step in jobs[done].route { step.duration >= 0 }
-    }
-
-    invariant operations.size == step_count(jobs[..job])
     invariant operations.sum(operation => operation.duration) == total_duration(jobs[..job])
     invariant every done in 0..job {
       every step in 0..jobs[done].route.size {
@@ -154,7 +144,6 @@ fn number_steps(
     first_operations.push(operations.size)
     for step, given in jobs[job].route {
       invariant every done in 0..step { jobs[job].route[done].duration >= 0 }
-      invariant operations.size == step_count(jobs[..job]) + step
       invariant operations.sum(operation => operation.duration)
         == total_duration(jobs[..job]) + jobs[job].route[..step].sum(each => each.duration)
 
@@ -280,8 +269,6 @@ pub spec fn Shop.allowance_for(self, ids: [OperationId]) -> Int {
 proof fn each_job_is_within_the_total(jobs: [Job]) {
   require has_no_negative_duration(jobs)
   claim every job in jobs { job.route.sum(step => step.duration) <= total_duration(jobs) }
-
-  prove every job in jobs { job.route.sum(step => step.duration) >= 0 }
 }
 
 // Any operations fit in the limit, if none is counted twice.

@@ -21,8 +21,6 @@ pub fn earliest_starts(shop: Shop, waits: [Waits], order: Order) -> List<Int> {
     }
 
     proof allowances_fit(shop, order.ids[..rank + 1])
-    prove shop.allowance_for(order.ids[..rank + 1])
-      == shop.allowance_for(order.ids[..rank]) + shop.allowance(id)
     var start = 0
     if waits[id].job is some(first) { start = starts[first] + shop.operations[first].duration }
     if waits[id].machine is some(first) {

@@ -24,6 +24,8 @@ pub fn order_or_circle(waits: [Waits]) -> Outcome {
   var visits = List.filled(waits.size, Visit.unseen), path = List<OperationId>()
   for root in 0..waits.size {
     invariant path.is_empty() and is_path(waits, visits, path)
+
+    // What's done is in the order, after all that it waits for.
     invariant is_order_so_far(waits, visits, order)
 
     if visits[root] is :done { continue }
