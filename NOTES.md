@@ -20,6 +20,7 @@ SPEC.md is silent on these. Each has the answer that the package gives today.
 6. The critical chain has no slack, and its durations and changeovers add up exactly to the
    finishing time.
 7. Improving a schedule never makes it finish later.
+8. Every valid shop is accepted and gets a schedule, with no panic and no overflow.
 
 ## Other rules
 - A step may take no time. It still has a place in its machine's sequence, needs its changeovers, and

@@ -85,20 +85,36 @@ These hold for every schedule, whichever call made it:
 - Nothing waits in a circle, and with the same sequences no operation could start earlier.
 - The critical chain runs from time 0 to the finish, and its durations and changeovers add up exactly
   to the finishing time. With the same sequences, delaying an operation on it delays the finish.
+- Every start and end is between 0 and the finish, which is at most 10^18.
 
 And these hold for the calls:
+- `Shop.new` accepts a shop exactly when no time is negative, no changeover has two different times,
+  and the durations, plus the longest listed changeover once for each step, come to at most 10^18.
+  When it refuses one, the fault that it names is really there.
+- Every shop gets a schedule from `Schedule.first` and from `solve`, and `solve`'s finishes no later
+  than the first.
+- `improve` either makes the finish earlier, or changes nothing.
 - `swap` exchanges just the two operations. It refuses neighbors only for a real circular wait, which
   it names, and a refused swap changes nothing.
 - `Schedule.new` keeps the sequences that you gave. If they list each operation once on its own
   machine, it refuses them only for a real circular wait.
+- Ids follow the order of your jobs and steps. `operation_id` finds every step's id, `job_of` and
+  `step_of` give back the job and the step that you wrote, and `end` is the start plus that step's
+  duration.
+- `Shop.new`, `Schedule.first`, `Schedule.new`, `swap`, `improve` and `solve` always come to an end,
+  and never panic or overflow. The lookups panic only for an id that isn't in the shop.
 
-## What's checked on every call, or only tested
-The code that chooses the first sequences and the search aren't proved. Their sequences are checked
-and timed by the proved code on every call, and a bad answer would panic. That `improve` never makes
-the finish later is checked on every call too.
+The proofs don't cover running out of memory, or how long a call takes. They say nothing of how good
+a schedule is, so a search that never found anything would meet them all.
 
-These are only tested:
-- How good the schedules are. The search finds the known best for two standard benchmarks, and
-  matches trying every order in small shops with changeovers.
-- Which inputs `Shop.new` refuses, and the lookups `job_of`, `step_of` and `end`.
-- That nothing panics or overflows, in shops of up to 200,000 operations and at the longest times.
+## What's only tested
+- How good the schedules are. The search finds the known best for two standard benchmarks, and the
+  exact best in shops of three to seven jobs with changeovers. In shops of 10 and 20 jobs with
+  changeovers, it's only compared with what it has reached before.
+- The search's own rules: which swap it takes, its estimates, its bans, going back to the best
+  schedule, the default options, and that a seed repeats its search.
+- Which operation goes next in the first schedule, and which chain is returned when several are
+  critical.
+- Which error sequences get for a missing, repeated or misplaced operation, the ids in
+  `:not_neighbors`, and the wording of every error.
+- That shops of up to 200,000 operations run. The times above were measured by hand.
