@@ -87,11 +87,13 @@ fn Search.take_step(edit self, step: Size) -> Bool {
     candidates.push(Candidate { pair, estimate, tie_break: @rng.next() })
   }
 
-  while candidates.find_min_by(priority) is some(at) {
-    decreases candidates.size
-    invariant every candidate in candidates { @current.has_pair(candidate.pair) }
+  // Nearly all of them can turn out to be circular waits, so finding the next has to be cheap.
+  var untried = Heap.of(candidates, goes_before)
+  while untried.pop(goes_before) is some(next) {
+    decreases untried.size
+    invariant every candidate in untried.items() { @current.has_pair(candidate.pair) }
 
-    pair = candidates.swap_remove(at).pair
+    pair = next.pair
     if not @current.reverse(pair) { continue }
     ban = @rng.between(shortest_ban, longest_ban)
     @bans[Pair { first: pair.second, second: pair.first }] = step + 1 + ban
@@ -100,6 +102,8 @@ fn Search.take_step(edit self, step: Size) -> Bool {
 
   false
 }
+
+fn goes_before(a: Candidate, b: Candidate) -> Bool { priority(a) < priority(b) }
 
 fn priority(candidate: Candidate) -> (Int, u64) {
   (candidate.estimate else Int.max_value(), candidate.tie_break)
