@@ -2,10 +2,28 @@
 
 ## Open questions
 SPEC.md is silent on these. Each has the answer that the package gives today.
+- **Should a pair of kinds that isn't listed be an error?** Today it costs nothing, so that a shop
+  needn't list every pair. The price is that a misspelled or forgotten kind gets no changeover, and
+  the schedule then uses that step to dodge other changeovers. With an hour listed each way between
+  red and white, one-minute steps of red, white and white take 63 minutes. If the third has no kind,
+  or the kind "White", it's put between the others, and they take 3. The alternative is to refuse a
+  shop in which two kinds share a machine and their changeover isn't listed.
+- **May the search do more than reverse neighbors on the chain?** Today it doesn't, since that's the
+  method in SPEC.md. With long changeovers, it can finish far later than it might:
+  - It can't move a whole batch. Take ten one-minute jobs each of red, pink and white on one booth,
+    where going darker takes 5, a shade lighter 60, and red to white 90. Listed with red first, they
+    get 150, and the best is 40.
+  - It stops if every swap on the chain is a circular wait. Take one job of booth (red) and oven, and
+    another of saw, oven and booth (white). The saw takes 2 and the other steps 1. Red to white takes
+    60, and white to red 1. They get 62, and the best is 7.
+
+  The alternative is to move batches too, and to swap off the chain at a dead end.
+- **Does it have to be quick for tens of thousands of jobs on one machine?** Today it isn't. The first
+  schedule for 200,000 such jobs takes about four minutes. The search also uses all its steps when a
+  machine is already busy from start to finish, so 10,000 jobs on one machine take about a minute for
+  no gain. The alternatives are a queue for each kind, and stopping at such a bound.
 - **May a machine change over before the job arrives?** Yes. A changeover needs only the machine, so
   it can run while the job is still on its previous step.
-- **What does a pair of kinds that isn't listed cost?** Nothing, so that a shop needn't list every
-  pair. The price is that a misspelled kind gets no changeover, and no error.
 - **Does a machine need a changeover before its first operation?** No. Every machine and every job
   is ready at time 0.
 - **Do changeovers differ from machine to machine?** No, they depend on the two kinds alone. A kind
@@ -40,4 +58,5 @@ SPEC.md is silent on these. Each has the answer that the package gives today.
   together, and stops at an operation that starts at 0.
 - `improve` leaves a schedule exactly as it was unless it finds an earlier finish.
 - Looking up an id that isn't in the shop panics, as a bad index does. `swap` and `Schedule.new` fail
-  with an error instead.
+  with an error instead. A negative number isn't an `OperationId` at all, so passing one to any call
+  panics in the caller's code.

@@ -49,9 +49,12 @@ Finished at 7, because of:
 ```
 
 Times are whole numbers, in any one unit. A changeover has a direction, and a pair of kinds that
-isn't listed needs none. An operation is one step of one job, and its id is its position in
-`shop.operations`, which lists the jobs' steps in order. demo/main.stet is a larger program that
-draws a chart. Build it with `stet build demo/main.stet -o tmp/demo`, and run `tmp/demo`.
+isn't listed needs none. Changeovers only apply between one step and the next, so a step whose kind
+is missing or misspelled can be put between two others, and their changeover then isn't counted.
+
+An operation is one step of one job, and its id is its position in `shop.operations`, which lists the
+jobs' steps in order. demo/main.stet is a larger program that draws a chart. Build it with
+`stet build demo/main.stet -o tmp/demo`, and run `tmp/demo`.
 
 | Call | What it does |
 |-|-|
@@ -67,13 +70,17 @@ draws a chart. Build it with `stet build demo/main.stet -o tmp/demo`, and run `t
 
 The options can be left out, and are `Options { max_steps: 100_000, seed: 0 }` by default. The same
 options always give the same schedule. The search is a tabu search, so it finds a good schedule, which
-may not be the best. It only swaps neighbors, so it gains little where long queues would have to be
-regrouped by kind.
+may not be the best. It only swaps neighbors on the chain, so it can't move a whole batch of one kind,
+and it stops if every such swap is a circular wait. Where changeovers are much longer than steps, the
+finish can be several times the best. NOTES.md has two examples.
 
-Its time grows with the steps times the operations. The default steps took 0.2 s for 225 operations,
-2 s for 2,000 and 9 s for 10,000, so lower `max_steps` for larger shops. The first schedule took
-0.07 s for 1,000 jobs on 100 machines. Its time grows with the square of a machine's queue, and was
-7 s for 30,000 jobs on one machine.
+Its time grows with the steps times the operations, so lower `max_steps` for large shops. With the
+work spread over 15 to 20 machines, the default steps took 0.2 s for 225 operations, 2 s for 2,000
+and 9 s for 10,000. With all of it on one machine, they took 10 to 20 s for 2,000 and about a minute
+for 10,000.
+
+The first schedule took 0.07 s for 1,000 jobs on 100 machines. Its time grows with the square of a
+machine's queue. On one machine, it was 7 s for 30,000 jobs and four minutes for 200,000.
 
 ## What's proved
 These hold for every schedule, whichever call made it:
@@ -117,4 +124,6 @@ a schedule is, so a search that never found anything would meet them all.
   critical.
 - Which error sequences get for a missing, repeated or misplaced operation, the ids in
   `:not_neighbors`, and the wording of every error.
-- That shops of up to 200,000 operations run. The times above were measured by hand.
+- That large shops run: one job of 200,000 steps, 1,000 jobs on 100 machines, and 5,000 jobs on one.
+- That a search step's time grows in line with the operations, in 100 shapes of shop. The times above
+  were measured by hand.
