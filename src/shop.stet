@@ -310,6 +310,7 @@ spec fn is_valid(jobs: [Job], changeovers: [Changeover]) -> Bool {
   has_no_negative_duration(jobs)
     and are_consistent(changeovers)
     and worst_case(jobs, changeovers) <= 10.power(18)
+    and has_no_mixed_machine(jobs, changeovers)
 }
 
 // Whether what the error says is true of what the user gave.
@@ -341,6 +342,30 @@ spec fn are_consistent(changeovers: [Changeover]) -> Bool {
 
 spec fn are_in_conflict(a: Changeover, b: Changeover) -> Bool {
   a.from == b.from and a.to == b.to and a.time != b.time
+}
+
+// Whether each machine's kinds are all listed, or all unlisted.
+spec fn has_no_mixed_machine(jobs: [Job], changeovers: [Changeover]) -> Bool {
+  every job in jobs {
+    every step in job.route { not is_stray(step, jobs, changeovers) }
+  }
+}
+
+// Whether the step's kind is unlisted, though its machine has a step whose kind is listed.
+spec fn is_stray(step: Step, jobs: [Job], changeovers: [Changeover]) -> Bool {
+  not is_listed(step.kind, changeovers) and has_listed_step(step.machine, jobs, changeovers)
+}
+
+spec fn has_listed_step(machine: Str, jobs: [Job], changeovers: [Changeover]) -> Bool {
+  any job in jobs {
+    any step in job.route {
+      step.machine == machine and is_listed(step.kind, changeovers)
+    }
+  }
+}
+
+spec fn is_listed(kind: Str, changeovers: [Changeover]) -> Bool {
+  any given in changeovers { given.from == kind or given.to == kind }
 }
 
 // All the durations, and the longest listed changeover once for each step.
