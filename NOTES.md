@@ -2,12 +2,6 @@
 
 ## Open questions
 SPEC.md is silent on these. Each has the answer that the package gives today.
-- **Should a pair of kinds that isn't listed be an error?** Today it costs nothing, so that a shop
-  needn't list every pair. The price is that a misspelled or forgotten kind gets no changeover, and
-  the schedule then uses that step to dodge other changeovers. With an hour listed each way between
-  red and white, one-minute steps of red, white and white take 63 minutes. If the third has no kind,
-  or the kind "White", it's put between the others, and they take 3. The alternative is to refuse a
-  shop in which two kinds share a machine and their changeover isn't listed.
 - **May the search do more than reverse neighbors on the chain?** Today it doesn't, since that's the
   method in SPEC.md. With long changeovers, it can finish far later than it might:
   - It can't move a whole batch. Take ten one-minute jobs each of red, pink and white on one booth,
@@ -39,6 +33,8 @@ SPEC.md is silent on these. Each has the answer that the package gives today.
    finishing time.
 7. Improving a schedule never makes it finish later.
 8. Every valid shop is accepted and gets a schedule, with no panic and no overflow.
+9. No accepted shop has both a listed and an unlisted kind on one machine. A kind is listed if any
+   changeover names it.
 
 ## Other rules
 - A step may take no time. It still has a place in its machine's sequence, needs its changeovers, and

@@ -49,8 +49,28 @@ Finished at 7, because of:
 ```
 
 Times are whole numbers, in any one unit. A changeover has a direction, and a pair of kinds that
-isn't listed needs none. Changeovers only apply between one step and the next, so a step whose kind
-is missing or misspelled can be put between two others, and their changeover then isn't counted.
+isn't listed needs none.
+
+A kind is *listed* if any changeover names it, on either side, even with a time of 0. A step with no
+kind has the kind "". Changeovers only apply between one step and the next, so a step of an unlisted
+kind could be put between two others to dodge theirs. `Shop.new` therefore refuses a shop in which one
+machine has both listed and unlisted kinds. It fails with `:unlisted_kind(job, step, machine, kind)`
+for the first such unlisted step. A machine with only unlisted kinds is fine.
+
+To allow a kind that needs no changeover, list it with a time of 0, as in
+`Changeover { from: "clear", to: "clear", time: 0 }`. It may then be run between red and white in
+place of their changeover. If it can't stand in for that, list its real times.
+
+These slips aren't caught:
+- A pair that you left out, or listed in only one direction, when both of its kinds are listed. It
+  costs nothing.
+- A kind that's misspelled in a changeover, if the right spelling is listed in another. That too
+  leaves a pair out.
+- A wrong kind that's listed as well, even if only for another machine. Once "" is listed, that
+  includes every step whose kind you forgot.
+- A machine on which no kind is listed, because all of its steps, or all of its changeovers, are
+  misspelled or missing. It gets no changeovers at all.
+- A misspelled machine, which is taken to be another machine.
 
 An operation is one step of one job, and its id is its position in `shop.operations`, which lists the
 jobs' steps in order. demo/main.stet is a larger program that draws a chart. Build it with
@@ -58,7 +78,7 @@ jobs' steps in order. demo/main.stet is a larger program that draws a chart. Bui
 
 | Call | What it does |
 |-|-|
-| `Shop.new(jobs, changeovers)` | Checks and numbers the work. It refuses a negative time, two different times for one changeover, and work so long that it could overflow. |
+| `Shop.new(jobs, changeovers)` | Checks and numbers the work. It refuses a negative time, two different times for one changeover, listed and unlisted kinds on one machine, and work so long that it could overflow. |
 | `jobshop.solve(shop, options)` | Builds a first schedule and improves it. |
 | `Schedule.first(shop)` | Builds a schedule in one pass, with no search. |
 | `Schedule.new(shop, sequences)` | Times sequences of your own, one for each of `shop.machines`. |
@@ -96,8 +116,9 @@ These hold for every schedule, whichever call made it:
 
 And these hold for the calls:
 - `Shop.new` accepts a shop exactly when no time is negative, no changeover has two different times,
-  and the durations, plus the longest listed changeover once for each step, come to at most 10^18.
-  When it refuses one, the fault that it names is really there.
+  no machine has both a listed and an unlisted kind, and the durations, plus the longest listed
+  changeover once for each step, come to at most 10^18. When it refuses one, the fault that it names
+  is really there, and an unlisted step that it names is the first on any such machine.
 - Every shop gets a schedule from `Schedule.first` and from `solve`, and `solve`'s finishes no later
   than the first.
 - `improve` either makes the finish earlier, or changes nothing.

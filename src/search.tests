@@ -121,7 +121,8 @@ fn booth_estimates(changeovers: [Changeover]) -> List<Int?> {
     route: [Step { machine: "booth", duration: 1, kind }],
   })
 
-  search = search_from(Schedule.new(Shop.new(jobs, changeovers), [[0, 1, 2, 3]]))
+  listed = jobs.map(job => Changeover { from: job.name, to: job.name, time: 0 })
+  search = search_from(Schedule.new(Shop.new(jobs, listed + changeovers), [[0, 1, 2, 3]]))
   pairs = search.current.critical_pairs()
   List.filled_by(pairs.size, at => search.estimate_if_allowed(pairs, at))
 }

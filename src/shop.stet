@@ -54,6 +54,8 @@ pub type ShopError =
   | negative_changeover(from: Text, to: Text)
   | conflicting_changeovers(from: Text, to: Text)
   | too_long
+  // The first step whose kind no changeover names, on a machine that also has a kind that one does.
+  | unlisted_kind(job: Size, step: Size, machine: Text, kind: Text)
 
 ShopError is Shown {
   fn text(self) -> Text {
@@ -62,12 +64,16 @@ ShopError is Shown {
       :negative_changeover(from, to) => "the changeover from {from} to {to} has a negative time"
       :conflicting_changeovers(from, to) => "the changeover from {from} to {to} has two times"
       :too_long => "the durations and changeovers could add up to more than {max_total_time}"
+      :unlisted_kind(job, step, machine, kind) =>
+        "step {step} of job {job} has the kind \"{kind}\", which no changeover lists, "
+          + "but other kinds on {machine} are listed"
     }
   }
 }
 
 // Checks and numbers the work. Times are whole numbers in any one unit, and a pair of kinds that
-// isn't listed needs no changeover.
+// isn't listed needs no changeover. On each machine, the changeovers have to name every kind or
+// none.
 pub fn Shop.new(jobs: [Job], changeovers: [Changeover] = []) -> Shop fails ShopError {
   claim never panics
   claim terminates
@@ -93,6 +99,7 @@ pub fn Shop.new(jobs: [Job], changeovers: [Changeover] = []) -> Shop fails ShopE
   longest_changeover = changeovers.map(changeover => changeover.time).max() else 0
   prove longest_changeover == longest_time(changeovers)
   if not is_short_enough(operations, longest_changeover) { fail :too_long }
+  check_kinds(jobs, changeovers)
   proof each_job_is_within_the_total(jobs)
   prove total_duration(jobs) <= max_total_time
 
@@ -189,6 +196,81 @@ fn changeover_times(changeovers: [Changeover], edit kinds: Names) -> Map<(Size, 
   }
 
   times
+}
+
+// An unlisted kind needs no changeover to or from anything, so a schedule could put a misspelled
+// step between two others to dodge theirs.
+fn check_kinds(jobs: [Job], changeovers: [Changeover]) fails ShopError {
+  claim succeeds == has_no_mixed_machine(jobs, changeovers)
+  claim if fails error { is_fault(error, jobs, changeovers) }
+  claim never panics
+
+  listed = listed_kinds(changeovers)
+  listed_machines = machines_with(listed, jobs)
+  for job in 0..jobs.size {
+    invariant every earlier in 0..job {
+      every other in jobs[earlier].route { not is_stray(other, jobs, changeovers) }
+    }
+
+    for step, given in jobs[job].route {
+      invariant every earlier in 0..step {
+        not is_stray(jobs[job].route[earlier], jobs, changeovers)
+      }
+
+      if listed_machines.has(given.machine) and not listed.has(given.kind) {
+        fail :unlisted_kind(job, step, given.machine, given.kind)
+      }
+    }
+  }
+}
+
+fn listed_kinds(changeovers: [Changeover]) -> Set<Text> {
+  claim every kind: Text { result.has(kind) == is_listed(kind, changeovers) }
+  claim never panics
+
+  var kinds = Set<Text>()
+  for at, given in changeovers {
+    invariant every kind: Text { kinds.has(kind) == is_listed(kind, changeovers[..at]) }
+
+    kinds.add(given.from)
+    kinds.add(given.to)
+  }
+
+  kinds
+}
+
+// Returns the machines that have a step of any of these kinds.
+fn machines_with(kinds: Set<Text>, jobs: [Job]) -> Set<Text> {
+  claim every machine: Text {
+    result.has(machine) == any job in jobs {
+      any step in job.route { step.machine == machine and kinds.has(step.kind) }
+    }
+  }
+
+  claim never panics
+
+  var machines = Set<Text>()
+  for done, job in jobs {
+    invariant every machine: Text {
+      machines.has(machine) == any earlier in jobs[..done] {
+        any step in earlier.route { step.machine == machine and kinds.has(step.kind) }
+      }
+    }
+
+    spec before = machines
+    for at, step in job.route {
+      invariant every machine: Text {
+        machines.has(machine)
+          == (before.has(machine) or any earlier in job.route[..at] {
+            earlier.machine == machine and kinds.has(earlier.kind)
+          })
+      }
+
+      if kinds.has(step.kind) { machines.add(step.machine) }
+    }
+  }
+
+  machines
 }
 
 // The longest that a schedule could be is every operation in turn, each after the longest
@@ -325,6 +407,9 @@ spec fn is_fault(error: ShopError, jobs: [Job], changeovers: [Changeover]) -> Bo
       a.from == from and a.to == to and any b in changeovers { are_in_conflict(a, b) }
     }
     :too_long => worst_case(jobs, changeovers) > 10.power(18)
+    :unlisted_kind(job, step, machine, kind) => is_first_stray(job, step, jobs, changeovers)
+      and jobs[job].route[step].machine == machine
+      and jobs[job].route[step].kind == kind
   }
 }
 
@@ -354,6 +439,15 @@ spec fn has_no_mixed_machine(jobs: [Job], changeovers: [Changeover]) -> Bool {
 // Whether the step's kind is unlisted, though its machine has a step whose kind is listed.
 spec fn is_stray(step: Step, jobs: [Job], changeovers: [Changeover]) -> Bool {
   not is_listed(step.kind, changeovers) and has_listed_step(step.machine, jobs, changeovers)
+}
+
+spec fn is_first_stray(job: Size, step: Size, jobs: [Job], changeovers: [Changeover]) -> Bool {
+  (job < jobs.size and step < jobs[job].route.size)
+    and is_stray(jobs[job].route[step], jobs, changeovers)
+    and (every earlier in 0..step { not is_stray(jobs[job].route[earlier], jobs, changeovers) })
+    and every earlier in 0..job {
+      every other in jobs[earlier].route { not is_stray(other, jobs, changeovers) }
+    }
 }
 
 spec fn has_listed_step(machine: Str, jobs: [Job], changeovers: [Changeover]) -> Bool {

@@ -36,7 +36,7 @@ test "the first unlisted step is named, and a machine with only unlisted kinds i
     Job { name: "c", route: [paint("Red")] },
   ]
 
-  expect refusal(jobs, red_and_white) is some(text) and text.starts_with("step 1 of job 0 ")
+  expect Shop.new(jobs, red_and_white) fails :unlisted_kind(0, 1, "booth", "")
 
   jobs[0].route[1].kind = "red"
   jobs[2].route[0].kind = "red"

@@ -29,6 +29,9 @@ fn random_work(seed: Int) -> Work {
     for to in kinds {
       if rng.chance(0.7) {
         work.changeovers.push(Changeover { from, to, time: rng.below(20) })
+      } else if from == to {
+        // The kinds share machines, so each has to be listed.
+        work.changeovers.push(Changeover { from, to, time: 0 })
       }
     }
   }
