@@ -1,0 +1,108 @@
+// Plans a shop around the sequences of some of its machines, by playing it forward in time. Each
+// other machine, whenever it's free, takes the waiting operation with the most work left.
+//
+// Unlike dispatch.stet, it doesn't look at changeovers when it chooses, so a long queue costs it
+// little, and the search can call it thousands of times.
+import ./sequences { Sequence }
+import ./shop { OperationId, Shop, max_total_time }
+
+// `changeover_time` is the total for all the machines.
+pub data Plan { sequences: List<Sequence>, finish: Int, changeover_time: i128 }
+
+// The heaps give the entry with the lowest key first.
+data Entry { key: Int, id: OperationId }
+
+type Machine {
+  is_kept: Bool,
+  // The operations whose jobs have arrived. If the sequence is kept, a key is a position in it.
+  queue: Heap<Entry> = Heap(),
+  sequence: Sequence = [],
+  is_busy: Bool = false,
+  free_at: Int = 0,
+  changeover_time: Int = 0,
+}
+
+// `kept` has each machine's sequence, or none for a machine that may choose. Returns none if those
+// sequences make a circular wait, or if the plan would finish after `latest`.
+pub fn around(shop: Shop, kept: [Sequence?], latest: Int) -> Plan? {
+  keys = try queue_keys(shop, kept, latest)
+  var machines = kept.map(sequence => Machine { is_kept: sequence is not none })
+  for id, operation in shop.operations {
+    if operation.step == 0 { machines[operation.machine].admit(id, keys[id]) }
+  }
+
+  // These are keyed by when they end.
+  var running = Heap<Entry>(), now = 0
+  for edit machine in machines { machine.start_next(shop, now, edit running) }
+  for _ in shop.operations {
+    done = try running.pop(goes_before)
+    if done.key > latest { return none }
+    now = done.key
+
+    number = shop.operations[done.id].machine
+    machines[number].is_busy = false
+    if next_step(shop, done.id) is some(id) {
+      edit next_machine = machines[shop.operations[id].machine]
+      next_machine.admit(id, keys[id])
+      next_machine.start_next(shop, now, edit running)
+    }
+
+    machines[number].start_next(shop, now, edit running)
+  }
+
+  changeover_time = machines.sum(machine => i128(machine.changeover_time))
+  Plan { sequences: machines.map(machine => machine.sequence), finish: now, changeover_time }
+}
+
+// Returns each operation's key in its machine's queue, or none if some operation has more work left
+// than `latest` allows. That work is the rest of its job, or the rest of a kept sequence that the
+// job comes to, so the other machines supply a kept one in about the order that it needs.
+fn queue_keys(shop: Shop, kept: [Sequence?], latest: Int) -> List<Int>? {
+  var work_left = List.filled(shop.operations.size, 0)
+  for each in kept {
+    sequence = each else continue
+    var work = 0
+    for at, id in reverse sequence {
+      if at + 1 < sequence.size { work += shop.changeover(id, sequence[at + 1]) }
+      work += shop.operations[id].duration
+      if work > latest { return none }
+      work_left[id] = work
+    }
+  }
+
+  for id, operation in reverse shop.operations {
+    after = if next_step(shop, id) is some(next) { work_left[next] } else { 0 }
+    if operation.duration + after > latest { return none }
+    work_left[id] = max(work_left[id], operation.duration + after)
+  }
+
+  var keys = work_left.map(work => -work)
+  for each in kept {
+    sequence = each else continue
+    for at, id in sequence { keys[id] = at }
+  }
+
+  keys
+}
+
+fn next_step(shop: Shop, id: OperationId) -> OperationId? {
+  if id + 1 < shop.operations.size and shop.operations[id + 1].step > 0 { id + 1 } else { none }
+}
+
+fn goes_before(a: Entry, b: Entry) -> Bool { (a.key, a.id) < (b.key, b.id) }
+
+fn Machine.admit(edit self, id: OperationId, key: Int) {
+  @queue.push(Entry { key, id }, goes_before)
+}
+
+// Starts the next operation, if the machine is free and that operation has arrived.
+fn Machine.start_next(edit self, shop: Shop, now: Int, edit running: Heap<Entry>) {
+  if @is_busy or (@is_kept and @queue.peek()?.key != @sequence.size) { return }
+  id = @queue.pop(goes_before)?.id else return
+  changeover = if @sequence.last() is some(last) { shop.changeover(last, id) } else { 0 }
+  @changeover_time += changeover
+  @free_at = max(now, @free_at + changeover) + shop.operations[id].duration
+  @is_busy = true
+  @sequence.push(id)
+  running.push(Entry { key: @free_at, id }, goes_before)
+}

@@ -1,0 +1,70 @@
+// Plans are tested against Schedule, which works everything out afresh and is proved.
+import random
+
+import ./samples { SmallShop }
+import ./schedule { Schedule }
+import ./shop { Job, Step }
+
+// Job n has the operations 2n on the saw, and 2n + 1 on the booth.
+fn saw_then_booth(durations: [(Int, Int)]) -> Shop {
+  Shop.new(durations.map(((saw, booth)) => Job {
+    name: "job",
+    route: [Step { machine: "saw", duration: saw }, Step { machine: "booth", duration: booth }],
+  }))
+}
+
+test "the other machines supply a kept one in the order that it needs" {
+  shop = saw_then_booth([(1, 5), (1, 5), (1, 5)])
+  expect around(shop, [none, [3, 5, 1]], 100)?.sequences == [[2, 4, 0], [3, 5, 1]]
+}
+
+test "with nothing kept, the waiting job with the most work left goes first" {
+  shop = saw_then_booth([(1, 2), (1, 9), (1, 5)])
+  expect around(shop, [none, none], 100)?.sequences == [[2, 4, 0], [3, 5, 1]]
+}
+
+test "a kept machine waits for its next operation, though another has arrived" {
+  expect around(samples.crossing_jobs(), [none, [1, 2]], 100)
+    == Plan { sequences: [[0, 3], [1, 2]], finish: 15, changeover_time: 5 }
+}
+
+test "sequences with a circular wait have no plan" {
+  expect around(samples.crossing_jobs(), [[3, 0], [1, 2]], 100) is none
+}
+
+// Keeps some of the sequences of a schedule that has been jumbled by swaps.
+fn check_plan(shop: Shop, seed: Int) {
+  var rng = random.new(seed), start = Schedule.first(shop)
+  for _ in 0..3 * shop.operations.size {
+    sequence = start.sequences[rng.below(shop.machines.size)]
+    if sequence.size < 2 { continue }
+    at = rng.below(sequence.size - 1)
+    start.swap(sequence[at], sequence[at + 1]) catch :circular_wait(_) {}
+  }
+
+  kept: List<Sequence?> = start.sequences.map(ids => if rng.chance(0.5) { ids } else { none })
+  plan = around(shop, kept, max_total_time) else panic("a schedule's sequences have a plan")
+  expect Schedule.new(shop, plan.sequences).finish == plan.finish
+
+  var changeover_time = 0
+  for machine, ids in plan.sequences {
+    expect kept[machine] is none or kept[machine] == ids
+    for at in 1..ids.size { changeover_time += shop.changeover(ids[at - 1], ids[at]) }
+  }
+
+  expect plan.changeover_time == changeover_time
+  expect around(shop, kept, plan.finish) == plan
+  if plan.finish > 0 { expect around(shop, kept, plan.finish - 1) is none }
+}
+
+test "a plan is a schedule with the kept sequences, and is dropped only if it's too late" (
+  small: SmallShop,
+  seed: Int,
+) {
+  check_plan(small.shop(), seed)
+}
+
+test "so is a plan for a busy shop" {
+  seed = each(0..20)
+  check_plan(samples.busy_shop(seed, 8, 5), seed)
+}
