@@ -1,11 +1,15 @@
 // A tabu search. Each step reverses the most promising pair of neighbors on the critical chain,
 // even if that makes things worse for now, and forbids putting them back for a while.
+// Where there are changeovers, a second search moves whole batches, and the two share their best.
 import random
 
+import ./batches { Mover }
 import ./network { Network, Pair }
+import ./sequences { waits_in }
+import ./waits { order_or_circle }
 
-// `max_steps` limits the swaps that the search makes. The same options always give the same result,
-// and another seed gives a different search.
+// `max_steps` limits the swaps that the search makes, and with them its tries at moving a batch.
+// The same options always give the same result, and another seed gives a different search.
 pub data Options { max_steps: Size = 100_000, seed: Int = 0 }
 
 // A swap can't be undone for a random number of steps in this range.
@@ -17,6 +21,10 @@ const longest_ban = 12
 const patience = 5_000
 const random_swaps = 10
 
+// Trying to move a batch costs as much as dozens of swaps, so it's only done once in this many
+// steps.
+const steps_per_try = 50
+
 type Search {
   current: Network,
   best: Network,
@@ -26,6 +34,9 @@ type Search {
   steps_from_best: Int = 0,
   // How many of the next steps are random.
   random_left: Int = 0,
+  mover: Mover,
+  // How many times it has tried to move a batch since it found the best.
+  tries_from_best: Int = 0,
 }
 
 // Candidates that have an estimate are tried first, lowest first, and then the rest in random
@@ -43,13 +54,15 @@ pub fn best_from(start: Network, options: Options) -> Network {
     invariant search.best.finish <= start.finish and search.steps_from_best <= step
 
     if not search.advance(step) { break }
+    if (step + 1) % steps_per_try == 0 { search.try_batch() }
   }
 
   search.best
 }
 
 fn Search.new(start: Network, seed: Int) -> Search {
-  Search { current: start, best: start, rng: random.new(seed) }
+  mover = Mover.new(start.shop, start.sequences(), random.stream(seed, 1))
+  Search { current: start, best: start, rng: random.new(seed), mover }
 }
 
 // Takes a step, and then keeps a new best or goes back to the old one. Returns false if there's
@@ -61,8 +74,7 @@ fn Search.advance(edit self, step: Size) -> Bool {
   @steps_from_best += 1
   if @random_left > 0 { @random_left -= 1 }
   if @current.finish < @best.finish {
-    @best = @current
-    @steps_from_best = 0
+    @keep_as_best()
   } else if not has_moved or @steps_from_best == patience {
     @current = @best
     @bans.clear()
@@ -71,6 +83,37 @@ fn Search.advance(edit self, step: Size) -> Bool {
   }
 
   true
+}
+
+fn Search.keep_as_best(edit self) {
+  @best = @current
+  @steps_from_best = 0
+  @tries_from_best = 0
+}
+
+// Tries to move a batch. The swaps carry on from the mover's plan if it beats the best, or if both
+// searches have run dry, since a plan that's a little worse may be just a few swaps from better.
+fn Search.try_batch(edit self) {
+  if @best.shop.batch_machines.is_empty() { return }
+  @mover.try_move()
+  @tries_from_best += 1
+
+  has_run_dry = @mover.is_stale() and @tries_from_best >= batches.patience
+  if @mover.plan.finish < @best.finish or has_run_dry { @take_plan() }
+  if @mover.is_stale() { @mover.restart(@best.sequences()) }
+}
+
+// A plan isn't proved to be a schedule, so it's checked here as a user's sequences would be.
+fn Search.take_plan(edit self) {
+  shop = @best.shop
+  waits = waits_in(shop, @mover.plan.sequences) catch _ { return }
+  :order(order) = order_or_circle(waits) else return
+  proof network.sequences_are_in_line(shop, @mover.plan.sequences, waits, order)
+  @current = Network.new(shop, waits, order)
+  @bans.clear()
+  @steps_from_best = 1
+  @random_left = 0
+  if @current.finish < @best.finish { @keep_as_best() }
 }
 
 // Returns false if no pair on the chain can be reversed.

@@ -47,6 +47,13 @@ test "the longest work that a shop accepts doesn't overflow" {
   expect improved(Shop.new(jobs, [Changeover { from: "", to: "", time }]), 100).finish == 7 * time
 }
 
+test "a shop without changeovers is searched by swaps alone" {
+  shop = Shop.new(samples.busy_shop(each(0..3), 10, 5).jobs)
+  var search = search_from(Schedule.first(shop))
+  for step in 0..1_000 { expect search.advance(step) }
+  expect improved(shop, 1_000).sequences == search.best.sequences()
+}
+
 // The tests below watch single steps, since a broken rule often costs too little on average for the
 // tests of quality to notice.
 
@@ -161,4 +168,38 @@ test "at a dead end it goes back to the best, and it stops if that's a dead end 
   search.steps_from_best = 3
   expect search.advance(3) and search.random_left > 0
   expect not search.advance(4)
+}
+
+test "the swaps carry on from a plan that beats the best, or once both searches have run dry" {
+  var search = busy_search(each(0..5)), new_bests = 0, dry_runs = 0
+  for _ in 0..500 {
+    var before = copy search
+    before.mover.try_move()
+    plan = before.mover.plan
+    search.try_batch()
+
+    if plan.finish < before.best.finish {
+      expect search.best.sequences() == plan.sequences and search.tries_from_best == 0
+      expect search.current.sequences() == plan.sequences and search.steps_from_best == 0
+      new_bests += 1
+    } else if before.mover.is_stale() {
+      expect search.current.sequences() == plan.sequences and search.steps_from_best > 0
+      expect search.mover.plan.sequences == before.best.sequences()
+      dry_runs += 1
+    } else {
+      expect search.current.sequences() == before.current.sequences()
+    }
+  }
+
+  expect new_bests > 0 and dry_runs > 0
+}
+
+test "swaps that have just found a new best aren't interrupted by a worse plan" {
+  var search = search_from(improved(samples.busy_shop(0, 8, 5), 10_000))
+  sequences = search.current.sequences()
+  for _ in 0..500 {
+    search.tries_from_best = 0
+    search.try_batch()
+    expect search.current.sequences() == sequences
+  }
 }

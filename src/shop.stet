@@ -28,6 +28,8 @@ pub type Shop {
   pub readonly kinds: List<Text>,
   // The steps of the first job, then those of the second, and so on.
   pub readonly operations: List<Operation>,
+  // The machines that several jobs share for kinds whose changeovers can take time.
+  internal readonly batch_machines: List<Size>,
   first_operations: List<OperationId>,
   changeovers: Map<(Size, Size), Int>,
   longest_changeover: Int,
@@ -36,6 +38,8 @@ pub type Shop {
   claim every operation in @operations { is_as_given(operation, @jobs, @machines, @kinds) }
 
   claim are_numbered(@jobs, @operations, @first_operations)
+
+  claim every machine in @batch_machines { machine < @machines.size }
 
   // One name is one machine.
   claim every a in 0..@machines.size {
@@ -107,6 +111,7 @@ pub fn Shop.new(jobs: [Job], changeovers: [Changeover] = []) -> Shop fails ShopE
     jobs: copy jobs,
     machines: machines.list,
     kinds: kinds.list,
+    batch_machines: find_batch_machines(operations, times),
     operations,
     first_operations,
     changeovers: times,
@@ -271,6 +276,28 @@ fn machines_with(kinds: Set<Text>, jobs: [Job]) -> Set<Text> {
   }
 
   machines
+}
+
+fn find_batch_machines(operations: [Operation], times: Map<(Size, Size), Int>) -> List<Size> {
+  claim every machine in result {
+    any operation in operations { operation.machine == machine }
+  }
+
+  claim never panics
+
+  var slow_kinds = Set<Size>()
+  for (from, to), time in times {
+    if time > 0 { slow_kinds.extend([from, to]) }
+  }
+
+  var first_jobs = Map<Size, Size>(), machines = Set<Size>()
+  for operation in operations {
+    if not slow_kinds.has(operation.kind) { continue }
+    first_job = first_jobs.get_or_insert(operation.machine, operation.job)
+    if first_job != operation.job { machines.add(operation.machine) }
+  }
+
+  machines.keys()
 }
 
 // The longest that a schedule could be is every operation in turn, each after the longest

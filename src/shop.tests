@@ -43,6 +43,21 @@ test "a changeover has a direction, and a pair that isn't listed costs nothing" 
   expect shop.changeover(0, 0) == 1 and shop.changeover(1, 1) == 0
 }
 
+test "batches are only moved on a machine that jobs share, where a changeover can take time" {
+  shared = [("saw", "oak"), ("sander", ""), ("booth", "red")]
+  jobs = [shared[..] + [("sprayer", "red"), ("sprayer", "white")], copy shared[..]].map(
+    steps => Job {
+      name: "job",
+      route: steps.map(((machine, kind)) => Step { machine, duration: 1, kind }),
+    }
+  )
+
+  (from, to) = each(("red", "white"), ("white", "red"))
+  shop =
+    Shop.new(jobs, [Changeover { from, to, time: 9 }, Changeover { from: "", to: "", time: 0 }])
+  expect shop.batch_machines.map(machine => shop.machines[machine]) == ["booth"]
+}
+
 test "negative times are refused" {
   expect Shop.new(one_job([1, -1])) fails :negative_duration(0, 1)
   expect Shop.new([], [Changeover { from: "a", to: "b", time: -1 }]) fails :negative_changeover(

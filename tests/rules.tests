@@ -95,7 +95,9 @@ test "first and improved schedules keep every rule" (seed: Int) {
   work = random_work(seed)
   shop = Shop.new(work.jobs, work.changeovers)
   first = Schedule.first(shop)
-  solved = jobshop.solve(shop, Options { max_steps: 40, seed })
+
+  // Forty steps are only swaps, and 400 move batches too.
+  solved = jobshop.solve(shop, Options { max_steps: each(40, 400), seed })
   check_rules(work, first)
   check_rules(work, solved)
   expect solved.finish <= first.finish
