@@ -186,3 +186,53 @@ test "with changeovers and up to twenty jobs, it's no worse than it has been" {
 
   expect finishes.sum() <= limit
 }
+
+// A few short jobs, which may visit a machine twice. One or two of the three machines have
+// changeovers, and many of those are far longer than the work.
+fn shop_with_long_changeovers(seed: Int) -> Shop {
+  var rng = random.new(seed)
+  booths = rng.between(1, 2)
+  jobs = List.filled_by(rng.between(2, 4), _ => Job {
+    name: "job",
+    route: List.filled_by(rng.between(1, 3), _ => {
+      machine = rng.below(3)
+      kind: Text = if machine < booths { "k{rng.below(3)}" } else { "" }
+      Step { machine: "m{machine}", duration: rng.between(1, 4), kind }
+    }),
+  })
+
+  Shop.new(jobs, List.filled_by(9, at => Changeover {
+    from: "k{at / 3}",
+    to: "k{at % 3}",
+    time: if rng.chance(0.4) { 60 } else { rng.below(3) },
+  }))
+}
+
+fn can_swap_on_chain(schedule: Schedule) -> Bool {
+  for at, link in schedule.chain {
+    if link.waited_for is not :machine { continue }
+    var tried = copy schedule
+    tried.swap(schedule.chain[at - 1].operation, link.operation) catch :circular_wait(_) {
+      continue
+    }
+
+    return true
+  }
+
+  false
+}
+
+test "where no swap on the chain is possible, it still finds the best finish" {
+  var dead_ends = 0, missed = List<Int>()
+  for seed in 0..20_000 {
+    shop = shop_with_long_changeovers(seed)
+    first = Schedule.first(shop)
+    if can_swap_on_chain(first) { continue }
+    best = best_finish(shop)
+    if best < first.finish { dead_ends += 1 }
+    if jobshop.solve(shop, Options { max_steps: 3_000 }).finish > best { missed.push(seed) }
+  }
+
+  expect dead_ends >= 20
+  expect missed.size == 0
+}
