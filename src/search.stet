@@ -25,6 +25,9 @@ const random_swaps = 10
 // steps.
 const steps_per_try = 50
 
+// If no swap can be made from the best, every step tries a batch, up to this many times.
+const dead_end_tries = 1_000
+
 type Search {
   current: Network,
   best: Network,
@@ -53,8 +56,13 @@ pub fn best_from(start: Network, options: Options) -> Network {
     invariant identical(search.current.shop, start.shop) and identical(search.best.shop, start.shop)
     invariant search.best.finish <= start.finish and search.steps_from_best <= step
 
-    if not search.advance(step) { break }
-    if (step + 1) % steps_per_try == 0 { search.try_batch() }
+    if search.advance(step) {
+      if (step + 1) % steps_per_try == 0 { search.try_batch() }
+    } else if search.may_leave_dead_end() {
+      search.try_batch()
+    } else {
+      break
+    }
   }
 
   search.best
@@ -66,7 +74,7 @@ fn Search.new(start: Network, seed: Int) -> Search {
 }
 
 // Takes a step, and then keeps a new best or goes back to the old one. Returns false if there's
-// nowhere to go from the best.
+// no swap to make from the best.
 fn Search.advance(edit self, step: Size) -> Bool {
   has_moved = @take_step(step)
   if not has_moved and @steps_from_best == 0 { return false }
@@ -89,6 +97,15 @@ fn Search.keep_as_best(edit self) {
   @best = @current
   @steps_from_best = 0
   @tries_from_best = 0
+}
+
+// Whether it's worth trying to move a batch, when every swap on the best's chain is a circular
+// wait. If that chain has no pair on a machine with batches, no schedule can avoid it.
+fn Search.may_leave_dead_end(self) -> Bool {
+  shop = @best.shop
+  @tries_from_best < dead_end_tries
+    and @best.critical_pairs()
+      .any(pair => shop.batch_machines.has(shop.operations[pair.first].machine))
 }
 
 // Tries to move a batch. The swaps carry on from the mover's plan if it beats the best, or if both

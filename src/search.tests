@@ -172,7 +172,7 @@ test "at a dead end it goes back to the best, and it stops if that's a dead end 
 
 test "the swaps carry on from a plan that beats the best, or once both searches have run dry" {
   var search = busy_search(each(0..5)), new_bests = 0, dry_runs = 0
-  for _ in 0..500 {
+  for _ in 0..2_000 {
     var before = copy search
     before.mover.try_move()
     plan = before.mover.plan
@@ -202,4 +202,28 @@ test "swaps that have just found a new best aren't interrupted by a worse plan" 
     search.try_batch()
     expect search.current.sequences() == sequences
   }
+}
+
+// A sign is painted red and then white, which takes a changeover, and another job uses `machine`.
+fn search_beside_sign(machine: Str) -> Search {
+  route = ["red", "white"].map(kind => Step { machine: "booth", duration: 1, kind })
+  other = Job { name: "other", route: [Step { machine, duration: 0, kind: "red" }] }
+  shop = Shop.new(
+    [other, Job { name: "sign", route }],
+    [Changeover { from: "red", to: "white", time: 9 }],
+  )
+  search_from(Schedule.new(shop, Schedule.first(shop).sequences.map(ids => ids.sorted())))
+}
+
+test "at a dead end it tries 1,000 batches, unless the chain's order can't be changed" {
+  expect not search_beside_sign("sprayer").may_leave_dead_end()
+
+  var search = search_beside_sign("booth")
+  expect not search.advance(0)
+  for _ in 0..1_000 {
+    expect search.may_leave_dead_end()
+    search.try_batch()
+  }
+
+  expect not search.may_leave_dead_end()
 }

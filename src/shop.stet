@@ -28,7 +28,7 @@ pub type Shop {
   pub readonly kinds: List<Text>,
   // The steps of the first job, then those of the second, and so on.
   pub readonly operations: List<Operation>,
-  // The machines that several jobs share for kinds whose changeovers can take time.
+  // The machines that several jobs share, and that have a kind whose changeovers can take time.
   internal readonly batch_machines: List<Size>,
   first_operations: List<OperationId>,
   changeovers: Map<(Size, Size), Int>,
@@ -290,14 +290,14 @@ fn find_batch_machines(operations: [Operation], times: Map<(Size, Size), Int>) -
     if time > 0 { slow_kinds.extend([from, to]) }
   }
 
-  var first_jobs = Map<Size, Size>(), machines = Set<Size>()
+  var first_jobs = Map<Size, Size>(), shared = Set<Size>(), slow = Set<Size>()
   for operation in operations {
-    if not slow_kinds.has(operation.kind) { continue }
     first_job = first_jobs.get_or_insert(operation.machine, operation.job)
-    if first_job != operation.job { machines.add(operation.machine) }
+    if first_job != operation.job { shared.add(operation.machine) }
+    if slow_kinds.has(operation.kind) { slow.add(operation.machine) }
   }
 
-  machines.keys()
+  slow.keys().filter(machine => shared.has(machine))
 }
 
 // The longest that a schedule could be is every operation in turn, each after the longest
