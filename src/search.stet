@@ -6,6 +6,7 @@ import random
 import ./batches { Mover }
 import ./network { Network, Pair }
 import ./sequences { waits_in }
+import ./shop { Shop }
 import ./waits { order_or_circle }
 
 // `max_steps` limits the swaps that the search makes, and with them its tries at moving a batch.
@@ -20,10 +21,6 @@ const longest_ban = 12
 // by a few random swaps.
 const patience = 5_000
 const random_swaps = 10
-
-// Trying to move a batch costs as much as dozens of swaps, so it's only done once in this many
-// steps.
-const steps_per_try = 50
 
 // If no swap can be made from the best, every step tries a batch, up to this many times.
 const dead_end_tries = 1_000
@@ -57,7 +54,7 @@ pub fn best_from(start: Network, options: Options) -> Network {
     invariant search.best.finish <= start.finish and search.steps_from_best <= step
 
     if search.advance(step) {
-      if (step + 1) % steps_per_try == 0 { search.try_batch() }
+      if (step + 1) % steps_per_try(start.shop) == 0 { search.try_batch() }
     } else if search.may_leave_dead_end() {
       search.try_batch()
     } else {
@@ -67,6 +64,10 @@ pub fn best_from(start: Network, options: Options) -> Network {
 
   search.best
 }
+
+// A try at moving a batch costs as much as dozens of swaps, and more the more machines there are.
+// At this rate, the tries take less time than the swaps.
+fn steps_per_try(shop: Shop) -> Int { min(50 + shop.machines.size, 150) }
 
 fn Search.new(start: Network, seed: Int) -> Search {
   mover = Mover.new(start.shop, start.sequences(), random.stream(seed, 1))

@@ -1,7 +1,7 @@
 import ./network { network_of }
 import ./samples { SmallShop }
 import ./schedule { Schedule }
-import ./shop { Changeover, Job, Shop, Step, max_total_time }
+import ./shop { Changeover, Job, Step, max_total_time }
 
 fn improved(shop: Shop, max_steps: Size, seed: Int = 0) -> Schedule {
   var schedule = Schedule.first(shop)

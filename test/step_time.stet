@@ -87,8 +87,8 @@ fn Shape.large_shop(self, edit rng: random.Rng) -> Shop {
 
 // Returns whether the large shop's steps are quick enough.
 fn keeps_pace(name: Str, take shop: Shop, usual_cost: F64) -> Bool {
-  // Fifty steps include one try at moving a batch.
-  slowdown = step_cost(shop, 50) / usual_cost
+  // With up to 20 machines, these steps include a try at moving a batch.
+  slowdown = step_cost(shop, 70) / usual_cost
   Console.print("{slowdown.to_fixed(1)} times the usual cost: {name}")
   slowdown <= most_slowdown
 }
