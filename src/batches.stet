@@ -3,8 +3,8 @@
 // changeovers.
 import random
 
-import ./replan { Plan }
-import ./sequences { Sequence }
+import ./replan { Plan, are_ids }
+import ./sequences { Sequence, is_complete }
 import ./shop { OperationId, Shop, max_total_time }
 
 // A plan is stale after this many tries in a row that don't improve it.
@@ -20,6 +20,7 @@ pub type Mover {
   rng: random.Rng,
   tries_left: Int = patience,
 }
+  claim @plan.is_in_range(@shop)
 
 // The positions `from..middle` of a sequence change places with `middle..to`.
 data Move { from: Size, middle: Size, to: Size }
@@ -29,10 +30,16 @@ pub fn Mover.new(
   take sequences: List<Sequence>,
   take rng: random.Rng,
 ) -> Mover {
+  proved require is_complete(shop, sequences)
+  claim identical(result.shop, old shop)
+
   Mover { plan: untimed(sequences), shop, rng }
 }
 
 pub fn Mover.restart(edit self, take sequences: List<Sequence>) {
+  proved require is_complete(@shop, sequences)
+  claim identical(@shop, old @shop)
+
   @plan = untimed(sequences)
   @tries_left = patience
 }
@@ -47,6 +54,9 @@ pub fn Mover.is_stale(self) -> Bool { @tries_left == 0 }
 
 // Draws a move, and makes it unless the plan would get worse.
 pub fn Mover.try_move(edit self) {
+  claim identical(@shop, old @shop)
+  claim never panics
+
   if @tries_left > 0 { @tries_left -= 1 }
   machine = @rng.choice(@shop.batch_machines) else return
   sequence = @plan.sequences[machine]
@@ -58,6 +68,8 @@ pub fn Mover.try_move(edit self) {
   kept[machine] = move.applied_to(sequence)
   if @rng.chance(0.5) {
     for other in @shop.batch_machines {
+      invariant replan.are_in_range(@shop, kept)
+
       if other != machine { kept[other] = @plan.sequences[other] }
     }
   }
@@ -74,9 +86,15 @@ fn cost(plan: Plan) -> (Int, i128) { (plan.finish, plan.changeover_time) }
 // Most moves take one batch to the edge of another. Some take several, and some treat each
 // operation as a batch. Returns none if everything that was drawn would stay where it is.
 fn draw_move(shop: Shop, sequence: [OperationId], edit rng: random.Rng) -> Move? {
+  proved require are_ids(shop, sequence)
+  claim if result is some(move) { move.fits(sequence) }
+  claim never panics
+
   splits_batches = rng.chance(0.25)
   var edges: List<Size> = [0]
   for at in 1..sequence.size {
+    invariant edges.size > 0 and every edge in edges { edge <= sequence.size }
+
     if splits_batches
         or shop.operations[sequence[at - 1]].kind != shop.operations[sequence[at]].kind {
       edges.push(at)
@@ -87,6 +105,8 @@ fn draw_move(shop: Shop, sequence: [OperationId], edit rng: random.Rng) -> Move?
 
   var moves = List<Move>()
   for _ in 0..rng.between(1, most_draws) {
+    invariant every move in moves { move.fits(sequence) }
+
     start = rng.below(edges.size - 1)
     end = if rng.chance(0.3) { rng.below(edges.size) } else { start + 1 }
     var cuts = [edges[start], edges[end], edges[rng.below(edges.size)]]
@@ -99,22 +119,28 @@ fn draw_move(shop: Shop, sequence: [OperationId], edit rng: random.Rng) -> Move?
 }
 
 fn Move.applied_to(self, sequence: [OperationId]) -> Sequence {
+  proved require @fits(sequence)
+
   sequence[..@from] + sequence[@middle..@to] + sequence[@from..@middle] + sequence[@to..]
 }
 
 // How much less changeover time the machine would need.
 fn Move.saving(self, shop: Shop, sequence: [OperationId]) -> Int {
-  broken: [(Int, Int); 3] = [(@from - 1, @from), (@middle - 1, @middle), (@to - 1, @to)]
-  joined: [(Int, Int); 3] = [(@from - 1, @middle), (@to - 1, @from), (@middle - 1, @to)]
-  changeovers(shop, sequence, broken) - changeovers(shop, sequence, joined)
+  proved require @fits(sequence) and are_ids(shop, sequence)
+  claim never panics
+
+  broken = changeover(shop, sequence, @from - 1, @from)
+    + changeover(shop, sequence, @middle - 1, @middle)
+    + changeover(shop, sequence, @to - 1, @to)
+  joined = changeover(shop, sequence, @from - 1, @middle)
+    + changeover(shop, sequence, @to - 1, @from)
+    + changeover(shop, sequence, @middle - 1, @to)
+  broken - joined
 }
 
-// Adds up the changeovers between pairs of positions. There's none before the start or after the
-// end.
-fn changeovers(shop: Shop, sequence: [OperationId], pairs: [(Int, Int); 3]) -> Int {
-  pairs.sum(((from, to)) => if from < 0 or to == sequence.size {
-    0
-  } else {
-    shop.changeover(sequence[from], sequence[to])
-  })
+// The changeover between two positions. There's none before the start or after the end.
+fn changeover(shop: Shop, sequence: [OperationId], from: Int, to: Size) -> Int {
+  if from < 0 or to == sequence.size { 0 } else { shop.changeover(sequence[from], sequence[to]) }
 }
+
+spec fn Move.fits(self, sequence: [OperationId]) -> Bool { @from < @middle < @to <= sequence.size }

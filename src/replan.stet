@@ -12,35 +12,54 @@ pub data Plan { sequences: List<Sequence>, finish: Int, changeover_time: i128 }
 // The heaps give the entry with the lowest key first.
 data Entry { key: Int, id: OperationId }
 
+type Time = Int where 0 <= it <= max_total_time
+
 type Machine {
   is_kept: Bool,
   // The operations whose jobs have arrived. If the sequence is kept, a key is a position in it.
   queue: Heap<Entry> = Heap(),
   sequence: Sequence = [],
-  is_busy: Bool = false,
-  free_at: Int = 0,
-  changeover_time: Int = 0,
+  // This is none while it's running an operation.
+  free_since: Time? = 0,
+  last_changeover: Time = 0,
 }
 
 // `kept` has each machine's sequence, or none for a machine that may choose. Returns none if those
 // sequences make a circular wait, or if the plan would finish after `latest`.
 pub fn around(shop: Shop, kept: [Sequence?], latest: Int) -> Plan? {
+  proved require are_in_range(shop, kept) and latest <= max_total_time
+  claim if result is some(plan) { plan.is_in_range(shop) }
+  claim never panics
+
   keys = try queue_keys(shop, kept, latest)
   var machines = kept.map(sequence => Machine { is_kept: sequence is not none })
   for id, operation in shop.operations {
+    invariant machines.size == kept.size and every machine in machines { machine.is_in_range(shop) }
+
     if operation.step == 0 { machines[operation.machine].admit(id, keys[id]) }
   }
 
   // These are keyed by when they end.
-  var running = Heap<Entry>(), now = 0
-  for edit machine in machines { machine.start_next(shop, now, edit running) }
-  for _ in shop.operations {
+  var running = Heap<Entry>(), now: Time = 0, changeover_time: i128 = 0
+  for number in 0..machines.size {
+    invariant machines.size == kept.size and every machine in machines { machine.is_in_range(shop) }
+    invariant are_ends(shop, running.items())
+
+    machines[number].start_next(shop, now, edit running)
+  }
+
+  for count in 0..shop.operations.size {
+    invariant machines.size == kept.size and every machine in machines { machine.is_in_range(shop) }
+    invariant are_ends(shop, running.items())
+    invariant 0 <= changeover_time <= count * max_total_time
+
     done = try running.pop(goes_before)
     if done.key > latest { return none }
     now = done.key
 
     number = shop.operations[done.id].machine
-    machines[number].is_busy = false
+    machines[number].free_since = now
+    changeover_time += machines[number].last_changeover
     if next_step(shop, done.id) is some(id) {
       edit next_machine = machines[shop.operations[id].machine]
       next_machine.admit(id, keys[id])
@@ -50,7 +69,6 @@ pub fn around(shop: Shop, kept: [Sequence?], latest: Int) -> Plan? {
     machines[number].start_next(shop, now, edit running)
   }
 
-  changeover_time = machines.sum(machine => i128(machine.changeover_time))
   Plan { sequences: machines.map(machine => machine.sequence), finish: now, changeover_time }
 }
 
@@ -58,11 +76,17 @@ pub fn around(shop: Shop, kept: [Sequence?], latest: Int) -> Plan? {
 // than `latest` allows. That work is the rest of its job, or the rest of a kept sequence that the
 // job comes to, so the other machines supply a kept one in about the order that it needs.
 fn queue_keys(shop: Shop, kept: [Sequence?], latest: Int) -> List<Int>? {
-  var work_left = List.filled(shop.operations.size, 0)
+  proved require are_in_range(shop, kept) and latest <= max_total_time
+  claim if result is some(keys) { keys.size == shop.operations.size }
+  claim never panics
+
+  var work_left = List<Time>.filled(shop.operations.size, 0)
   for each in kept {
     sequence = each else continue
     var work = 0
     for at, id in reverse sequence {
+      invariant 0 <= work <= max_total_time
+
       if at + 1 < sequence.size { work += shop.changeover(id, sequence[at + 1]) }
       work += shop.operations[id].duration
       if work > latest { return none }
@@ -76,7 +100,7 @@ fn queue_keys(shop: Shop, kept: [Sequence?], latest: Int) -> List<Int>? {
     work_left[id] = max(work_left[id], operation.duration + after)
   }
 
-  var keys = work_left.map(work => -work)
+  var keys: List<Int> = work_left.map(work => -work)
   for each in kept {
     sequence = each else continue
     for at, id in sequence { keys[id] = at }
@@ -96,13 +120,44 @@ fn Machine.admit(edit self, id: OperationId, key: Int) {
 }
 
 // Starts the next operation, if the machine is free and that operation has arrived.
-fn Machine.start_next(edit self, shop: Shop, now: Int, edit running: Heap<Entry>) {
-  if @is_busy or (@is_kept and @queue.peek()?.key != @sequence.size) { return }
+fn Machine.start_next(edit self, shop: Shop, now: Time, edit running: Heap<Entry>) {
+  proved require @is_in_range(shop) and are_ends(shop, running.items())
+  claim @is_in_range(shop) and are_ends(shop, running.items())
+  claim never panics
+
+  free_since = @free_since else return
+  if @is_kept and @queue.peek()?.key != @sequence.size { return }
   id = @queue.pop(goes_before)?.id else return
-  changeover = if @sequence.last() is some(last) { shop.changeover(last, id) } else { 0 }
-  @changeover_time += changeover
-  @free_at = max(now, @free_at + changeover) + shop.operations[id].duration
-  @is_busy = true
+  @last_changeover = if @sequence.last() is some(last) { shop.changeover(last, id) } else { 0 }
+  end = max(now, free_since + @last_changeover) + shop.operations[id].duration
+  @free_since = none
   @sequence.push(id)
-  running.push(Entry { key: @free_at, id }, goes_before)
+  running.push(Entry { key: end, id }, goes_before)
+}
+
+// The claims are written in terms of these definitions, which are never compiled. They say only
+// what keeps the indexes and the sums in range.
+
+pub spec fn Plan.is_in_range(self, shop: Shop) -> Bool {
+  @sequences.size == shop.machines.size
+    and (every sequence in @sequences { are_ids(shop, sequence) })
+    and @finish <= max_total_time
+}
+
+pub spec fn are_in_range(shop: Shop, kept: [Sequence?]) -> Bool {
+  kept.size == shop.machines.size and every each in kept {
+    if each is some(sequence) { are_ids(shop, sequence) }
+  }
+}
+
+pub spec fn are_ids(shop: Shop, ids: [OperationId]) -> Bool {
+  every id in ids { id < shop.operations.size }
+}
+
+spec fn Machine.is_in_range(self, shop: Shop) -> Bool {
+  are_ids(shop, @sequence) and every entry in @queue.items() { entry.id < shop.operations.size }
+}
+
+spec fn are_ends(shop: Shop, entries: [Entry]) -> Bool {
+  every entry in entries { entry.id < shop.operations.size and entry.key >= 0 }
 }

@@ -50,8 +50,9 @@ pub fn best_from(start: Network, options: Options) -> Network {
 
   var search = Search.new(start, options.seed)
   for step in 0..options.max_steps {
-    invariant identical(search.current.shop, start.shop) and identical(search.best.shop, start.shop)
-    invariant search.best.finish <= start.finish and search.steps_from_best <= step
+    invariant search.is_for(start.shop)
+    invariant search.best.finish <= start.finish and search.steps_from_best <= step + 1
+    invariant search.tries_from_best <= step
 
     if search.advance(step) {
       if (step + 1) % steps_per_try(start.shop) == 0 { search.try_batch() }
@@ -112,6 +113,12 @@ fn Search.may_leave_dead_end(self) -> Bool {
 // Tries to move a batch. The swaps carry on from the mover's plan if it beats the best, or if both
 // searches have run dry, since a plan that's a little worse may be just a few swaps from better.
 fn Search.try_batch(edit self) {
+  proved require @is_for(@best.shop) and @tries_from_best < Int.max_value()
+  claim @is_for(old @best.shop) and @best.finish <= old @best.finish
+  claim @steps_from_best <= max(old @steps_from_best, 1)
+    and @tries_from_best <= max(old @tries_from_best + 1, 0)
+  claim never panics
+
   if @best.shop.batch_machines.is_empty() { return }
   @mover.try_move()
   @tries_from_best += 1
@@ -137,7 +144,8 @@ fn Search.take_plan(edit self) {
 // Returns false if no pair on the chain can be reversed.
 fn Search.take_step(edit self, step: Size) -> Bool {
   claim identical(@current.shop, old @current.shop) and identical(@best, old @best)
-  claim @steps_from_best == old @steps_from_best
+  claim identical(@mover, old @mover)
+  claim @steps_from_best == old @steps_from_best and @tries_from_best == old @tries_from_best
   claim never panics
 
   @bans.retain((_, until) => until > step)
@@ -189,4 +197,8 @@ fn is_inside_run(pairs: [Pair], at: Size) -> Bool {
   0 < at < pairs.size - 1
     and pairs[at - 1].first == pairs[at].second
     and pairs[at + 1].second == pairs[at].first
+}
+
+spec fn Search.is_for(self, shop: Frozen<Shop>) -> Bool {
+  identical(@current.shop, shop) and identical(@best.shop, shop) and identical(@mover.shop, shop)
 }
