@@ -34,19 +34,12 @@ pub fn around(shop: Shop, kept: [Sequence?], latest: Int) -> Plan? {
   keys = try queue_keys(shop, kept, latest)
   var machines = kept.map(sequence => Machine { is_kept: sequence is not none })
   for id, operation in shop.operations {
-    invariant machines.size == kept.size and every machine in machines { machine.is_in_range(shop) }
-
     if operation.step == 0 { machines[operation.machine].admit(id, keys[id]) }
   }
 
   // These are keyed by when they end.
   var running = Heap<Entry>(), now: Time = 0, changeover_time: i128 = 0
-  for number in 0..machines.size {
-    invariant machines.size == kept.size and every machine in machines { machine.is_in_range(shop) }
-    invariant are_ends(shop, running.items())
-
-    machines[number].start_next(shop, now, edit running)
-  }
+  for edit machine in machines { machine.start_next(shop, now, edit running) }
 
   for count in 0..shop.operations.size {
     invariant machines.size == kept.size and every machine in machines { machine.is_in_range(shop) }

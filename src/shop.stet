@@ -234,9 +234,7 @@ fn listed_kinds(changeovers: [Changeover]) -> Set<Text> {
   claim never panics
 
   var kinds = Set<Text>()
-  for at, given in changeovers {
-    invariant every kind: Text { kinds.has(kind) == is_listed(kind, changeovers[..at]) }
-
+  for given in changeovers {
     kinds.add(given.from)
     kinds.add(given.to)
   }
@@ -255,13 +253,7 @@ fn machines_with(kinds: Set<Text>, jobs: [Job]) -> Set<Text> {
   claim never panics
 
   var machines = Set<Text>()
-  for done, job in jobs {
-    invariant every machine: Text {
-      machines.has(machine) == any earlier in jobs[..done] {
-        any step in earlier.route { step.machine == machine and kinds.has(step.kind) }
-      }
-    }
-
+  for job in jobs {
     spec before = machines
     for at, step in job.route {
       invariant every machine: Text {
