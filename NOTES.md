@@ -1,27 +1,7 @@
 # Notes
 
 ## Open questions
-SPEC.md is silent on these. Each has the answer that the package gives today.
-- **May the search do more than reverse neighbors on the chain?** Today it doesn't, since that's the
-  method in SPEC.md. With long changeovers, it can finish far later than it might:
-  - It can't move a whole batch. Take ten one-minute jobs each of red, pink and white on one booth,
-    where going darker takes 5, a shade lighter 60, and red to white 90. Listed with red first, they
-    get 150, and the best is 40.
-  - It stops if every swap on the chain is a circular wait. Take one job of booth (red) and oven, and
-    another of saw, oven and booth (white). The saw takes 2 and the other steps 1. Red to white takes
-    60, and white to red 1. They get 62, and the best is 7.
-
-  The alternative is to move batches too, and to swap off the chain at a dead end.
-- **Does it have to be quick for tens of thousands of jobs on one machine?** Today it isn't. The first
-  schedule for 200,000 such jobs takes about four minutes. The search also uses all its steps when a
-  machine is already busy from start to finish, so 10,000 jobs on one machine take about a minute for
-  no gain. The alternatives are a queue for each kind, and stopping at such a bound.
-- **May a machine change over before the job arrives?** Yes. A changeover needs only the machine, so
-  it can run while the job is still on its previous step.
-- **Does a machine need a changeover before its first operation?** No. Every machine and every job
-  is ready at time 0.
-- **Do changeovers differ from machine to machine?** No, they depend on the two kinds alone. A kind
-  belongs to a step, so machines that differ can be given different kinds.
+None.
 
 ## Rules that must always hold
 1. Every step that I give is scheduled exactly once, on its machine, for its full duration.
@@ -37,6 +17,14 @@ SPEC.md is silent on these. Each has the answer that the package gives today.
    changeover names it.
 
 ## Other rules
+- A machine may change over before the job arrives, while the job is still on its previous step.
+- A machine needs no changeover before its first operation. Every machine and every job is ready at
+  time 0.
+- A changeover depends on the two kinds alone. A kind belongs to a step, so machines that differ can
+  be given different kinds.
+- Tens of thousands of jobs on one machine needn't be quick, so long as README.md gives the limit.
+- The search may go beyond the swaps on the chain that SPEC.md describes, and needn't find the best.
+- If a shop has an unlisted kind and other faults too, any real one may be named.
 - A step may take no time. It still has a place in its machine's sequence, needs its changeovers, and
   can be part of a circular wait.
 - A job may have no steps, and may visit a machine more than once. Two steps in a row on one machine

@@ -2,8 +2,8 @@
 
 A Stet package that orders operations on several machines when each job follows its own route. You
 give it the routes, the durations and the changeover times between kinds of work. It builds a first
-schedule, improves it by reversing neighbors on the critical chain, and returns each machine's
-sequence, the start times and the chain that explains the finishing time.
+schedule, improves it by reversing neighbors on the critical chain and by moving batches of one kind,
+and returns each machine's sequence, the start times and the chain that explains the finishing time.
 
 ## Using it
 In your project, run `stet add PATH/TO/THIS/FOLDER local/jobshop`. It needs no grants.
@@ -89,18 +89,25 @@ jobs' steps in order. demo/main.stet is a larger program that draws a chart. Bui
 | `shop.operation_id(job, step)`, `.job_of(id)`, `.step_of(id)`, `.changeover(from, to)` | Go between ids and what you gave. |
 
 The options can be left out, and are `Options { max_steps: 100_000, seed: 0 }` by default. The same
-options always give the same schedule. The search is a tabu search, so it finds a good schedule, which
-may not be the best. It only swaps neighbors on the chain, so it can't move a whole batch of one kind,
-and it stops if every such swap is a circular wait. Where changeovers are much longer than steps, the
-finish can be several times the best. NOTES.md has two examples.
+options always give the same schedule, and a `max_steps` of 0 changes nothing. The search finds a good
+schedule, which may not be the best:
+- Each step swaps neighbors on the chain, as a tabu search.
+- If there are changeovers, one step in every 50 to 150 also tries to move a batch to another place on
+  its machine, and replans the other machines to suit. So a search of a few hundred steps moves few
+  batches. It gains most where the changeovers are on a few machines, as in a paint line, and little
+  where every machine has them and the routes all differ.
+- If every swap on the chain is a circular wait, each step tries to move a batch instead. The search
+  gives up after 1,000 such tries with no gain, and each costs as much as dozens of swaps.
 
-Its time grows with the steps times the operations, so lower `max_steps` for large shops. With the
-work spread over 15 to 20 machines, the default steps took 0.2 s for 225 operations, 2 s for 2,000
-and 9 s for 10,000. With all of it on one machine, they took 10 to 20 s for 2,000 and about a minute
-for 10,000.
+Its time grows with the steps times the operations, so lower `max_steps` for large shops. With
+changeovers, and the work spread over 15 to 100 machines, the default steps took 0.2 s for 225
+operations, 2 s for 2,000, 9 s for 10,000 and two minutes for 100,000. A paint line of 200 jobs took
+about a second.
 
-The first schedule took 0.07 s for 1,000 jobs on 100 machines. Its time grows with the square of a
-machine's queue. On one machine, it was 7 s for 30,000 jobs and four minutes for 200,000.
+**It's only quick for up to a few thousand jobs on one machine.** With all the work on one, the default
+steps took 10 to 20 s for 2,000 jobs, and a minute and a half for 10,000. The first schedule's time
+grows with the square of a machine's queue. It was 0.07 s for 1,000 jobs on 100 machines, but on one
+machine it was 7 s for 30,000 jobs and four minutes for 200,000.
 
 ## What's proved
 These hold for every schedule, whichever call made it:
@@ -119,7 +126,7 @@ And these hold for the calls:
   no machine has both a listed and an unlisted kind, and the durations, plus the longest listed
   changeover once for each step, come to at most 10^18. When it refuses one, the fault that it names
   is really there, and an unlisted step that it names is the first on any such machine.
-- Every shop gets a schedule from `Schedule.first` and from `solve`, and `solve`'s finishes no later
+- Every accepted shop gets a schedule from `Schedule.first` and from `solve`, and `solve`'s finishes no later
   than the first.
 - `improve` either makes the finish earlier, or changes nothing.
 - `swap` exchanges just the two operations. It refuses neighbors only for a real circular wait, which
@@ -139,8 +146,15 @@ a schedule is, so a search that never found anything would meet them all.
 - How good the schedules are. The search finds the known best for two standard benchmarks, and the
   exact best in shops of three to seven jobs with changeovers. In shops of 10 and 20 jobs with
   changeovers, it's only compared with what it has reached before.
+- That drawn paint lines of 12 to 200 jobs finish no later on average than running whole colors by
+  hand, and never more than 3% later, whether the search starts from the first schedule or from the
+  jobs as listed. One shop with two routes, and one with two booths, are tested too.
+- That small shops get their best finish even if every swap on the first chain is a circular wait.
 - The search's own rules: which swap it takes, its estimates, its bans, going back to the best
-  schedule, the default options, and that a seed repeats its search.
+  schedule, which batches it moves, when it gives up, the default options, and that a seed repeats
+  its search.
+- That moving a batch gives valid sequences. The search checks them before it uses them, and would
+  pass over any that weren't, so the proved rules don't depend on this.
 - Which operation goes next in the first schedule, and which chain is returned when several are
   critical.
 - Which error sequences get for a missing, repeated or misplaced operation, the ids in
