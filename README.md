@@ -126,8 +126,8 @@ And these hold for the calls:
   no machine has both a listed and an unlisted kind, and the durations, plus the longest listed
   changeover once for each step, come to at most 10^18. When it refuses one, the fault that it names
   is really there, and an unlisted step that it names is the first on any such machine.
-- Every accepted shop gets a schedule from `Schedule.first` and from `solve`, and `solve`'s finishes no later
-  than the first.
+- Every accepted shop gets a schedule from `Schedule.first` and from `solve`, and `solve`'s finishes
+  no later than the first.
 - `improve` either makes the finish earlier, or changes nothing.
 - `swap` exchanges just the two operations. It refuses neighbors only for a real circular wait, which
   it names, and a refused swap changes nothing.
