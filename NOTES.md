@@ -9,17 +9,23 @@ None.
 3. A machine never skips a changeover.
 4. Every job keeps its route order.
 5. A swap that would create a circular wait is rejected, and leaves my schedule as it was.
-6. The critical chain has no slack, and its durations and changeovers add up exactly to the
-   finishing time.
+6. The critical chain has no slack, and its opening wait, durations and changeovers add up exactly
+   to the finishing time.
 7. Improving a schedule never makes it finish later.
 8. Every valid shop is accepted and gets a schedule, with no panic and no overflow.
 9. No accepted shop has both a listed and an unlisted kind on one machine. A kind is listed if any
-   changeover names it.
+   changeover names it, and the kind that a machine is set up for counts as one of its kinds.
+10. Nothing starts before its job's release, or before its machine is free and changed over.
+11. Unedited, what's left of a schedule is always a valid shop, and its remaining sequences start
+    every operation exactly when the old schedule did.
 
 ## Other rules
-- A machine may change over before the job arrives, while the job is still on its previous step.
-- A machine needs no changeover before its first operation. Every machine and every job is ready at
-  time 0.
+- A machine may change over before the job arrives, while the job is still on its previous step or
+  isn't yet released. It can't begin its first changeover before it's free.
+- A machine that's set up for nothing needs no changeover before its first operation. One that's set
+  up for the kind "" needs the changeover from "".
+- A machine's state may be given again if it's exactly the same. A state for a machine with no steps
+  gives it no number and no sequence.
 - A changeover depends on the two kinds alone. A kind belongs to a step, so machines that differ can
   be given different kinds.
 - Tens of thousands of jobs on one machine needn't be quick, so long as README.md gives the limit.
@@ -32,14 +38,19 @@ None.
 - A changeover from a kind to itself applies if it's listed. A step with no kind has the kind "".
 - A changeover may name kinds that no step has, and may be listed again with the same time.
 - Job names are only labels, and may repeat. Machine and kind names are compared exactly as written.
-- A shop is refused if its durations, plus the longest listed changeover once for each step, come to
-  more than 10^18.
-- A shop with no work finishes at 0, and has an empty chain.
+- A shop is refused if its durations, plus the longest listed changeover once for each step, plus the
+  latest release or free time, come to more than 10^18. Jobs and machines with no steps count too.
+- A shop with no work finishes at 0, and has an empty chain, whatever its releases and free times.
 - In the first schedule, the operation that can start soonest goes next. Ties go to the job with the
   most work left, and then to the one that was listed first.
 - Where several chains are critical, the one returned ends at the first listed operation that ends
-  last. Going back from there, it follows the job rather than the machine when both were ready
-  together, and stops at an operation that starts at 0.
+  last. Going back from there, it follows the job or its release rather than the machine when both
+  were ready together. It stops with no opening wait at an operation that starts at 0.
+- The rest of a schedule at a time from 0 to 10^18 keeps each operation that starts before then, or
+  whose changeover would if it ran just before the operation. It also keeps everything before a kept
+  one, in its job or on its machine. So an operation that takes no time, at just that time, is left.
+- What's left has one state for each machine: first those that had steps, in the old shop's order,
+  and then the others as they were given.
 - `improve` leaves a schedule exactly as it was unless it finds an earlier finish.
 - Looking up an id that isn't in the shop panics, as a bad index does. `swap` and `Schedule.new` fail
   with an error instead. A negative number isn't an `OperationId` at all, so passing one to any call
