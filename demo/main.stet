@@ -54,6 +54,7 @@ fn print_chain(schedule: Schedule) {
     id = link.operation
     reason: Text = match link.waited_for {
       :nothing => "starts at once"
+      :release => "waits {link.wait} for its release"
       :job => "waits for its previous step"
       :machine if link.changeover > 0 =>
         "waits for the machine and a changeover of {link.changeover}"

@@ -4,12 +4,20 @@ import ./shop { OperationId, Shop }
 import ./timing { are_earliest, end_of }
 import ./waits { Order, Waits, is_order }
 
-// What an operation on the chain was waiting for. Only the first waits for nothing.
-pub type Cause = nothing | job | machine
+// What an operation on the chain was waiting for. The first waits for nothing or for its job's
+// release. Each of the others waits for the one before it, in its job or on its machine.
+pub type Cause = nothing | job | machine | release
 
-// An operation on the chain. The changeover comes before it, and is 0 unless it waited for its
-// machine.
-pub data Link { operation: OperationId, waited_for: Cause, changeover: Int, duration: Int }
+// An operation on the chain, after its wait and then its changeover.
+pub data Link {
+  operation: OperationId,
+  waited_for: Cause,
+  // The chain's opening wait, from time 0. Only the first link can have one.
+  wait: Int = 0,
+  // This is 0 unless it waited for its machine.
+  changeover: Int,
+  duration: Int,
+}
 
 // Returns the operations that make `last` end when it does, with the earliest first.
 pub fn chain_to(
@@ -45,8 +53,8 @@ pub fn chain_to(
   }
 }
 
-// If the job and the machine were ready at the same time, this names the job, since no change to
-// the machine's sequence could start the operation sooner.
+// If the job and the machine were ready at the same time, this names the job or its release, since
+// no change to the machine's sequence could start the operation sooner.
 fn link_for(shop: Shop, waits: [Waits], starts: [Int], id: OperationId) -> Link {
   link = Link {
     operation: id,
@@ -61,6 +69,10 @@ fn link_for(shop: Shop, waits: [Waits], starts: [Int], id: OperationId) -> Link 
     return Link { ..link, waited_for: :job }
   }
 
+  if starts[id] == shop.release_of(id) {
+    return Link { ..link, waited_for: :release, wait: starts[id] }
+  }
+
   first = waits[id].machine else panic("only its job or its machine can delay an operation")
   Link { ..link, waited_for: :machine, changeover: shop.changeover(first, id) }
 }
@@ -70,7 +82,7 @@ pub fn awaited(waits: [Waits], link: Link) -> OperationId? {
   require link.operation < waits.size
 
   match link.waited_for {
-    :nothing => none
+    :nothing | :release => none
     :job => waits[link.operation].job
     :machine => waits[link.operation].machine
   }
@@ -78,11 +90,13 @@ pub fn awaited(waits: [Waits], link: Link) -> OperationId? {
 
 // The claims are written in terms of these definitions, which are never compiled.
 
-pub spec fn length_of(chain: [Link]) -> Int { chain.sum(link => link.changeover + link.duration) }
+pub spec fn length_of(chain: [Link]) -> Int {
+  chain.sum(link => link.wait + link.changeover + link.duration)
+}
 
 pub spec fn is_joined(shop: Shop, waits: [Waits], starts: [Int], chain: [Link]) -> Bool {
   (every link in chain { is_tight(shop, waits, starts, link) })
-    and (chain.is_empty() or chain[0].waited_for is :nothing)
+    and (chain.is_empty() or chain[0].waited_for is not (:job | :machine))
     and every at in 1..chain.size { awaited(waits, chain[at]) == chain[at - 1].operation }
 }
 
@@ -91,10 +105,17 @@ pub spec fn is_tight(shop: Shop, waits: [Waits], starts: [Int], link: Link) -> B
   id = link.operation
   if id >= waits.size or id >= starts.size or id >= shop.operations.size { return false }
   if link.duration != shop.operations[id].duration { return false }
-  if link.waited_for is :nothing { return link.changeover == 0 and starts[id] == 0 }
+  if link.waited_for is :nothing {
+    return link.wait == 0 and link.changeover == 0 and starts[id] == 0
+  }
+
+  if link.waited_for is :release {
+    return link.changeover == 0 and starts[id] == link.wait == shop.release_of(id)
+  }
 
   first = awaited(waits, link) else return false
   first < shop.operations.size
+    and link.wait == 0
     and link.changeover
       == (if link.waited_for is :machine { shop.changeover(first, id) } else { 0 })
     and starts[id] == end_of(shop, starts, first) + link.changeover

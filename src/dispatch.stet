@@ -5,7 +5,7 @@ part dispatch_proof
 import ./sequences { Sequence, is_circular_wait, is_complete, no_circle_in_rank_order }
 import ./shop { OperationId, Shop, allowances_fit, max_total_time }
 
-// An operation whose job has finished all its earlier steps by `ready`.
+// An operation whose job has been released, and has finished all its earlier steps, by `ready`.
 data Arrival { id: OperationId, ready: Int, work_left: Int }
 
 // The time at which an operation would start if its machine took it next.
@@ -34,7 +34,8 @@ pub fn first_sequences(shop: Shop) -> List<Sequence> {
     }
 
     id = shop.operation_id(job, 0) else continue
-    arrival = Arrival { id, ready: 0, work_left: given.route.sum(step => step.duration) }
+    work_left = given.route.sum(step => step.duration)
+    arrival = Arrival { id, ready: given.release, work_left }
     machines[shop.operations[id].machine].admit(shop, arrival, edit offers)
   }
 

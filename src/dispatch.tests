@@ -24,7 +24,8 @@ fn plain_sequences(shop: Shop) -> List<Sequence> {
     var choices = List<(Int, Int, Int)>()
     for id, operation in shop.operations {
       if ends[id] is not none { continue }
-      var start = if operation.step == 0 { 0 } else { ends[id - 1] else continue }
+      release = shop.jobs[operation.job].release
+      var start = if operation.step == 0 { release } else { ends[id - 1] else continue }
       if sequences[operation.machine].last() is some(last) {
         start = max(start, (ends[last] else panic("it has run")) + shop.changeover(last, id))
       }
@@ -47,6 +48,8 @@ test "it makes the same choices as a plain version" (small: SmallShop) {
 }
 
 test "it does so in busy shops" {
-  shop = samples.busy_shop(each(0..20), 12, 5)
-  expect first_sequences(shop) == plain_sequences(shop)
+  seed = each(0..20)
+  for shop in [samples.busy_shop(seed, 12, 5), samples.shop_in_progress(seed, 12, 5)] {
+    expect first_sequences(shop) == plain_sequences(shop)
+  }
 }

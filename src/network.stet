@@ -11,6 +11,7 @@ import ./waits { Order, Waits, is_order }
 
 type Node {
   duration: Int,
+  release: Int = 0,
   job_before: OperationId,
   job_after: OperationId,
   machine_before: OperationId,
@@ -64,6 +65,7 @@ pub fn Network.new(take shop: Frozen<Shop>, waits: [Waits], take order: Order) -
     }
 
     nodes[id].duration = shop.operations[id].duration
+    nodes[id].release = shop.release_of(id)
     if awaited.machine is some(before) { join(shop, edit nodes, before, id) }
     if awaited.job is some(before) {
       nodes[id].job_before = before
@@ -120,7 +122,7 @@ pub fn Network.critical_pairs(self) -> List<Pair> {
 
     prove has_right_end(@nodes, id)
     node = @nodes[id]
-    if node.end - node.duration == @nodes[node.job_before].end {
+    if node.end - node.duration == job_ready(@nodes, node) {
       id = node.job_before
     } else {
       pairs.push(Pair { first: node.machine_before, second: id })
@@ -143,8 +145,8 @@ pub fn Network.estimate(self, pair: Pair) -> Int {
 
   machine_ready =
     @nodes[first.machine_before].end + changeover(@shop, first.machine_before, pair.second)
-  second_end = max(machine_ready, @nodes[second.job_before].end) + second.duration
-  first_end = max(second_end + between, @nodes[first.job_before].end) + first.duration
+  second_end = max(machine_ready, job_ready(@nodes, second)) + second.duration
+  first_end = max(second_end + between, job_ready(@nodes, first)) + first.duration
 
   machine_tail =
     changeover(@shop, pair.first, second.machine_after) + @nodes[second.machine_after].tail
@@ -276,6 +278,9 @@ fn join(shop: Shop, edit nodes: [Node], first: OperationId, second: OperationId)
   }
 }
 
+// When the node's job has been released, and has finished its earlier steps.
+fn job_ready(nodes: [Node], node: Node) -> Int { max(node.release, nodes[node.job_before].end) }
+
 fn changeover(shop: Shop, from: OperationId, to: OperationId) -> Int {
   proved require max(from, to) <= shop.operations.size
   claim 0 <= result <= max_total_time
@@ -304,7 +309,7 @@ fn retime(shop: Shop, edit nodes: [Node], order: Order, from: Size, to: Size) {
     proof ends_fit(shop, nodes, order, from + at)
     prove id == order.ids[from + at] and order.ranks[id] == from + at
     node = nodes[id]
-    start = max(nodes[node.job_before].end, nodes[node.machine_before].end + node.changeover)
+    start = max(job_ready(nodes, node), nodes[node.machine_before].end + node.changeover)
     nodes[id].end = start + node.duration
   }
 

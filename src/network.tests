@@ -72,4 +72,5 @@ test "it does so over long runs in busy shops" {
   seed = each(0..20)
   var rng = random.new(seed)
   compare_reversals(samples.busy_shop(seed, 8, 5), rng.bytes(200))
+  compare_reversals(samples.shop_in_progress(seed, 8, 5), rng.bytes(200))
 }

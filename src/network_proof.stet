@@ -165,6 +165,7 @@ spec fn follows_routes(shop: Shop, nodes: [Node]) -> Bool {
     and every id, operation in shop.operations {
       is_last = id + 1 == nobody or shop.operations[id + 1].step == 0
       nodes[id].duration == operation.duration
+        and nodes[id].release == shop.release_of(id)
         and nodes[id].job_before == (if operation.step == 0 { nobody } else { id - 1 })
         and nodes[id].job_after == (if is_last { nobody } else { id + 1 })
     }
@@ -217,8 +218,10 @@ spec fn has_right_end(nodes: [Node], id: Int) -> Bool {
   node = nodes.get(id) else return false
   max(node.job_before, node.machine_before) < nodes.size
     and node.end
-      == node.duration
-        + max(nodes[node.job_before].end, nodes[node.machine_before].end + node.changeover)
+      == node.duration + max(
+        max(node.release, nodes[node.job_before].end),
+        nodes[node.machine_before].end + node.changeover,
+      )
 }
 
 spec fn has_right_tail(nodes: [Node], id: Int) -> Bool {
@@ -274,6 +277,7 @@ spec fn is_built(shop: Shop, waits: [Waits], node: Node, id: Size, count: Int) -
       or (node.machine_after < count and waits[node.machine_after].machine == id))
     and if id < count {
       node.duration == shop.operations[id].duration
+        and node.release == shop.release_of(id)
         and node.job_before == (waits[id].job else nobody)
         and node.machine_before == (waits[id].machine else nobody)
         and node.machine_before <= nobody

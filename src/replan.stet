@@ -14,6 +14,9 @@ data Entry { key: Int, id: OperationId }
 
 type Time = Int where 0 <= it <= max_total_time
 
+// A time at which a job's first step is released to a machine.
+data Opening { time: Time, machine: Size, arrival: OperationId }
+
 type Machine {
   is_kept: Bool,
   // The operations whose jobs have arrived. If the sequence is kept, a key is a position in it.
@@ -34,8 +37,12 @@ pub fn around(shop: Shop, kept: [Sequence?], latest: Int) -> Plan? {
   keys = try queue_keys(shop, kept, latest)
   var machines = kept.map(sequence => Machine { is_kept: sequence is not none })
   for id, operation in shop.operations {
-    if operation.step == 0 { machines[operation.machine].admit(id, keys[id]) }
+    if operation.step == 0 and shop.release_of(id) == 0 {
+      machines[operation.machine].admit(id, keys[id])
+    }
   }
+
+  var openings = later_openings(shop, keys)
 
   // These are keyed by when they end.
   var running = Heap<Entry>(), now: Time = 0, changeover_time: i128 = 0
@@ -45,6 +52,15 @@ pub fn around(shop: Shop, kept: [Sequence?], latest: Int) -> Plan? {
     invariant machines.size == kept.size and every machine in machines { machine.is_in_range(shop) }
     invariant are_ends(shop, running.items())
     invariant 0 <= changeover_time <= count * max_total_time
+
+    while openings.last() is some(opening) and not ends_before(running, opening.time) {
+      decreases openings.size
+
+      _ = openings.pop()
+      edit machine = machines[opening.machine]
+      machine.admit(opening.arrival, keys[opening.arrival])
+      machine.start_next(shop, opening.time, edit running)
+    }
 
     done = try running.pop(goes_before)
     if done.key > latest { return none }
@@ -100,6 +116,25 @@ fn queue_keys(shop: Shop, kept: [Sequence?], latest: Int) -> List<Int>? {
   }
 
   keys
+}
+
+// Returns the openings after time 0, with the next one last. Of the jobs that are released
+// together, the one with the lowest key comes next, since an idle machine starts on it at once.
+fn later_openings(shop: Shop, keys: [Int]) -> List<Opening> {
+  var openings = List<Opening>()
+  for id, operation in shop.operations {
+    if operation.step == 0 and shop.release_of(id) > 0 {
+      openings.push(Opening { time: shop.release_of(id), machine: operation.machine, arrival: id })
+    }
+  }
+
+  openings.sort_by(opening => (opening.time, keys[opening.arrival]))
+  openings.reverse()
+  openings
+}
+
+fn ends_before(running: Heap<Entry>, time: Time) -> Bool {
+  running.peek() is some(next) and next.key < time
 }
 
 fn next_step(shop: Shop, id: OperationId) -> OperationId? {

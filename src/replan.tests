@@ -23,6 +23,12 @@ test "with nothing kept, the waiting job with the most work left goes first" {
   expect around(shop, [none, none], 100)?.sequences == [[2, 4, 0], [3, 5, 1]]
 }
 
+test "a machine chooses among the jobs that have been released" {
+  var jobs = copy saw_then_booth([(1, 2), (1, 5), (1, 9), (1, 20)]).jobs
+  for job, release in [3, 3, 4, 9] { jobs[job].release = release }
+  expect around(Shop.new(jobs), [none, none], 100)?.sequences[0] == [2, 4, 0, 6]
+}
+
 test "a kept machine waits for its next operation, though another has arrived" {
   expect around(samples.crossing_jobs(), [none, [1, 2]], 100)
     == Plan { sequences: [[0, 3], [1, 2]], finish: 15, changeover_time: 5 }
@@ -67,4 +73,5 @@ test "a plan is a schedule with the kept sequences, and is dropped only if it's 
 test "so is a plan for a busy shop" {
   seed = each(0..20)
   check_plan(samples.busy_shop(seed, 8, 5), seed)
+  check_plan(samples.shop_in_progress(seed, 8, 5), seed)
 }

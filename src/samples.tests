@@ -31,16 +31,25 @@ pub type ShortTime = Int where 0 <= it <= 9
 pub data SmallStep { machine: Few, kind: Few, duration: ShortTime }
 pub type SmallRoute = List<SmallStep> where it.size <= 5
 pub type SmallRoutes = List<SmallRoute> where it.size <= 6
-pub data SmallShop { routes: SmallRoutes, changeovers: [[ShortTime; 3]; 3] }
+
+pub data SmallShop {
+  routes: SmallRoutes,
+  changeovers: [[ShortTime; 3]; 3],
+  // This is none for a shop that's empty at time 0.
+  openings: SmallOpenings?,
+}
+
+pub data SmallOpenings { releases: [ShortTime; 6] }
 
 pub fn SmallShop.shop(self) -> Shop {
-  jobs = @routes.map(route => Job {
+  jobs = List.filled_by(@routes.size, job => Job {
     name: "job",
-    route: route.map(step => Step {
+    route: @routes[job].map(step => Step {
       machine: "m{step.machine}",
       duration: step.duration,
       kind: "k{step.kind}",
     }),
+    release: if @openings is some(openings) { openings.releases[job] } else { 0 },
   })
 
   var changeovers = List<Changeover>()
@@ -55,6 +64,11 @@ pub fn SmallShop.shop(self) -> Shop {
 
 // Generated shops are mostly nearly empty. Each job here has `steps` steps on random machines.
 pub fn busy_shop(seed: Int, job_count: Size, steps: Size) -> Shop {
+  (jobs, changeovers) = busy_work(seed, job_count, steps)
+  Shop.new(jobs, changeovers)
+}
+
+fn busy_work(seed: Int, job_count: Size, steps: Size) -> (List<Job>, List<Changeover>) {
   var rng = random.new(seed)
   jobs = List.filled_by(job_count, job => Job {
     name: "job {job}",
@@ -67,5 +81,13 @@ pub fn busy_shop(seed: Int, job_count: Size, steps: Size) -> Shop {
 
   changeovers =
     List.filled_by(9, at => Changeover { from: "k{at / 3}", to: "k{at % 3}", time: rng.below(15) })
-  Shop.new(jobs, changeovers)
+  (jobs, changeovers)
+}
+
+// A busy shop in which about half of the jobs come late.
+pub fn shop_in_progress(seed: Int, job_count: Size, steps: Size) -> Shop {
+  var rng = random.stream(seed, 1)
+  (jobs, changeovers) = busy_work(seed, job_count, steps)
+  late_jobs = jobs.map(job => Job { ..job, release: rng.below(2) * rng.below(60) })
+  Shop.new(late_jobs, changeovers)
 }

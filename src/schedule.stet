@@ -171,10 +171,10 @@ pub fn Schedule.improve(edit self, options: Options = Options {}) {
 
 // The claims are written in terms of these definitions, which are never compiled.
 
-// Whether the start times keep every route, every sequence and every changeover.
+// Whether the start times keep every release, every route, every sequence and every changeover.
 pub spec fn is_feasible(shop: Shop, sequences: [Sequence], starts: [Int]) -> Bool {
   starts.size == shop.operations.size
-    and (every start in starts { start >= 0 })
+    and (every id, start in starts { start >= shop.release_of(id) >= 0 })
     and every first in 0..starts.size {
       every second in 0..starts.size {
         (if follows_in_job(shop, first, second) { starts[second] >= end_of(shop, starts, first) })
@@ -199,13 +199,23 @@ pub spec fn is_critical(
     and (every link in chain {
       link.operation < starts.size and link.duration == shop.operations[link.operation].duration
     })
-    and chain[0].waited_for is :nothing
-    and chain[0].changeover == 0
-    and starts[chain[0].operation] == 0
+    and is_opening(shop, starts, chain[0])
     and (every at in 1..chain.size {
       is_held_up_by(shop, sequences, starts, chain[at], chain[at - 1].operation)
     })
     and end_of(shop, starts, chain[chain.size - 1].operation) == finish
+}
+
+// Whether the link accounts for all the time from 0 to its operation's start.
+pub spec fn is_opening(shop: Shop, starts: [Int], link: Link) -> Bool {
+  id = link.operation
+  if id >= min(starts.size, shop.operations.size) { return false }
+
+  starts[id] == link.wait + link.changeover and match link.waited_for {
+    :nothing => link.wait == 0 and link.changeover == 0
+    :release => link.wait == shop.release_of(id) and link.changeover == 0
+    :job | :machine => false
+  }
 }
 
 pub spec fn is_held_up_by(
@@ -218,8 +228,10 @@ pub spec fn is_held_up_by(
   id = link.operation
   if max(first, id) >= min(starts.size, shop.operations.size) { return false }
 
+  if link.wait != 0 { return false }
+
   starts[id] == end_of(shop, starts, first) + link.changeover and match link.waited_for {
-    :nothing => false
+    :nothing | :release => false
     :job => follows_in_job(shop, first, id) and link.changeover == 0
     :machine =>
       follows_on_machine(sequences, first, id) and link.changeover == shop.changeover(first, id)

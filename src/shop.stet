@@ -8,8 +8,9 @@ pub const max_total_time = 1_000_000_000_000_000_000
 // One visit of a job to a machine. The kind of work decides which changeovers apply.
 pub data Step { machine: Text, duration: Int, kind: Text = "" }
 
-// A job takes its steps in the order of its route. The name is only a label.
-pub data Job { name: Text, route: List<Step> }
+// A job takes its steps in the order of its route, and starts none before its release. The name is
+// only a label.
+pub data Job { name: Text, route: List<Step>, release: Int = 0 }
 
 // The time that a machine needs between work of one kind and work of the next, in that direction.
 pub data Changeover { from: Text, to: Text, time: Int }
@@ -33,6 +34,8 @@ pub type Shop {
   first_operations: List<OperationId>,
   changeovers: Map<(Size, Size), Int>,
   longest_changeover: Int,
+  // The latest release.
+  last_opening: Int,
 }
   // Every operation is a step of a job, on the machine and with the kind and duration given there.
   claim every operation in @operations { is_as_given(operation, @jobs, @machines, @kinds) }
@@ -46,10 +49,13 @@ pub type Shop {
     every b in 0..a { @machines[a] != @machines[b] }
   }
 
-  // There's time for every operation in turn, each after the longest changeover.
-  claim @longest_changeover >= 0
+  // After the last opening, there's time for every operation in turn, each after the longest
+  // changeover.
+  claim @longest_changeover >= 0 and @last_opening >= 0
+  claim every job in @jobs { 0 <= job.release <= @last_opening }
   claim every _, time in @changeovers { 0 <= time <= @longest_changeover }
-  claim @operations.sum(operation => operation.duration + @longest_changeover) <= max_total_time
+  claim @last_opening + @operations.sum(operation => operation.duration + @longest_changeover)
+    <= max_total_time
   claim has_no_negative_duration(@jobs)
   claim every job in @jobs { job.route.sum(step => step.duration) <= max_total_time }
 
@@ -60,6 +66,7 @@ pub type ShopError =
   | too_long
   // The first step whose kind no changeover names, on a machine that also has a kind that one does.
   | unlisted_kind(job: Size, step: Size, machine: Text, kind: Text)
+  | negative_release(job: Size)
 
 ShopError is Shown {
   fn text(self) -> Text {
@@ -71,6 +78,7 @@ ShopError is Shown {
       :unlisted_kind(job, step, machine, kind) =>
         "step {step} of job {job} has the kind \"{kind}\", which no changeover lists, "
           + "but other kinds on {machine} are listed"
+      :negative_release(job) => "job {job} has a negative release"
     }
   }
 }
@@ -102,7 +110,9 @@ pub fn Shop.new(jobs: [Job], changeovers: [Changeover] = []) -> Shop fails ShopE
   times = changeover_times(changeovers, edit kinds)
   longest_changeover = changeovers.map(changeover => changeover.time).max() else 0
   prove longest_changeover == longest_time(changeovers)
-  if not is_short_enough(operations, longest_changeover) { fail :too_long }
+  if jobs.find_where(job => job.release < 0) is some(job) { fail :negative_release(job) }
+  last_opening = jobs.map(job => job.release).max() else 0
+  if not is_short_enough(operations, longest_changeover, last_opening) { fail :too_long }
   check_kinds(jobs, changeovers)
   proof each_job_is_within_the_total(jobs)
   prove total_duration(jobs) <= max_total_time
@@ -116,6 +126,7 @@ pub fn Shop.new(jobs: [Job], changeovers: [Changeover] = []) -> Shop fails ShopE
     first_operations,
     changeovers: times,
     longest_changeover,
+    last_opening,
   }
 }
 
@@ -292,15 +303,18 @@ fn find_batch_machines(operations: [Operation], times: Map<(Size, Size), Int>) -
   slow.keys().filter(machine => shared.has(machine))
 }
 
-// The longest that a schedule could be is every operation in turn, each after the longest
-// changeover.
-fn is_short_enough(operations: [Operation], longest_changeover: Int) -> Bool {
+// The longest that a schedule could be is a wait for the last opening, and then every operation in
+// turn, each after the longest changeover.
+fn is_short_enough(operations: [Operation], longest_changeover: Int, last_opening: Int) -> Bool {
   spec durations = operations.sum(operation => operation.duration)
-  claim result == (durations + operations.size * longest_changeover <= max_total_time)
   claim result
-    == (operations.sum(operation => operation.duration + longest_changeover) <= max_total_time)
+    == (last_opening + durations + operations.size * longest_changeover <= max_total_time)
+  claim result
+    == (last_opening + operations.sum(operation => operation.duration + longest_changeover)
+      <= max_total_time)
 
-  operations.sum(operation => i128(operation.duration) + longest_changeover) <= max_total_time
+  work = operations.sum(operation => i128(operation.duration) + longest_changeover)
+  work + last_opening <= max_total_time
 }
 
 // Returns the operation for a step of a job, or none if there's no such step.
@@ -352,6 +366,15 @@ pub fn Shop.changeover(self, from: OperationId, to: OperationId) -> Int {
   @changeovers.get((@operations[from].kind, @operations[to].kind)) else 0
 }
 
+// The release of the job that an operation belongs to.
+internal fn Shop.release_of(self, id: OperationId) -> Int {
+  require id < @operations.size
+  claim 0 <= result <= @allowance_for([]) <= max_total_time
+  claim never panics
+
+  @jobs[@operations[id].job].release
+}
+
 // The claims above are written in terms of these definitions, which are never compiled.
 
 // The most that an operation can add to a schedule: its duration, and the longest changeover.
@@ -361,10 +384,11 @@ pub spec fn Shop.allowance(self, id: Int) -> Int {
   if 0 <= id < @operations.size { @operations[id].duration + @longest_changeover } else { 0 }
 }
 
+// The latest that these operations can end, if they wait for no others.
 pub spec fn Shop.allowance_for(self, ids: [OperationId]) -> Int {
   claim result >= 0
 
-  ids.sum(id => @allowance(id))
+  @last_opening + ids.sum(id => @allowance(id))
 }
 
 proof fn each_job_is_within_the_total(jobs: [Job]) {
@@ -410,6 +434,7 @@ proof fn allowances_fit_below(shop: Shop, ids: [OperationId], limit: Int) {
 spec fn is_valid(jobs: [Job], changeovers: [Changeover]) -> Bool {
   has_no_negative_duration(jobs)
     and are_consistent(changeovers)
+    and (every job in jobs { job.release >= 0 })
     and worst_case(jobs, changeovers) <= 10.power(18)
     and has_no_mixed_machine(jobs, changeovers)
 }
@@ -429,6 +454,7 @@ spec fn is_fault(error: ShopError, jobs: [Job], changeovers: [Changeover]) -> Bo
     :unlisted_kind(job, step, machine, kind) => is_first_stray(job, step, jobs, changeovers)
       and jobs[job].route[step].machine == machine
       and jobs[job].route[step].kind == kind
+    :negative_release(job) => job < jobs.size and jobs[job].release < 0
   }
 }
 
@@ -481,9 +507,17 @@ spec fn is_listed(kind: Str, changeovers: [Changeover]) -> Bool {
   any given in changeovers { given.from == kind or given.to == kind }
 }
 
-// All the durations, and the longest listed changeover once for each step.
+// The latest release, all the durations, and the longest listed changeover once for each step.
 spec fn worst_case(jobs: [Job], changeovers: [Changeover]) -> Int {
-  total_duration(jobs) + step_count(jobs) * longest_time(changeovers)
+  latest_release(jobs) + total_duration(jobs) + step_count(jobs) * longest_time(changeovers)
+}
+
+spec fn latest_release(jobs: [Job]) -> Int {
+  claim result >= 0 and every job in jobs { job.release <= result }
+  claim result == 0 or any job in jobs { job.release == result }
+
+  last = jobs.last() else return 0
+  max(latest_release(jobs[..jobs.size - 1]), last.release)
 }
 
 spec fn total_duration(jobs: [Job]) -> Int { jobs.sum(job => job.route.sum(step => step.duration)) }

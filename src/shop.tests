@@ -90,6 +90,7 @@ test "each error says what's wrong" {
     (:negative_duration(2, 5), "step 5 of job 2 has a negative duration"),
     (:negative_changeover("red", "white"), "the changeover from red to white has a negative time"),
     (:conflicting_changeovers("red", "white"), "the changeover from red to white has two times"),
+    (:negative_release(2), "job 2 has a negative release"),
     (:too_long, "the durations and changeovers could add up to more than 1000000000000000000"),
   )
 

@@ -21,8 +21,11 @@ pub fn earliest_starts(shop: Shop, waits: [Waits], order: Order) -> List<Int> {
     }
 
     proof allowances_fit(shop, order.ids[..rank + 1])
-    var start = 0
-    if waits[id].job is some(first) { start = starts[first] + shop.operations[first].duration }
+    var start = shop.release_of(id)
+    if waits[id].job is some(first) {
+      start = max(start, starts[first] + shop.operations[first].duration)
+    }
+
     if waits[id].machine is some(first) {
       end = starts[first] + shop.operations[first].duration
       start = max(start, end + shop.changeover(first, id))
@@ -52,7 +55,7 @@ pub spec fn is_earliest(shop: Shop, waits: [Waits], starts: [Int], id: Operation
     0
   }
 
-  starts[id] == max(job_ready, machine_ready)
+  starts[id] == max(shop.release_of(id), max(job_ready, machine_ready))
 }
 
 pub spec fn end_of(shop: Shop, starts: [Int], id: Int) -> Int {
