@@ -11,6 +11,7 @@ import ./src/shop as shops
 pub type Step = shops.Step
 pub type Job = shops.Job
 pub type Changeover = shops.Changeover
+pub type MachineState = shops.MachineState
 pub type Shop = shops.Shop
 pub type ShopError = shops.ShopError
 pub type Operation = shops.Operation

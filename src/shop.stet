@@ -15,6 +15,13 @@ pub data Job { name: Text, route: List<Step>, release: Int = 0 }
 // The time that a machine needs between work of one kind and work of the next, in that direction.
 pub data Changeover { from: Text, to: Text, time: Int }
 
+// When a machine is free, and the kind that it's set up for. If that's none, its first operation
+// needs no changeover.
+pub data MachineState { machine: Text, free_at: Int = 0, set_up_for: Text? = none }
+
+// A machine's state in numbered form.
+data Setup { free_at: Int = 0, kind: Size? = none }
+
 // A step in numbered form. `job`, `machine` and `kind` are positions in the shop's lists, and
 // `step` is a position in the job's route.
 pub data Operation { job: Size, step: Size, machine: Size, kind: Size, duration: Int }
@@ -24,7 +31,8 @@ pub type OperationId = Size
 
 pub type Shop {
   pub readonly jobs: List<Job>,
-  // These two are in the order that they're first named.
+  pub readonly states: List<MachineState>,
+  // These two are in the order that they're first named. Only a machine with steps has a number.
   pub readonly machines: List<Text>,
   pub readonly kinds: List<Text>,
   // The steps of the first job, then those of the second, and so on.
@@ -32,9 +40,11 @@ pub type Shop {
   // The machines that several jobs share, and that have a kind whose changeovers can take time.
   internal readonly batch_machines: List<Size>,
   first_operations: List<OperationId>,
+  // There's one for each of `machines`.
+  setups: List<Setup>,
   changeovers: Map<(Size, Size), Int>,
   longest_changeover: Int,
-  // The latest release.
+  // The latest release or free time.
   last_opening: Int,
 }
   // Every operation is a step of a job, on the machine and with the kind and duration given there.
@@ -53,6 +63,8 @@ pub type Shop {
   // changeover.
   claim @longest_changeover >= 0 and @last_opening >= 0
   claim every job in @jobs { 0 <= job.release <= @last_opening }
+  claim @setups.size == @machines.size
+  claim every setup in @setups { 0 <= setup.free_at <= @last_opening }
   claim every _, time in @changeovers { 0 <= time <= @longest_changeover }
   claim @last_opening + @operations.sum(operation => operation.duration + @longest_changeover)
     <= max_total_time
@@ -67,6 +79,11 @@ pub type ShopError =
   // The first step whose kind no changeover names, on a machine that also has a kind that one does.
   | unlisted_kind(job: Size, step: Size, machine: Text, kind: Text)
   | negative_release(job: Size)
+  | negative_free_time(machine: Text)
+  | conflicting_states(machine: Text)
+  // A machine is set up for a kind that no changeover names, and has a step of a kind that one
+  // does.
+  | unlisted_setup(machine: Text, kind: Text)
 
 ShopError is Shown {
   fn text(self) -> Text {
@@ -79,19 +96,25 @@ ShopError is Shown {
         "step {step} of job {job} has the kind \"{kind}\", which no changeover lists, "
           + "but other kinds on {machine} are listed"
       :negative_release(job) => "job {job} has a negative release"
+      :negative_free_time(machine) => "{machine} has a negative free time"
+      :conflicting_states(machine) => "{machine} has two different states"
+      :unlisted_setup(machine, kind) =>
+        "{machine} is set up for the kind \"{kind}\", which no changeover lists, "
+          + "but other kinds on it are listed"
     }
   }
 }
 
 // Checks and numbers the work. Times are whole numbers in any one unit, and a pair of kinds that
 // isn't listed needs no changeover. On each machine, the changeovers have to name every kind or
-// none.
-pub fn Shop.new(jobs: [Job], changeovers: [Changeover] = []) -> Shop fails ShopError {
+// none. A machine with no state is free at 0, and set up for nothing.
+pub fn Shop.new(jobs: [Job], changeovers: [Changeover] = [], states: [MachineState] = []) -> Shop
+    fails ShopError {
   claim never panics
   claim terminates
-  claim succeeds == is_valid(jobs, changeovers)
-  claim if fails error { is_fault(error, jobs, changeovers) }
-  claim if succeeds { result.jobs == jobs }
+  claim succeeds == is_valid(jobs, changeovers, states)
+  claim if fails error { is_fault(error, jobs, changeovers, states) }
+  claim if succeeds { result.jobs == jobs and result.states == states }
   claim if succeeds {
     every from, first in result.operations {
       every to, second in result.operations {
@@ -107,23 +130,26 @@ pub fn Shop.new(jobs: [Job], changeovers: [Changeover] = []) -> Shop fails ShopE
 
   var machines = Names.new(), kinds = Names.new()
   (operations, first_operations) = number_steps(jobs, edit machines, edit kinds)
+  setups = number_states(states, machines.list, edit kinds)
   times = changeover_times(changeovers, edit kinds)
   longest_changeover = changeovers.map(changeover => changeover.time).max() else 0
   prove longest_changeover == longest_time(changeovers)
   if jobs.find_where(job => job.release < 0) is some(job) { fail :negative_release(job) }
-  last_opening = jobs.map(job => job.release).max() else 0
+  last_opening = (jobs.map(job => job.release) + states.map(state => state.free_at)).max() else 0
   if not is_short_enough(operations, longest_changeover, last_opening) { fail :too_long }
-  check_kinds(jobs, changeovers)
+  check_kinds(jobs, changeovers, states)
   proof each_job_is_within_the_total(jobs)
   prove total_duration(jobs) <= max_total_time
 
   Shop {
     jobs: copy jobs,
+    states: copy states,
     machines: machines.list,
     kinds: kinds.list,
     batch_machines: find_batch_machines(operations, times),
     operations,
     first_operations,
+    setups,
     changeovers: times,
     longest_changeover,
     last_opening,
@@ -138,7 +164,9 @@ fn number_steps(
 ) -> (List<Operation>, List<OperationId>) fails ShopError {
   claim succeeds == has_no_negative_duration(jobs)
   claim if fails error {
-    every changeovers: List<Changeover> { is_fault(error, jobs, changeovers) }
+    every changeovers: List<Changeover> {
+      every states: List<MachineState> { is_fault(error, jobs, changeovers, states) }
+    }
   }
 
   claim if succeeds {
@@ -180,11 +208,37 @@ fn number_steps(
   (operations, first_operations)
 }
 
+// Checks all the states, and returns a setup for each of `machines`.
+fn number_states(states: [MachineState], machines: [Text], edit kinds: Names) -> List<Setup>
+    fails ShopError {
+  var positions = Map<Text, Size>()
+  for at, state in states {
+    if state.free_at < 0 { fail :negative_free_time(state.machine) }
+    first = positions.get_or_insert(state.machine, at)
+    if states[first] != state { fail :conflicting_states(state.machine) }
+  }
+
+  var setups = List<Setup>()
+  for machine in machines {
+    var setup = Setup {}
+    if positions.get(machine) is some(at) {
+      setup.free_at = states[at].free_at
+      if states[at].set_up_for is some(kind) { setup.kind = kinds.number(kind) }
+    }
+
+    setups.push(setup)
+  }
+
+  setups
+}
+
 fn changeover_times(changeovers: [Changeover], edit kinds: Names) -> Map<(Size, Size), Int> {
   claim (old kinds).list.is_prefix_of(kinds.list)
   claim succeeds == are_consistent(changeovers)
   claim if fails error {
-    every jobs: List<Job> { is_fault(error, jobs, changeovers) }
+    every jobs: List<Job> {
+      every states: List<MachineState> { is_fault(error, jobs, changeovers, states) }
+    }
   }
 
   claim if succeeds { holds_times(result, changeovers, kinds.list) }
@@ -216,26 +270,35 @@ fn changeover_times(changeovers: [Changeover], edit kinds: Names) -> Map<(Size, 
 
 // An unlisted kind needs no changeover to or from anything, so a schedule could put a misspelled
 // step between two others to dodge theirs.
-fn check_kinds(jobs: [Job], changeovers: [Changeover]) fails ShopError {
-  claim succeeds == has_no_mixed_machine(jobs, changeovers)
-  claim if fails error { is_fault(error, jobs, changeovers) }
+fn check_kinds(jobs: [Job], changeovers: [Changeover], states: [MachineState]) fails ShopError {
+  claim succeeds == has_no_mixed_machine(jobs, changeovers, states)
+  claim if fails error { is_fault(error, jobs, changeovers, states) }
   claim never panics
 
   listed = listed_kinds(changeovers)
   listed_machines = machines_with(listed, jobs)
+  set_up_machines = machines_set_up_for(listed, states)
   for job in 0..jobs.size {
     invariant every earlier in 0..job {
-      every other in jobs[earlier].route { not is_stray(other, jobs, changeovers) }
+      every other in jobs[earlier].route { not is_stray(other, jobs, changeovers, states) }
     }
 
     for step, given in jobs[job].route {
       invariant every earlier in 0..step {
-        not is_stray(jobs[job].route[earlier], jobs, changeovers)
+        not is_stray(jobs[job].route[earlier], jobs, changeovers, states)
       }
 
-      if listed_machines.has(given.machine) and not listed.has(given.kind) {
+      has_listed_kind = listed_machines.has(given.machine) or set_up_machines.has(given.machine)
+      if has_listed_kind and not listed.has(given.kind) {
         fail :unlisted_kind(job, step, given.machine, given.kind)
       }
+    }
+  }
+
+  for state in states {
+    kind = state.set_up_for else continue
+    if listed_machines.has(state.machine) and not listed.has(kind) {
+      fail :unlisted_setup(state.machine, kind)
     }
   }
 }
@@ -276,6 +339,23 @@ fn machines_with(kinds: Set<Text>, jobs: [Job]) -> Set<Text> {
 
       if kinds.has(step.kind) { machines.add(step.machine) }
     }
+  }
+
+  machines
+}
+
+fn machines_set_up_for(kinds: Set<Text>, states: [MachineState]) -> Set<Text> {
+  claim every machine: Text {
+    result.has(machine) == any state in states {
+      state.machine == machine and state.set_up_for is some(kind) and kinds.has(kind)
+    }
+  }
+
+  claim never panics
+
+  var machines = Set<Text>()
+  for state in states {
+    if state.set_up_for is some(kind) and kinds.has(kind) { machines.add(state.machine) }
   }
 
   machines
@@ -366,6 +446,26 @@ pub fn Shop.changeover(self, from: OperationId, to: OperationId) -> Int {
   @changeovers.get((@operations[from].kind, @operations[to].kind)) else 0
 }
 
+// The changeover that an operation needs if it's the first on its machine.
+pub fn Shop.first_changeover(self, id: OperationId) -> Int {
+  require id < @operations.size
+  claim 0 <= result and @operations[id].duration + result <= @allowance(id) <= max_total_time
+  claim never panics
+
+  operation = @operations[id]
+  from = @setups[operation.machine].kind else return 0
+  @changeovers.get((from, operation.kind)) else 0
+}
+
+// When one of `machines` is free.
+pub fn Shop.free_at(self, machine: Size) -> Int {
+  require machine < @machines.size
+  claim 0 <= result <= @allowance_for([]) <= max_total_time
+  claim never panics
+
+  @setups[machine].free_at
+}
+
 // The release of the job that an operation belongs to.
 internal fn Shop.release_of(self, id: OperationId) -> Int {
   require id < @operations.size
@@ -431,16 +531,22 @@ proof fn allowances_fit_below(shop: Shop, ids: [OperationId], limit: Int) {
 
 // Whether a shop has to be accepted. The limit is written out, so that it doesn't follow the
 // code's.
-spec fn is_valid(jobs: [Job], changeovers: [Changeover]) -> Bool {
+spec fn is_valid(jobs: [Job], changeovers: [Changeover], states: [MachineState]) -> Bool {
   has_no_negative_duration(jobs)
     and are_consistent(changeovers)
     and (every job in jobs { job.release >= 0 })
-    and worst_case(jobs, changeovers) <= 10.power(18)
-    and has_no_mixed_machine(jobs, changeovers)
+    and are_sound(states)
+    and worst_case(jobs, changeovers, states) <= 10.power(18)
+    and has_no_mixed_machine(jobs, changeovers, states)
 }
 
 // Whether what the error says is true of what the user gave.
-spec fn is_fault(error: ShopError, jobs: [Job], changeovers: [Changeover]) -> Bool {
+spec fn is_fault(
+  error: ShopError,
+  jobs: [Job],
+  changeovers: [Changeover],
+  states: [MachineState],
+) -> Bool {
   match error {
     :negative_duration(job, step) =>
       job < jobs.size and step < jobs[job].route.size and jobs[job].route[step].duration < 0
@@ -450,11 +556,22 @@ spec fn is_fault(error: ShopError, jobs: [Job], changeovers: [Changeover]) -> Bo
     :conflicting_changeovers(from, to) => any a in changeovers {
       a.from == from and a.to == to and any b in changeovers { are_in_conflict(a, b) }
     }
-    :too_long => worst_case(jobs, changeovers) > 10.power(18)
-    :unlisted_kind(job, step, machine, kind) => is_first_stray(job, step, jobs, changeovers)
+    :too_long => worst_case(jobs, changeovers, states) > 10.power(18)
+    :unlisted_kind(job, step, machine, kind) => is_first_stray(job, step, jobs, changeovers, states)
       and jobs[job].route[step].machine == machine
       and jobs[job].route[step].kind == kind
     :negative_release(job) => job < jobs.size and jobs[job].release < 0
+    :negative_free_time(machine) => any state in states {
+      state.machine == machine and state.free_at < 0
+    }
+    :conflicting_states(machine) => any a in states {
+      a.machine == machine and any b in states { b.machine == machine and a != b }
+    }
+    :unlisted_setup(machine, kind) => any state in states {
+      state.machine == machine
+        and state.set_up_for == kind
+        and is_stray_setup(state, jobs, changeovers)
+    }
   }
 }
 
@@ -474,25 +591,64 @@ spec fn are_in_conflict(a: Changeover, b: Changeover) -> Bool {
   a.from == b.from and a.to == b.to and a.time != b.time
 }
 
-// Whether each machine's kinds are all listed, or all unlisted.
-spec fn has_no_mixed_machine(jobs: [Job], changeovers: [Changeover]) -> Bool {
-  every job in jobs {
-    every step in job.route { not is_stray(step, jobs, changeovers) }
+// Whether no free time is negative, and no machine has two different states.
+spec fn are_sound(states: [MachineState]) -> Bool {
+  every a in states {
+    a.free_at >= 0 and every b in states { a.machine != b.machine or a == b }
   }
 }
 
-// Whether the step's kind is unlisted, though its machine has a step whose kind is listed.
-spec fn is_stray(step: Step, jobs: [Job], changeovers: [Changeover]) -> Bool {
-  not is_listed(step.kind, changeovers) and has_listed_step(step.machine, jobs, changeovers)
+// Whether each machine's kinds are all listed, or all unlisted.
+spec fn has_no_mixed_machine(
+  jobs: [Job],
+  changeovers: [Changeover],
+  states: [MachineState],
+) -> Bool {
+  (every job in jobs {
+    every step in job.route { not is_stray(step, jobs, changeovers, states) }
+  }) and every state in states { not is_stray_setup(state, jobs, changeovers) }
 }
 
-spec fn is_first_stray(job: Size, step: Size, jobs: [Job], changeovers: [Changeover]) -> Bool {
+// Whether the step's kind is unlisted, though its machine has a step or a setup whose kind is
+// listed.
+spec fn is_stray(
+  step: Step,
+  jobs: [Job],
+  changeovers: [Changeover],
+  states: [MachineState],
+) -> Bool {
+  not is_listed(step.kind, changeovers)
+    and (has_listed_step(step.machine, jobs, changeovers)
+      or has_listed_setup(step.machine, changeovers, states))
+}
+
+spec fn is_stray_setup(state: MachineState, jobs: [Job], changeovers: [Changeover]) -> Bool {
+  state.set_up_for is some(kind)
+    and not is_listed(kind, changeovers)
+    and has_listed_step(state.machine, jobs, changeovers)
+}
+
+spec fn is_first_stray(
+  job: Size,
+  step: Size,
+  jobs: [Job],
+  changeovers: [Changeover],
+  states: [MachineState],
+) -> Bool {
   (job < jobs.size and step < jobs[job].route.size)
-    and is_stray(jobs[job].route[step], jobs, changeovers)
-    and (every earlier in 0..step { not is_stray(jobs[job].route[earlier], jobs, changeovers) })
+    and is_stray(jobs[job].route[step], jobs, changeovers, states)
+    and (every earlier in 0..step {
+      not is_stray(jobs[job].route[earlier], jobs, changeovers, states)
+    })
     and every earlier in 0..job {
-      every other in jobs[earlier].route { not is_stray(other, jobs, changeovers) }
+      every other in jobs[earlier].route { not is_stray(other, jobs, changeovers, states) }
     }
+}
+
+spec fn has_listed_setup(machine: Str, changeovers: [Changeover], states: [MachineState]) -> Bool {
+  any state in states {
+    state.machine == machine and state.set_up_for is some(kind) and is_listed(kind, changeovers)
+  }
 }
 
 spec fn has_listed_step(machine: Str, jobs: [Job], changeovers: [Changeover]) -> Bool {
@@ -507,9 +663,12 @@ spec fn is_listed(kind: Str, changeovers: [Changeover]) -> Bool {
   any given in changeovers { given.from == kind or given.to == kind }
 }
 
-// The latest release, all the durations, and the longest listed changeover once for each step.
-spec fn worst_case(jobs: [Job], changeovers: [Changeover]) -> Int {
-  latest_release(jobs) + total_duration(jobs) + step_count(jobs) * longest_time(changeovers)
+// The latest release or free time, all the durations, and the longest listed changeover once for
+// each step.
+spec fn worst_case(jobs: [Job], changeovers: [Changeover], states: [MachineState]) -> Int {
+  max(latest_release(jobs), latest_free_time(states))
+    + total_duration(jobs)
+    + step_count(jobs) * longest_time(changeovers)
 }
 
 spec fn latest_release(jobs: [Job]) -> Int {
@@ -518,6 +677,14 @@ spec fn latest_release(jobs: [Job]) -> Int {
 
   last = jobs.last() else return 0
   max(latest_release(jobs[..jobs.size - 1]), last.release)
+}
+
+spec fn latest_free_time(states: [MachineState]) -> Int {
+  claim result >= 0 and every state in states { state.free_at <= result }
+  claim result == 0 or any state in states { state.free_at == result }
+
+  last = states.last() else return 0
+  max(latest_free_time(states[..states.size - 1]), last.free_at)
 }
 
 spec fn total_duration(jobs: [Job]) -> Int { jobs.sum(job => job.route.sum(step => step.duration)) }

@@ -91,6 +91,12 @@ test "each error says what's wrong" {
     (:negative_changeover("red", "white"), "the changeover from red to white has a negative time"),
     (:conflicting_changeovers("red", "white"), "the changeover from red to white has two times"),
     (:negative_release(2), "job 2 has a negative release"),
+    (:negative_free_time("saw"), "saw has a negative free time"),
+    (:conflicting_states("saw"), "saw has two different states"),
+    (
+      :unlisted_setup("booth", "Red"),
+      "booth is set up for the kind \"Red\", which no changeover lists, but other kinds on it are listed",
+    ),
     (:too_long, "the durations and changeovers could add up to more than 1000000000000000000"),
   )
 
