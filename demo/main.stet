@@ -55,6 +55,7 @@ fn print_chain(schedule: Schedule) {
     reason: Text = match link.waited_for {
       :nothing => "starts at once"
       :release => "waits {link.wait} for its release"
+      :free_time => "waits {link.wait} for the machine, and {link.changeover} for its changeover"
       :job => "waits for its previous step"
       :machine if link.changeover > 0 =>
         "waits for the machine and a changeover of {link.changeover}"

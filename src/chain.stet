@@ -4,9 +4,10 @@ import ./shop { OperationId, Shop }
 import ./timing { are_earliest, end_of }
 import ./waits { Order, Waits, is_order }
 
-// What an operation on the chain was waiting for. The first waits for nothing or for its job's
-// release. Each of the others waits for the one before it, in its job or on its machine.
-pub type Cause = nothing | job | machine | release
+// What an operation on the chain was waiting for. The first waits for nothing, for its job's
+// release or for its machine's free time. Each of the others waits for the one before it, in its
+// job or on its machine.
+pub type Cause = nothing | job | machine | release | free_time
 
 // An operation on the chain, after its wait and then its changeover.
 pub data Link {
@@ -14,7 +15,7 @@ pub data Link {
   waited_for: Cause,
   // The chain's opening wait, from time 0. Only the first link can have one.
   wait: Int = 0,
-  // This is 0 unless it waited for its machine.
+  // This is 0 unless it waited for `:machine` or `:free_time`.
   changeover: Int,
   duration: Int,
 }
@@ -73,7 +74,11 @@ fn link_for(shop: Shop, waits: [Waits], starts: [Int], id: OperationId) -> Link 
     return Link { ..link, waited_for: :release, wait: starts[id] }
   }
 
-  first = waits[id].machine else panic("only its job or its machine can delay an operation")
+  first = waits[id].machine else {
+    wait = shop.free_at(shop.operations[id].machine)
+    return Link { ..link, waited_for: :free_time, wait, changeover: shop.first_changeover(id) }
+  }
+
   Link { ..link, waited_for: :machine, changeover: shop.changeover(first, id) }
 }
 
@@ -82,7 +87,7 @@ pub fn awaited(waits: [Waits], link: Link) -> OperationId? {
   require link.operation < waits.size
 
   match link.waited_for {
-    :nothing | :release => none
+    :nothing | :release | :free_time => none
     :job => waits[link.operation].job
     :machine => waits[link.operation].machine
   }
@@ -111,6 +116,13 @@ pub spec fn is_tight(shop: Shop, waits: [Waits], starts: [Int], link: Link) -> B
 
   if link.waited_for is :release {
     return link.changeover == 0 and starts[id] == link.wait == shop.release_of(id)
+  }
+
+  if link.waited_for is :free_time {
+    return waits[id].machine is none
+      and link.wait == shop.free_at(shop.operations[id].machine)
+      and link.changeover == shop.first_changeover(id)
+      and starts[id] == link.wait + link.changeover
   }
 
   first = awaited(waits, link) else return false

@@ -13,7 +13,7 @@ data Offer { id: OperationId, start: Int, work_left: Int }
 
 type Machine {
   sequence: Sequence = [],
-  free_at: Int = 0,
+  free_at: Int,
   queue: List<Arrival> = [],
   best: Offer? = none,
 }
@@ -25,7 +25,9 @@ pub fn first_sequences(shop: Shop) -> List<Sequence> {
   claim never panics
   claim terminates
 
-  var machines = List.filled(shop.machines.size, Machine {}), offers = Heap<Offer>()
+  var machines =
+    List.filled_by(shop.machines.size, number => Machine { free_at: shop.free_at(number) })
+  var offers = Heap<Offer>()
   spec var history = History { ids: [], ranks: shop.operations.map(_ => -1) }
   for job, given in shop.jobs {
     invariant are_sound(shop, history, machines) and are_offered(shop, machines, offers.items())
@@ -136,7 +138,12 @@ fn Machine.run(edit self, shop: Shop, id: OperationId, end: Int, edit offers: He
 
 // Returns the arrival's offer if it has become the machine's best.
 fn Machine.consider(edit self, shop: Shop, arrival: Arrival) -> Offer? {
-  changeover = if @sequence.last() is some(last) { shop.changeover(last, arrival.id) } else { 0 }
+  changeover = if @sequence.last() is some(last) {
+    shop.changeover(last, arrival.id)
+  } else {
+    shop.first_changeover(arrival.id)
+  }
+
   start = max(arrival.ready, @free_at + changeover)
   offer = Offer { id: arrival.id, start, work_left: arrival.work_left }
   if @best is some(best) and not goes_before(offer, best) { return none }

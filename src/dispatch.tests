@@ -28,6 +28,8 @@ fn plain_sequences(shop: Shop) -> List<Sequence> {
       var start = if operation.step == 0 { release } else { ends[id - 1] else continue }
       if sequences[operation.machine].last() is some(last) {
         start = max(start, (ends[last] else panic("it has run")) + shop.changeover(last, id))
+      } else {
+        start = max(start, shop.free_at(operation.machine) + shop.first_changeover(id))
       }
 
       work_left = shop.jobs[operation.job].route[operation.step..].sum(step => step.duration)

@@ -16,8 +16,8 @@ type Node {
   job_after: OperationId,
   machine_before: OperationId,
   machine_after: OperationId,
-  // The changeover from `machine_before` to this operation.
-  changeover: Int = 0,
+  // The least time from the end of `machine_before` to this operation's start.
+  gap: Int = 0,
   end: Int = 0,
   // The longest chain that begins with this operation, including its own duration.
   tail: Int = 0,
@@ -66,7 +66,7 @@ pub fn Network.new(take shop: Frozen<Shop>, waits: [Waits], take order: Order) -
 
     nodes[id].duration = shop.operations[id].duration
     nodes[id].release = shop.release_of(id)
-    if awaited.machine is some(before) { join(shop, edit nodes, before, id) }
+    join(shop, edit nodes, awaited.machine else nobody, id)
     if awaited.job is some(before) {
       nodes[id].job_before = before
       nodes[before].job_after = id
@@ -125,7 +125,10 @@ pub fn Network.critical_pairs(self) -> List<Pair> {
     if node.end - node.duration == job_ready(@nodes, node) {
       id = node.job_before
     } else {
-      pairs.push(Pair { first: node.machine_before, second: id })
+      if node.machine_before != @nobody {
+        pairs.push(Pair { first: node.machine_before, second: id })
+      }
+
       id = node.machine_before
     }
   }
@@ -141,15 +144,13 @@ pub fn Network.estimate(self, pair: Pair) -> Int {
 
   first = @nodes[pair.first]
   second = @nodes[pair.second]
-  between = changeover(@shop, pair.second, pair.first)
+  between = gap(@shop, pair.second, pair.first)
 
-  machine_ready =
-    @nodes[first.machine_before].end + changeover(@shop, first.machine_before, pair.second)
+  machine_ready = @nodes[first.machine_before].end + gap(@shop, first.machine_before, pair.second)
   second_end = max(machine_ready, job_ready(@nodes, second)) + second.duration
   first_end = max(second_end + between, job_ready(@nodes, first)) + first.duration
 
-  machine_tail =
-    changeover(@shop, pair.first, second.machine_after) + @nodes[second.machine_after].tail
+  machine_tail = gap(@shop, pair.first, second.machine_after) + @nodes[second.machine_after].tail
   through_first = first_end + max(machine_tail, @nodes[first.job_after].tail)
   max(through_first, second_end + @nodes[second.job_after].tail)
 }
@@ -274,20 +275,23 @@ fn join(shop: Shop, edit nodes: [Node], first: OperationId, second: OperationId)
   if first != nobody { nodes[first].machine_after = second }
   if second != nobody {
     nodes[second].machine_before = first
-    nodes[second].changeover = changeover(shop, first, second)
+    nodes[second].gap = gap(shop, first, second)
   }
 }
 
 // When the node's job has been released, and has finished its earlier steps.
 fn job_ready(nodes: [Node], node: Node) -> Int { max(node.release, nodes[node.job_before].end) }
 
-fn changeover(shop: Shop, from: OperationId, to: OperationId) -> Int {
+// The changeover between neighbors. Since `nobody` ends at 0, the gap before a machine's first
+// operation includes the wait for the machine to be free.
+fn gap(shop: Shop, from: OperationId, to: OperationId) -> Int {
   proved require max(from, to) <= shop.operations.size
   claim 0 <= result <= max_total_time
   claim never panics
 
   nobody = shop.operations.size
-  if from == nobody or to == nobody { 0 } else { shop.changeover(from, to) }
+  if to == nobody { return 0 }
+  if from == nobody { shop.first_ready(to) } else { shop.changeover(from, to) }
 }
 
 // A change to the ranks `from..to` can't affect an earlier operation's end, or a later one's tail.
@@ -309,7 +313,7 @@ fn retime(shop: Shop, edit nodes: [Node], order: Order, from: Size, to: Size) {
     proof ends_fit(shop, nodes, order, from + at)
     prove id == order.ids[from + at] and order.ranks[id] == from + at
     node = nodes[id]
-    start = max(job_ready(nodes, node), nodes[node.machine_before].end + node.changeover)
+    start = max(job_ready(nodes, node), nodes[node.machine_before].end + node.gap)
     nodes[id].end = start + node.duration
   }
 
@@ -323,7 +327,7 @@ fn retime(shop: Shop, edit nodes: [Node], order: Order, from: Size, to: Size) {
     prove id == order.ids[at] and order.ranks[id] == at
     node = nodes[id]
     next = nodes[node.machine_after]
-    nodes[id].tail = node.duration + max(nodes[node.job_after].tail, next.changeover + next.tail)
+    nodes[id].tail = node.duration + max(nodes[node.job_after].tail, next.gap + next.tail)
   }
 
   proof ends_fit(shop, nodes, order, order.ids.size)

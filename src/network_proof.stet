@@ -161,7 +161,7 @@ spec fn is_ranked(order: Order, size: Int) -> Bool {
 spec fn follows_routes(shop: Shop, nodes: [Node]) -> Bool {
   nobody = shop.operations.size
   nodes.size == nobody + 1
-    and (nodes[nobody].changeover == 0 and nodes[nobody].end == 0 and nodes[nobody].tail == 0)
+    and (nodes[nobody].gap == 0 and nodes[nobody].end == 0 and nodes[nobody].tail == 0)
     and every id, operation in shop.operations {
       is_last = id + 1 == nobody or shop.operations[id + 1].step == 0
       nodes[id].duration == operation.duration
@@ -171,14 +171,14 @@ spec fn follows_routes(shop: Shop, nodes: [Node]) -> Bool {
     }
 }
 
-// Whether neighbors on a machine point to each other, and have their changeover.
+// Whether neighbors on a machine point to each other, and have their gap.
 spec fn are_linked(shop: Shop, nodes: [Node]) -> Bool {
   nobody = shop.operations.size
   nodes.size == nobody + 1 and every id, operation in shop.operations {
     before = nodes[id].machine_before
     after = nodes[id].machine_after
     (before <= nobody and after <= nobody)
-      and nodes[id].changeover == changeover(shop, before, id)
+      and nodes[id].gap == gap(shop, before, id)
       and (if before < nobody {
         nodes[before].machine_after == id and shop.operations[before].machine == operation.machine
       })
@@ -220,7 +220,7 @@ spec fn has_right_end(nodes: [Node], id: Int) -> Bool {
     and node.end
       == node.duration + max(
         max(node.release, nodes[node.job_before].end),
-        nodes[node.machine_before].end + node.changeover,
+        nodes[node.machine_before].end + node.gap,
       )
 }
 
@@ -228,7 +228,7 @@ spec fn has_right_tail(nodes: [Node], id: Int) -> Bool {
   node = nodes.get(id) else return false
   if max(node.job_after, node.machine_after) >= nodes.size { return false }
   next = nodes[node.machine_after]
-  node.tail == node.duration + max(nodes[node.job_after].tail, next.changeover + next.tail)
+  node.tail == node.duration + max(nodes[node.job_after].tail, next.gap + next.tail)
 }
 
 spec fn have_right_ends(nodes: [Node], order: Order, until: Int) -> Bool {
@@ -281,9 +281,9 @@ spec fn is_built(shop: Shop, waits: [Waits], node: Node, id: Size, count: Int) -
         and node.job_before == (waits[id].job else nobody)
         and node.machine_before == (waits[id].machine else nobody)
         and node.machine_before <= nobody
-        and node.changeover == changeover(shop, node.machine_before, id)
+        and node.gap == gap(shop, node.machine_before, id)
     } else {
-      node.job_before == nobody and node.machine_before == nobody and node.changeover == 0
+      node.job_before == nobody and node.machine_before == nobody and node.gap == 0
     }
 }
 
@@ -291,7 +291,7 @@ proof fn building_wires(shop: Shop, waits: [Waits], order: Order, nodes: [Node])
   spec nobody = shop.operations.size
 
   require are_in_line(shop, waits, order), nodes.size == nobody + 1
-  require nodes[nobody].changeover == 0, nodes[nobody].end == 0, nodes[nobody].tail == 0
+  require nodes[nobody].gap == 0, nodes[nobody].end == 0, nodes[nobody].tail == 0
   require every id in 0..nobody { is_built(shop, waits, nodes[id], id, nobody) }
   require every id in 0..nobody {
     if waits[id].machine is some(before) { nodes[before].machine_after == id }
@@ -357,7 +357,9 @@ proof fn tails_fit(shop: Shop, nodes: [Node], order: Order, from: Int) {
   claim every id, rank in order.ranks {
     if rank >= from {
       0 <= nodes[id].tail
-        and nodes[id].changeover + nodes[id].tail <= shop.allowance_for(order.ids[from..])
+        and (if nodes[id].machine_before < order.ids.size {
+          nodes[id].gap + nodes[id].tail <= shop.allowance_for(order.ids[from..])
+        })
         and nodes[id].tail <= shop.allowance_for(order.ids[from..])
     }
   }
@@ -483,7 +485,7 @@ spec fn are_relinked(shop: Shop, before: [Node], after: [Node], pair: Pair) -> B
       ..before[id],
       machine_before: node.machine_before,
       machine_after: node.machine_after,
-      changeover: node.changeover,
+      gap: node.gap,
     }
       and node.machine_before
         == (if id == pair.second {
@@ -506,7 +508,7 @@ spec fn are_relinked(shop: Shop, before: [Node], after: [Node], pair: Pair) -> B
           before[id].machine_after
         })
       and node.machine_before <= nobody
-      and node.changeover == changeover(shop, node.machine_before, id)
+      and node.gap == gap(shop, node.machine_before, id)
   }
 }
 

@@ -14,8 +14,9 @@ data Entry { key: Int, id: OperationId }
 
 type Time = Int where 0 <= it <= max_total_time
 
-// A time at which a job's first step is released to a machine.
-data Opening { time: Time, machine: Size, arrival: OperationId }
+// A time at which a job's first step is released to a machine, or, with no arrival, at which the
+// machine is first free.
+data Opening { time: Time, machine: Size, arrival: OperationId? }
 
 type Machine {
   is_kept: Bool,
@@ -23,7 +24,7 @@ type Machine {
   queue: Heap<Entry> = Heap(),
   sequence: Sequence = [],
   // This is none while it's running an operation.
-  free_since: Time? = 0,
+  free_since: Time?,
   last_changeover: Time = 0,
 }
 
@@ -35,7 +36,11 @@ pub fn around(shop: Shop, kept: [Sequence?], latest: Int) -> Plan? {
   claim never panics
 
   keys = try queue_keys(shop, kept, latest)
-  var machines = kept.map(sequence => Machine { is_kept: sequence is not none })
+  var machines = List.filled_by(kept.size, number => Machine {
+    is_kept: kept[number] is not none,
+    free_since: shop.free_at(number),
+  })
+
   for id, operation in shop.operations {
     if operation.step == 0 and shop.release_of(id) == 0 {
       machines[operation.machine].admit(id, keys[id])
@@ -58,7 +63,7 @@ pub fn around(shop: Shop, kept: [Sequence?], latest: Int) -> Plan? {
 
       _ = openings.pop()
       edit machine = machines[opening.machine]
-      machine.admit(opening.arrival, keys[opening.arrival])
+      if opening.arrival is some(id) { machine.admit(id, keys[id]) }
       machine.start_next(shop, opening.time, edit running)
     }
 
@@ -118,8 +123,8 @@ fn queue_keys(shop: Shop, kept: [Sequence?], latest: Int) -> List<Int>? {
   keys
 }
 
-// Returns the openings after time 0, with the next one last. Of the jobs that are released
-// together, the one with the lowest key comes next, since an idle machine starts on it at once.
+// Returns the openings after time 0, with the next one last. A free machine starts work at any of
+// its openings, so those at one time begin with the arrival that has the lowest key.
 fn later_openings(shop: Shop, keys: [Int]) -> List<Opening> {
   var openings = List<Opening>()
   for id, operation in shop.operations {
@@ -128,7 +133,12 @@ fn later_openings(shop: Shop, keys: [Int]) -> List<Opening> {
     }
   }
 
-  openings.sort_by(opening => (opening.time, keys[opening.arrival]))
+  for machine in 0..shop.machines.size {
+    time = shop.free_at(machine)
+    if time > 0 { openings.push(Opening { time, machine, arrival: none }) }
+  }
+
+  openings.sort_by(each => (each.time, each.arrival.map(id => keys[id]) else Int.max_value()))
   openings.reverse()
   openings
 }
@@ -154,9 +164,15 @@ fn Machine.start_next(edit self, shop: Shop, now: Time, edit running: Heap<Entry
   claim never panics
 
   free_since = @free_since else return
+  if free_since > now { return }
   if @is_kept and @queue.peek()?.key != @sequence.size { return }
   id = @queue.pop(goes_before)?.id else return
-  @last_changeover = if @sequence.last() is some(last) { shop.changeover(last, id) } else { 0 }
+  @last_changeover = if @sequence.last() is some(last) {
+    shop.changeover(last, id)
+  } else {
+    shop.first_changeover(id)
+  }
+
   end = max(now, free_since + @last_changeover) + shop.operations[id].duration
   @free_since = none
   @sequence.push(id)

@@ -3,7 +3,7 @@ import random
 
 import ./samples { SmallShop }
 import ./schedule { Schedule }
-import ./shop { Job, Step }
+import ./shop { Job, MachineState, Step }
 
 // Job n has the operations 2n on the saw, and 2n + 1 on the booth.
 fn saw_then_booth(durations: [(Int, Int)]) -> Shop {
@@ -27,6 +27,13 @@ test "a machine chooses among the jobs that have been released" {
   var jobs = copy saw_then_booth([(1, 2), (1, 5), (1, 9), (1, 20)]).jobs
   for job, release in [3, 3, 4, 9] { jobs[job].release = release }
   expect around(Shop.new(jobs), [none, none], 100)?.sequences[0] == [2, 4, 0, 6]
+}
+
+test "a busy machine doesn't choose until it's free" {
+  var jobs = copy saw_then_booth([(1, 2), (1, 9)]).jobs
+  jobs[1].release = each(2, 3)
+  shop = Shop.new(jobs, [], [MachineState { machine: "saw", free_at: 3 }])
+  expect around(shop, [none, none], 100)?.sequences[0] == [2, 0]
 }
 
 test "a kept machine waits for its next operation, though another has arrived" {
@@ -55,6 +62,7 @@ fn check_plan(shop: Shop, seed: Int) {
   var changeover_time = 0
   for machine, ids in plan.sequences {
     expect kept[machine] is none or kept[machine] == ids
+    changeover_time += shop.first_changeover(ids[0])
     for at in 1..ids.size { changeover_time += shop.changeover(ids[at - 1], ids[at]) }
   }
 

@@ -1,7 +1,7 @@
 // Shops for the other tests to use.
 import random
 
-import ./shop { Changeover, Job, Shop, Step }
+import ./shop { Changeover, Job, MachineState, Shop, Step }
 
 // The saw (machine 0) has operations 0 and 3, and the booth (machine 1) has 1 and 2.
 pub fn crossing_jobs() -> Shop {
@@ -39,7 +39,8 @@ pub data SmallShop {
   openings: SmallOpenings?,
 }
 
-pub data SmallOpenings { releases: [ShortTime; 6] }
+pub data SmallOpenings { releases: [ShortTime; 6], states: [SmallState?; 3] }
+pub data SmallState { free_at: ShortTime, kind: Few? }
 
 pub fn SmallShop.shop(self) -> Shop {
   jobs = List.filled_by(@routes.size, job => Job {
@@ -59,7 +60,16 @@ pub fn SmallShop.shop(self) -> Shop {
     }
   }
 
-  Shop.new(jobs, changeovers)
+  var states = List<MachineState>()
+  if @openings is some(openings) {
+    for machine, each in openings.states {
+      state = each else continue
+      set_up_for: Text? = state.kind.map(kind => "k{kind}")
+      states.push(MachineState { machine: "m{machine}", free_at: state.free_at, set_up_for })
+    }
+  }
+
+  Shop.new(jobs, changeovers, states)
 }
 
 // Generated shops are mostly nearly empty. Each job here has `steps` steps on random machines.
@@ -84,10 +94,16 @@ fn busy_work(seed: Int, job_count: Size, steps: Size) -> (List<Job>, List<Change
   (jobs, changeovers)
 }
 
-// A busy shop in which about half of the jobs come late.
+// A busy shop in which about half of the jobs come late, and most machines are busy and set up.
 pub fn shop_in_progress(seed: Int, job_count: Size, steps: Size) -> Shop {
   var rng = random.stream(seed, 1)
   (jobs, changeovers) = busy_work(seed, job_count, steps)
   late_jobs = jobs.map(job => Job { ..job, release: rng.below(2) * rng.below(60) })
-  Shop.new(late_jobs, changeovers)
+  states = List.filled_by(steps, machine => MachineState {
+    machine: "m{machine}",
+    free_at: rng.below(3) * rng.below(20),
+    set_up_for: if rng.chance(0.8) { "k{rng.below(3)}" } else { none },
+  })
+
+  Shop.new(late_jobs, changeovers, states)
 }

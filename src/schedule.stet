@@ -7,7 +7,7 @@ import ./network { Network }
 import ./search { Options }
 import ./sequences {
   Sequence, SequenceError, are_waits_in, follows_in_job, follows_on_machine, is_circular_wait,
-  is_complete, waits_for, waits_in,
+  is_complete, is_first_on_machine, waits_for, waits_in,
 }
 import ./shop { OperationId, Shop, Step, max_total_time }
 import ./timing { are_earliest, earliest_starts, end_of, ready_after }
@@ -171,10 +171,14 @@ pub fn Schedule.improve(edit self, options: Options = Options {}) {
 
 // The claims are written in terms of these definitions, which are never compiled.
 
-// Whether the start times keep every release, every route, every sequence and every changeover.
+// Whether the start times keep every release, every machine's state, every route, every sequence
+// and every changeover.
 pub spec fn is_feasible(shop: Shop, sequences: [Sequence], starts: [Int]) -> Bool {
   starts.size == shop.operations.size
     and (every id, start in starts { start >= shop.release_of(id) >= 0 })
+    and (every id, start in starts {
+      if is_first_on_machine(sequences, id) { start >= shop.first_ready(id) }
+    })
     and every first in 0..starts.size {
       every second in 0..starts.size {
         (if follows_in_job(shop, first, second) { starts[second] >= end_of(shop, starts, first) })
@@ -199,7 +203,7 @@ pub spec fn is_critical(
     and (every link in chain {
       link.operation < starts.size and link.duration == shop.operations[link.operation].duration
     })
-    and is_opening(shop, starts, chain[0])
+    and is_opening(shop, sequences, starts, chain[0])
     and (every at in 1..chain.size {
       is_held_up_by(shop, sequences, starts, chain[at], chain[at - 1].operation)
     })
@@ -207,13 +211,16 @@ pub spec fn is_critical(
 }
 
 // Whether the link accounts for all the time from 0 to its operation's start.
-pub spec fn is_opening(shop: Shop, starts: [Int], link: Link) -> Bool {
+pub spec fn is_opening(shop: Shop, sequences: [Sequence], starts: [Int], link: Link) -> Bool {
   id = link.operation
   if id >= min(starts.size, shop.operations.size) { return false }
 
   starts[id] == link.wait + link.changeover and match link.waited_for {
     :nothing => link.wait == 0 and link.changeover == 0
     :release => link.wait == shop.release_of(id) and link.changeover == 0
+    :free_time => is_first_on_machine(sequences, id)
+      and link.wait == shop.free_at(shop.operations[id].machine)
+      and link.changeover == shop.first_changeover(id)
     :job | :machine => false
   }
 }
@@ -231,7 +238,7 @@ pub spec fn is_held_up_by(
   if link.wait != 0 { return false }
 
   starts[id] == end_of(shop, starts, first) + link.changeover and match link.waited_for {
-    :nothing | :release => false
+    :nothing | :release | :free_time => false
     :job => follows_in_job(shop, first, id) and link.changeover == 0
     :machine =>
       follows_on_machine(sequences, first, id) and link.changeover == shop.changeover(first, id)

@@ -116,6 +116,10 @@ pub spec fn follows_on_machine(sequences: [Sequence], first: Int, second: Int) -
   }
 }
 
+pub spec fn is_first_on_machine(sequences: [Sequence], id: Int) -> Bool {
+  any sequence in sequences { sequence.size > 0 and sequence[0] == id }
+}
+
 // Whether each operation has to wait for the next, and the last one for the first.
 pub spec fn is_circular_wait(shop: Shop, sequences: [Sequence], circle: [OperationId]) -> Bool {
   circle.size > 0

@@ -466,6 +466,16 @@ pub fn Shop.free_at(self, machine: Size) -> Int {
   @setups[machine].free_at
 }
 
+// When an operation's machine is free and changed over for it, if it's the first there.
+internal fn Shop.first_ready(self, id: OperationId) -> Int {
+  require id < @operations.size
+  claim 0 <= result
+    and @operations[id].duration + result <= @allowance_for([]) + @allowance(id) <= max_total_time
+  claim never panics
+
+  @free_at(@operations[id].machine) + @first_changeover(id)
+}
+
 // The release of the job that an operation belongs to.
 internal fn Shop.release_of(self, id: OperationId) -> Int {
   require id < @operations.size

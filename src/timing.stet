@@ -29,6 +29,8 @@ pub fn earliest_starts(shop: Shop, waits: [Waits], order: Order) -> List<Int> {
     if waits[id].machine is some(first) {
       end = starts[first] + shop.operations[first].duration
       start = max(start, end + shop.changeover(first, id))
+    } else {
+      start = max(start, shop.first_ready(id))
     }
 
     starts[id] = start
@@ -52,7 +54,7 @@ pub spec fn is_earliest(shop: Shop, waits: [Waits], starts: [Int], id: Operation
   machine_ready = if waits[id].machine is some(first) {
     ready_after(shop, starts, first, id)
   } else {
-    0
+    shop.first_ready(id)
   }
 
   starts[id] == max(shop.release_of(id), max(job_ready, machine_ready))

@@ -1,5 +1,5 @@
 // Machines that are busy, or are still set up for earlier work.
-import jobshop { Changeover, Job, MachineState, Shop, Step }
+import jobshop { Changeover, Job, Link, MachineState, Schedule, Shop, Step }
 
 const limit = 1_000_000_000_000_000_000
 
@@ -70,8 +70,54 @@ test "a machine with no steps has no number, and doesn't delay the finish" {
 }
 
 test "the latest release or free time counts once toward the limit" {
-  _ = Shop.new([painting("red", limit - 1)], [], [booth(limit - 1, none)])
+  shop = Shop.new([painting("red", limit - 1)], [], [booth(limit - 1, none)])
+  expect jobshop.solve(shop).finish == limit
 
   jobs = [each(sawing, painting("red"))]
   expect Shop.new(jobs, [], [booth(each(limit, Int.max_value()), none)]) fails :too_long
+}
+
+test "a machine starts on the kind that it's set up for, once it's free" {
+  schedule =
+    jobshop.solve(Shop.new([painting("white"), painting("red")], red_and_white, [booth(20, "red")]))
+  expect schedule.starts == [81, 20] and schedule.finish == 82
+  expect schedule.chain == [
+    Link { operation: 1, waited_for: :free_time, wait: 20, changeover: 0, duration: 1 },
+    Link { operation: 0, waited_for: :machine, changeover: 60, duration: 1 },
+  ]
+}
+
+test "a machine that's set up for nothing may start on any kind" {
+  schedule =
+    jobshop.solve(Shop.new([painting("white"), painting("red")], red_and_white, [booth(20, none)]))
+  expect schedule.starts == [20, 26] and schedule.finish == 27
+}
+
+test "the first changeover waits for the machine, but not for the job" {
+  (free_at, start) = each((20, 80), (0, 60))
+  schedule =
+    jobshop.solve(Shop.new([painting("white", 50)], red_and_white, [booth(free_at, "red")]))
+  expect schedule.starts == [start]
+  expect schedule.chain
+    == [Link { operation: 0, waited_for: :free_time, wait: free_at, changeover: 60, duration: 1 }]
+}
+
+test "when the first changeover ends just as the job is released, the chain follows the release" {
+  schedule = jobshop.solve(Shop.new([painting("white", 80)], red_and_white, [booth(20, "red")]))
+  expect schedule.starts == [80]
+  expect schedule.chain
+    == [Link { operation: 0, waited_for: :release, wait: 80, changeover: 0, duration: 1 }]
+}
+
+test "a chain that starts at 0 has no opening wait" {
+  chain = jobshop.solve(Shop.new([painting("red")], red_and_white, [booth(0, "red")])).chain
+  expect chain == [Link { operation: 0, waited_for: :nothing, changeover: 0, duration: 1 }]
+}
+
+test "my own sequences and swaps give the first changeover to whichever operation is first" {
+  shop = Shop.new([painting("white"), painting("red")], red_and_white, [booth(20, "red")])
+  var schedule = Schedule.new(shop, [[0, 1]])
+  expect schedule.starts == [80, 86]
+  schedule.swap(0, 1)
+  expect schedule.starts == [81, 20]
 }
