@@ -1,20 +1,27 @@
-// Checks what `solve` returns against the words of SPEC.md. The check reads the jobs and
-// changeovers as the user gave them, and doesn't use the package's numbered operations or its
-// changeover table.
+// Checks what `solve` returns against the rules in NOTES.md. The check reads the jobs,
+// changeovers and states as the user gave them, and doesn't use the package's numbered operations
+// or its changeover table.
 import random
 
-import jobshop { Changeover, Job, Options, Schedule, Shop, Step }
+import jobshop { Changeover, Job, MachineState, Options, Schedule, Shop, Step }
 
-data Work { jobs: List<Job>, changeovers: List<Changeover> }
+data Work { jobs: List<Job>, changeovers: List<Changeover>, states: List<MachineState> = [] }
 
-fn Work.changeover(self, from: Step, to: Step) -> Int {
-  @changeovers.first_where(each => each.from == from.kind and each.to == to.kind)?.time else 0
+fn Work.changeover(self, from: Str, to: Str) -> Int {
+  @changeovers.first_where(each => each.from == from and each.to == to)?.time else 0
 }
+
+// When the step's machine is free, and the changeover that the step needs if it goes first.
+fn Work.opening(self, step: Step) -> (Int, Int) {
+  state = @states.first_where(each => each.machine == step.machine) else return (0, 0)
+  (state.free_at, if state.set_up_for is some(kind) { @changeover(kind, step.kind) } else { 0 })
+}
+
+const kinds: List<Text> = ["red", "white", "blue"]
 
 // Routes have different lengths and revisit machines, and changeovers are often longer than steps.
 fn random_work(seed: Int) -> Work {
   var rng = random.new(seed), work = Work { jobs: [], changeovers: [] }
-  kinds = ["red", "white", "blue"]
   for job in 0..rng.between(1, 8) {
     route = List.filled_by(rng.below(6), _ => Step {
       machine: "m{rng.below(4)}",
@@ -39,6 +46,20 @@ fn random_work(seed: Int) -> Work {
   work
 }
 
+// The same work, with some jobs late and some machines busy or set up. No step is on m4.
+fn work_in_progress(seed: Int) -> Work {
+  var rng = random.stream(seed, 1), work = random_work(seed)
+  for edit job in work.jobs { job.release = rng.below(2) * rng.below(40) }
+  for machine in reverse 0..5 {
+    if rng.chance(0.2) { continue }
+    set_up_for: Text? = if rng.chance(0.7) { kinds[rng.below(3)] } else { none }
+    free_at = rng.below(2) * rng.below(30)
+    work.states.push(MachineState { machine: "m{machine}", free_at, set_up_for })
+  }
+
+  work
+}
+
 fn check_rules(work: Work, schedule: Schedule) {
   steps = work.jobs.flat_map(job => job.route)
   jobs = List
@@ -49,7 +70,8 @@ fn check_rules(work: Work, schedule: Schedule) {
   expect starts.size == steps.size and starts.all(start => start >= 0)
   expect schedule.finish == (ends.max() else 0)
 
-  // Every job keeps its route order.
+  // Every job waits for its release, and keeps its route order.
+  for id, start in starts { expect start >= work.jobs[jobs[id]].release }
   for id in 1..steps.size {
     if jobs[id] == jobs[id - 1] { expect starts[id] >= ends[id - 1] }
   }
@@ -59,9 +81,11 @@ fn check_rules(work: Work, schedule: Schedule) {
   expect Set.of(schedule.shop.machines).size == schedule.sequences.size
   for machine, ids in schedule.sequences {
     expect ids.all(id => steps[id].machine == schedule.shop.machines[machine])
+    (free_at, first_changeover) = work.opening(steps[ids[0]])
+    expect starts[ids[0]] >= free_at + first_changeover
     for at in 1..ids.size {
       expect starts[ids[at]]
-        >= ends[ids[at - 1]] + work.changeover(steps[ids[at - 1]], steps[ids[at]])
+        >= ends[ids[at - 1]] + work.changeover(steps[ids[at - 1]].kind, steps[ids[at]].kind)
     }
   }
 
@@ -69,9 +93,16 @@ fn check_rules(work: Work, schedule: Schedule) {
   var time = 0
   for at, link in schedule.chain {
     id = link.operation
-    expect (at == 0) == (link.waited_for is :nothing)
-    var changeover = 0
-    if at > 0 {
+    expect (at > 0) == (link.waited_for is :job | :machine)
+    expect (link.waited_for is :nothing) == (starts[id] == 0)
+    var wait = 0, changeover = 0
+    if link.waited_for is :release {
+      wait = work.jobs[jobs[id]].release
+    } else if link.waited_for is :free_time {
+      expect schedule.sequences.any(ids => ids[0] == id)
+        and starts[id] > work.jobs[jobs[id]].release
+      (wait, changeover) = work.opening(steps[id])
+    } else if at > 0 {
       before = schedule.chain[at - 1].operation
       if link.waited_for is :job {
         expect id == before + 1 and jobs[id] == jobs[before]
@@ -79,12 +110,14 @@ fn check_rules(work: Work, schedule: Schedule) {
         expect schedule.sequences.any(
           ids => ids.find(before) is some(place) and ids.get(place + 1) == id
         )
-        changeover = work.changeover(steps[before], steps[id])
+        changeover = work.changeover(steps[before].kind, steps[id].kind)
       }
     }
 
-    expect link.changeover == changeover and link.duration == steps[id].duration
-    expect starts[id] == time + changeover
+    expect link.wait == wait
+      and link.changeover == changeover
+      and link.duration == steps[id].duration
+    expect starts[id] == time + wait + changeover
     time = ends[id]
   }
 
@@ -92,8 +125,8 @@ fn check_rules(work: Work, schedule: Schedule) {
 }
 
 test "first and improved schedules keep every rule" (seed: Int) {
-  work = random_work(seed)
-  shop = Shop.new(work.jobs, work.changeovers)
+  work = each(random_work(seed), work_in_progress(seed))
+  shop = Shop.new(work.jobs, work.changeovers, work.states)
   first = Schedule.first(shop)
 
   // Forty steps are only swaps, and 400 move batches too.
@@ -101,4 +134,36 @@ test "first and improved schedules keep every rule" (seed: Int) {
   check_rules(work, first)
   check_rules(work, solved)
   expect solved.finish <= first.finish
+}
+
+test "a shop in which everything opens at one later time gets the same plan, that much later" (
+  seed: Int,
+) {
+  (release, free_at) = each((500, 500), (0, 500), (500, 0))
+  var work = random_work(seed)
+
+  // With no release to stop at, a chain would go on through a machine's steps that take no time.
+  if release == 0 {
+    for edit job in work.jobs {
+      for edit step in job.route { step.duration += 1 }
+    }
+  }
+
+  options = Options { max_steps: 400, seed }
+  now = jobshop.solve(Shop.new(work.jobs, work.changeovers), options)
+  jobs = work.jobs.map(job => Job { ..job, release })
+  states = now.shop.machines.map(machine => MachineState { machine, free_at })
+  later = jobshop.solve(Shop.new(jobs, work.changeovers, states), options)
+  expect later.sequences == now.sequences and later.starts == now.starts.map(start => start + 500)
+}
+
+test "the state of a machine with no steps affects no schedule" (seed: Int) {
+  work = work_in_progress(seed)
+  options = Options { max_steps: 400, seed }
+  unused = MachineState { machine: "oven", free_at: 900, set_up_for: "hot" }
+  plain = jobshop.solve(Shop.new(work.jobs, work.changeovers, work.states), options)
+  other = jobshop.solve(Shop.new(work.jobs, work.changeovers, [unused] + work.states), options)
+  expect other.sequences == plain.sequences
+    and other.starts == plain.starts
+    and other.chain == plain.chain
 }
