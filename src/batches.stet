@@ -138,9 +138,12 @@ fn Move.saving(self, shop: Shop, sequence: [OperationId]) -> Int {
   broken - joined
 }
 
-// The changeover between two positions. There's none before the start or after the end.
+// The changeover between two positions. Before the start is the machine's setup, and there's none
+// after the end.
 fn changeover(shop: Shop, sequence: [OperationId], from: Int, to: Size) -> Int {
-  if from < 0 or to == sequence.size { 0 } else { shop.changeover(sequence[from], sequence[to]) }
+  if to == sequence.size { return 0 }
+  if from < 0 { return shop.first_changeover(sequence[to]) }
+  shop.changeover(sequence[from], sequence[to])
 }
 
 spec fn Move.fits(self, sequence: [OperationId]) -> Bool { @from < @middle < @to <= sequence.size }

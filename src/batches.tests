@@ -2,7 +2,8 @@ import ./samples
 import ./schedule { Schedule }
 
 fn changeover_time(shop: Shop, sequence: [OperationId]) -> Int {
-  List.filled_by(sequence.size - 1, at => shop.changeover(sequence[at], sequence[at + 1])).sum()
+  shop.first_changeover(sequence[0])
+    + List.filled_by(sequence.size - 1, at => shop.changeover(sequence[at], sequence[at + 1])).sum()
 }
 
 test "a move exchanges two stretches of a sequence" {
@@ -11,7 +12,7 @@ test "a move exchanges two stretches of a sequence" {
 
 test "a move saves the changeover time that it says it does" {
   seed = each(0..5)
-  shop = samples.busy_shop(seed, 8, 1)
+  shop = each(samples.busy_shop(seed, 8, 1), samples.shop_in_progress(seed, 8, 1))
   sequence = Schedule.first(shop).sequences[0]
   var rng = random.new(seed)
   for _ in 0..200 {

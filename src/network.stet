@@ -136,6 +136,21 @@ pub fn Network.critical_pairs(self) -> List<Pair> {
   pairs
 }
 
+// Returns the operations whose first changeover takes time, and opens a critical chain.
+pub fn Network.critical_openers(self) -> List<OperationId> {
+  claim every id in result { id < @shop.operations.size }
+  claim never panics
+
+  var ids = List<OperationId>()
+  for id in 0..@nobody {
+    node = @nodes[id]
+    is_opener = node.machine_before == @nobody and node.gap + node.tail == @finish
+    if is_opener and @shop.first_changeover(id) > 0 { ids.push(id) }
+  }
+
+  ids
+}
+
 // Returns the length of the longest chain that would pass through either of the pair once it's
 // reversed. The new finish can't be earlier than that, and is usually the same.
 pub fn Network.estimate(self, pair: Pair) -> Int {

@@ -102,12 +102,13 @@ fn Search.keep_as_best(edit self) {
 }
 
 // Whether it's worth trying to move a batch, when every swap on the best's chain is a circular
-// wait. If that chain has no pair on a machine with batches, no schedule can avoid it.
+// wait. If that chain has no pair and no first changeover on a machine with batches, no schedule
+// can avoid it.
 fn Search.may_leave_dead_end(self) -> Bool {
   shop = @best.shop
+  ids = @best.critical_pairs().map(pair => pair.first) + @best.critical_openers()
   @tries_from_best < dead_end_tries
-    and @best.critical_pairs()
-      .any(pair => shop.batch_machines.has(shop.operations[pair.first].machine))
+    and ids.any(id => shop.batch_machines.has(shop.operations[id].machine))
 }
 
 // Tries to move a batch. The swaps carry on from the mover's plan if it beats the best, or if both

@@ -31,6 +31,7 @@ pub type OperationId = Size
 
 pub type Shop {
   pub readonly jobs: List<Job>,
+  pub readonly changeovers: List<Changeover>,
   pub readonly states: List<MachineState>,
   // These two are in the order that they're first named. Only a machine with steps has a number.
   pub readonly machines: List<Text>,
@@ -42,7 +43,7 @@ pub type Shop {
   first_operations: List<OperationId>,
   // There's one for each of `machines`.
   setups: List<Setup>,
-  changeovers: Map<(Size, Size), Int>,
+  times: Map<(Size, Size), Int>,
   longest_changeover: Int,
   // The latest release or free time.
   last_opening: Int,
@@ -65,7 +66,7 @@ pub type Shop {
   claim every job in @jobs { 0 <= job.release <= @last_opening }
   claim @setups.size == @machines.size
   claim every setup in @setups { 0 <= setup.free_at <= @last_opening }
-  claim every _, time in @changeovers { 0 <= time <= @longest_changeover }
+  claim every _, time in @times { 0 <= time <= @longest_changeover }
   claim @last_opening + @operations.sum(operation => operation.duration + @longest_changeover)
     <= max_total_time
   claim has_no_negative_duration(@jobs)
@@ -114,7 +115,10 @@ pub fn Shop.new(jobs: [Job], changeovers: [Changeover] = [], states: [MachineSta
   claim terminates
   claim succeeds == is_valid(jobs, changeovers, states)
   claim if fails error { is_fault(error, jobs, changeovers, states) }
-  claim if succeeds { result.jobs == jobs and result.states == states }
+  claim if succeeds {
+    result.jobs == jobs and result.changeovers == changeovers and result.states == states
+  }
+
   claim if succeeds {
     every from, first in result.operations {
       every to, second in result.operations {
@@ -143,6 +147,7 @@ pub fn Shop.new(jobs: [Job], changeovers: [Changeover] = [], states: [MachineSta
 
   Shop {
     jobs: copy jobs,
+    changeovers: copy changeovers,
     states: copy states,
     machines: machines.list,
     kinds: kinds.list,
@@ -150,7 +155,7 @@ pub fn Shop.new(jobs: [Job], changeovers: [Changeover] = [], states: [MachineSta
     operations,
     first_operations,
     setups,
-    changeovers: times,
+    times,
     longest_changeover,
     last_opening,
   }
@@ -443,7 +448,7 @@ pub fn Shop.changeover(self, from: OperationId, to: OperationId) -> Int {
   claim 0 <= result and @operations[to].duration + result <= @allowance(to) <= max_total_time
   claim never panics
 
-  @changeovers.get((@operations[from].kind, @operations[to].kind)) else 0
+  @times.get((@operations[from].kind, @operations[to].kind)) else 0
 }
 
 // The changeover that an operation needs if it's the first on its machine.
@@ -454,7 +459,7 @@ pub fn Shop.first_changeover(self, id: OperationId) -> Int {
 
   operation = @operations[id]
   from = @setups[operation.machine].kind else return 0
-  @changeovers.get((from, operation.kind)) else 0
+  @times.get((from, operation.kind)) else 0
 }
 
 // When one of `machines` is free.

@@ -1,6 +1,8 @@
 // Shops that only finish in good time if whole batches of one kind are moved.
 import jobshop { Changeover, Job, Schedule, Shop, Step }
 
+import ./lines { paint_line, paint_line_in_progress }
+
 // Each booth gets ten one-minute jobs of red, then ten of pink, then ten of white.
 fn three_batches(booths: [Str]) -> Shop {
   var jobs = List<Job>()
@@ -41,33 +43,6 @@ test "so are those of two booths, though reordering just one gains nothing" {
   expect jobshop.solve(three_batches(["left", "right"])).finish == 40
 }
 
-// Jobs go to the saw, the sander and the booth, but with `has_two_routes` each odd one is sawn
-// last. Changing to a later color takes 15, and to an earlier one 60.
-fn paint_line(job_count: Size, has_two_routes: Bool = false) -> Shop {
-  colors = ["white", "yellow", "red", "blue", "black"]
-  jobs = List.filled_by(job_count, i => {
-    saw = Step { machine: "saw", duration: 5 + 8 * i % 21 }
-    sander = Step { machine: "sander", duration: 5 + 13 * i % 19 }
-    booth = Step { machine: "booth", duration: 5 + 7 * i % 23, kind: colors[3 * i % 5] }
-    is_sawn_last = has_two_routes and i % 2 == 1
-    Job {
-      name: "job",
-      route: if is_sawn_last { [sander, booth, saw] } else { [saw, sander, booth] },
-    }
-  })
-
-  var changeovers = List<Changeover>()
-  for a, from in colors {
-    for b, to in colors {
-      if a != b {
-        changeovers.push(Changeover { from, to, time: if a < b { 15 } else { 60 } })
-      }
-    }
-  }
-
-  Shop.new(jobs, changeovers)
-}
-
 test "a paint line finishes no later than running whole colors by hand" {
   set_time_limit(120s)
   (job_count, by_hand) = each((30, 602), (200, 3_333))
@@ -82,4 +57,9 @@ test "jobs with differing routes gain too, even from sequences of my own" {
   var schedule = as_listed(shop)
   schedule.improve()
   expect schedule.finish <= 1_090
+}
+
+test "a paint line that's left black, with late timber, finishes close to the best known 668" {
+  set_time_limit(120s)
+  expect jobshop.solve(paint_line_in_progress()).finish <= 700
 }

@@ -1,5 +1,5 @@
 // Shops in which every swap on the chain is a circular wait, though a better schedule exists.
-import jobshop { Changeover, Job, Options, Schedule, Shop, Step }
+import jobshop { Changeover, Job, MachineState, Options, Schedule, Shop, Step }
 
 fn paint(kind: Str) -> Step { Step { machine: "booth", duration: 1, kind } }
 
@@ -47,4 +47,21 @@ test "the search ends by itself if it finds no way out" {
   var schedule = Schedule.new(shop, [[3, 0, 2], [1]])
   schedule.improve(Options { max_steps: 1 << 50 })
   expect schedule.finish == 62
+}
+
+test "another job goes first, to save a first changeover that's on a chain with no swaps" {
+  door = Job { name: "door", route: [paint("white"), Step { ..oven, duration: 10 }] }
+  shop = Shop.new(
+    [door, Job { name: "tray", route: [paint("clear")] }],
+    [
+      Changeover { from: "red", to: "white", time: 60 },
+      Changeover { from: "clear", to: "clear", time: 0 },
+    ],
+    [MachineState { machine: "booth", set_up_for: "red" }],
+  )
+
+  var schedule = Schedule.new(shop, [[0, 2], [1]])
+  expect schedule.finish == 71 and schedule.chain.map(link => link.operation) == [0, 1]
+  schedule.improve()
+  expect schedule.sequences == [[2, 0], [1]] and schedule.finish == 12
 }

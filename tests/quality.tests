@@ -1,7 +1,7 @@
 // The search has no proof of how well it does, so these compare it with known best answers.
 import random
 
-import jobshop { Changeover, Job, Options, Schedule, Sequence, Shop, Step }
+import jobshop { Changeover, Job, MachineState, Options, Schedule, Sequence, Shop, Step }
 
 // Each line is a job, as pairs of a machine and a duration.
 fn benchmark(text: Str) -> Shop {
@@ -141,10 +141,13 @@ fn exact_finish(
   var found = best
   for id, operation in shop.operations {
     if ends[id] is not none { continue }
-    var start = if operation.step == 0 { 0 } else { ends[id - 1] else continue }
+    release = shop.jobs[operation.job].release
+    var start = if operation.step == 0 { release } else { ends[id - 1] else continue }
     previous = lasts[operation.machine]
     if previous is some(last) {
       start = max(start, (ends[last] else panic("it has run")) + shop.changeover(last, id))
+    } else {
+      start = max(start, shop.free_at(operation.machine) + shop.first_changeover(id))
     }
 
     if start < now { continue }
@@ -189,7 +192,7 @@ test "with changeovers and up to twenty jobs, it's no worse than it has been" {
 
 // A few short jobs, which may visit a machine twice. One or two of the three machines have
 // changeovers, and many of those are far longer than the work.
-fn shop_with_long_changeovers(seed: Int) -> Shop {
+fn shop_with_long_changeovers(seed: Int, is_in_progress: Bool = false) -> Shop {
   var rng = random.new(seed)
   booths = rng.between(1, 2)
   jobs = List.filled_by(rng.between(2, 4), _ => Job {
@@ -201,10 +204,19 @@ fn shop_with_long_changeovers(seed: Int) -> Shop {
     }),
   })
 
-  Shop.new(jobs, List.filled_by(9, at => Changeover {
+  changeovers = List.filled_by(9, at => Changeover {
     from: "k{at / 3}",
     to: "k{at % 3}",
     time: if rng.chance(0.4) { 60 } else { rng.below(3) },
+  })
+
+  if not is_in_progress { return Shop.new(jobs, changeovers) }
+
+  late_jobs = jobs.map(job => Job { ..job, release: rng.below(2) * rng.below(10) })
+  Shop.new(late_jobs, changeovers, List.filled_by(3, machine => MachineState {
+    machine: "m{machine}",
+    free_at: rng.below(2) * rng.below(10),
+    set_up_for: if machine < booths { "k{rng.below(3)}" } else { none },
   }))
 }
 
@@ -223,9 +235,10 @@ fn can_swap_on_chain(schedule: Schedule) -> Bool {
 }
 
 test "where no swap on the chain is possible, it still finds the best finish" {
+  is_in_progress = each(false, true)
   var dead_ends = 0, missed = List<Int>()
   for seed in 0..20_000 {
-    shop = shop_with_long_changeovers(seed)
+    shop = shop_with_long_changeovers(seed, is_in_progress)
     first = Schedule.first(shop)
     if can_swap_on_chain(first) { continue }
     best = best_finish(shop)
@@ -235,4 +248,9 @@ test "where no swap on the chain is possible, it still finds the best finish" {
 
   expect dead_ends >= 20
   expect missed.size == 0
+}
+
+test "with releases and machine states, it finds the best finish of a few short jobs" {
+  shop = shop_with_long_changeovers(each(0..200), is_in_progress: true)
+  expect jobshop.solve(shop, Options { max_steps: 3_000 }).finish == best_finish(shop)
 }
