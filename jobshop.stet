@@ -22,6 +22,8 @@ pub type Sequence = sequences.Sequence
 pub type SequenceError = sequences.SequenceError
 pub type Link = chain.Link
 pub type Cause = chain.Cause
+pub type Rest = schedules.Rest
+pub type TimeOutOfRange = schedules.TimeOutOfRange
 pub type Options = search.Options
 
 // Builds a first schedule and improves it.

@@ -471,6 +471,16 @@ pub fn Shop.free_at(self, machine: Size) -> Int {
   @setups[machine].free_at
 }
 
+// The state that was given for one of `machines`, or else the default.
+internal fn Shop.state_of(self, machine: Size) -> MachineState {
+  require machine < @machines.size
+  claim never panics
+
+  setup = @setups[machine]
+  set_up_for: Text? = if setup.kind is some(kind) { @kinds[kind] } else { none }
+  MachineState { machine: @machines[machine], free_at: setup.free_at, set_up_for }
+}
+
 // When an operation's machine is free and changed over for it, if it's the first there.
 internal fn Shop.first_ready(self, id: OperationId) -> Int {
   require id < @operations.size

@@ -1,0 +1,115 @@
+// Replanning during the day, from what's left of a schedule.
+import jobshop { Changeover, Job, MachineState, Rest, Schedule, Shop, Step, TimeOutOfRange }
+
+import ./lines { paint_line_in_progress }
+
+const limit = 1_000_000_000_000_000_000
+
+const red_and_white: List<Changeover> = [
+  Changeover { from: "red", to: "white", time: 60 },
+  Changeover { from: "white", to: "red", time: 5 },
+]
+
+fn saw(duration: Int) -> Step { Step { machine: "saw", duration } }
+fn paint(duration: Int, kind: Str) -> Step { Step { machine: "booth", duration, kind } }
+
+fn state(machine: Str, free_at: Int, take set_up_for: Text?) -> MachineState {
+  MachineState { machine, free_at, set_up_for }
+}
+
+// The door is sawn at 30 and painted at 70, after a changeover that begins at 10.
+fn morning() -> Schedule {
+  jobs: List<Job> = [
+    Job { name: "sign", route: [paint(10, "red")] },
+    Job { name: "plank", route: [saw(30)] },
+    Job { name: "door", route: [saw(20), paint(10, "white")] },
+  ]
+
+  Schedule.new(Shop.new(jobs, red_and_white), [[0, 3], [1, 2]])
+}
+
+fn resumed(rest: Rest) -> Schedule {
+  Schedule.new(Shop.new(rest.jobs, rest.changeovers, rest.states), rest.sequences)
+}
+
+fn solve_with_rush_job(rest: Rest, release: Int) -> Schedule {
+  rush = Job { name: "rush", route: [paint(5, "red")], release }
+  jobshop.solve(Shop.new(rest.jobs + [rush], rest.changeovers, rest.states))
+}
+
+test "work that has begun is kept, and the rest is a shop with its own numbers" {
+  expect morning().starts == [0, 0, 30, 70]
+
+  rest = morning().rest(10)
+  expect rest == Rest {
+    kept: [0, 1],
+    jobs: [
+      Job { name: "sign", route: [], release: 10 },
+      Job { name: "plank", route: [], release: 30 },
+      Job { name: "door", route: [saw(20), paint(10, "white")], release: 10 },
+    ],
+    changeovers: red_and_white,
+    states: [state("booth", 10, "red"), state("saw", 30, "")],
+    sequences: [[0], [1]],
+  }
+
+  expect resumed(rest).starts == [30, 70]
+}
+
+test "a rush job goes ahead of a changeover that hasn't begun" {
+  schedule = solve_with_rush_job(morning().rest(10), 10)
+  expect schedule.starts == [30, 75, 10] and schedule.finish == 85
+}
+
+test "once a changeover has begun, its operation and all before it are kept" {
+  rest = morning().rest(11)
+  expect rest.kept == [0, 1, 2, 3] and rest.sequences.is_empty()
+  expect rest.jobs.map(job => (job.route.size, job.release)) == [(0, 11), (0, 30), (0, 80)]
+  expect rest.states == [state("booth", 80, "white"), state("saw", 50, "")]
+  expect solve_with_rush_job(rest, 11).starts == [85]
+}
+
+test "a machine with no work left keeps its state through another replan" {
+  rest = resumed(morning().rest(11)).rest(60)
+  expect rest.states == [state("booth", 80, "white"), state("saw", 60, "")]
+}
+
+test "an operation is kept once its machine's first changeover has begun" {
+  door = Job { name: "door", route: [paint(1, "white")], release: 100 }
+  schedule = Schedule.first(Shop.new([door], red_and_white, [state("booth", 20, "red")]))
+  expect schedule.rest(40).kept.is_empty()
+    and schedule.rest(40).states == [state("booth", 40, "red")]
+  expect schedule.rest(41).kept == [0]
+}
+
+test "each machine gets one state, and stays set up for nothing until it has worked" {
+  oven = state("oven", 3, none)
+  schedule =
+    Schedule.first(Shop.new([Job { name: "plank", route: [saw(0)], release: 5 }], [], [oven, oven]))
+  expect schedule.rest(5).states == [state("saw", 5, none), state("oven", 5, none)]
+  expect schedule.rest(6).states == [state("saw", 6, ""), state("oven", 6, none)]
+}
+
+test "a time below 0 or above the limit is refused" {
+  time = each(-1, limit + 1, Int.min_value(), Int.max_value())
+  expect morning().rest(time) fails TimeOutOfRange { time }
+  expect "{TimeOutOfRange { time: -1 }}" == "the time -1 isn't between 0 and 1000000000000000000"
+}
+
+test "the rest of a shop that's at the limit is within the limit" {
+  job = Job { name: "door", route: [paint(1, "red"), paint(1, "white")], release: limit - 122 }
+  schedule = Schedule.first(Shop.new([job], red_and_white, [state("booth", limit - 122, "white")]))
+  time = each(0, limit - each(0..125))
+  rest = schedule.rest(time)
+  expect resumed(rest).starts == schedule.starts[rest.kept.size..]
+}
+
+test "a solved paint line's remaining sequences keep their starts, at any time" {
+  set_time_limit(120s)
+  schedule = jobshop.solve(paint_line_in_progress())
+  for time in 0..=schedule.finish {
+    rest = schedule.rest(time)
+    left = List.filled_by(schedule.starts.size, id => id).filter(id => not rest.kept.has(id))
+    expect resumed(rest).starts == left.map(id => schedule.starts[id])
+  }
+}
