@@ -36,11 +36,27 @@ fn solve(job_count: Size, machine_count: Size, max_steps: Size) -> Int {
   took = Clock.monotonic() - began
   Console.print("{job_count} by {machine_count}: {first_finish}, then {schedule.finish}, in {took}")
 
-  if schedule.chain.sum(link => link.changeover + link.duration) != schedule.finish {
+  if schedule.chain.sum(link => link.wait + link.changeover + link.duration) != schedule.finish {
     panic("the chain doesn't add up to the finish")
   }
 
   first_finish - schedule.finish
+}
+
+// Plans again a third of the way through, and checks that the remaining sequences keep their times.
+fn replan(job_count: Size, machine_count: Size) {
+  schedule = Schedule.first(random_shop(job_count, machine_count))
+  began = Clock.monotonic()
+  rest = schedule.rest(schedule.finish / 3)
+  var resumed = Schedule.new(Shop.new(rest.jobs, rest.changeovers, rest.states), rest.sequences)
+
+  kept = Set.of(rest.kept)
+  left = List.filled_by(schedule.starts.size, id => id).filter(id => not kept.has(id))
+  if resumed.starts != left.map(id => schedule.starts[id]) { panic("the rest has other times") }
+
+  resumed.improve(Options { max_steps: 150 })
+  took = Clock.monotonic() - began
+  Console.print("{job_count} by {machine_count}: {left.size} left, replanned in {took}")
 }
 
 fn main() {
@@ -50,4 +66,8 @@ fn main() {
   // In these two, the chain is the whole shop.
   _ = solve(5_000, 1, 100)
   if solve(1, 200_000, 100) != 0 { panic("one job has only one schedule") }
+
+  replan(1_000, 100)
+  replan(5_000, 1)
+  replan(1, 200_000)
 }

@@ -5,14 +5,14 @@ import random
 
 import jobshop { Changeover, Job, MachineState, Options, Schedule, Shop, Step }
 
-data Work { jobs: List<Job>, changeovers: List<Changeover>, states: List<MachineState> = [] }
+pub data Work { jobs: List<Job>, changeovers: List<Changeover>, states: List<MachineState> = [] }
 
-fn Work.changeover(self, from: Str, to: Str) -> Int {
+pub fn Work.changeover(self, from: Str, to: Str) -> Int {
   @changeovers.first_where(each => each.from == from and each.to == to)?.time else 0
 }
 
 // When the step's machine is free, and the changeover that the step needs if it goes first.
-fn Work.opening(self, step: Step) -> (Int, Int) {
+pub fn Work.opening(self, step: Step) -> (Int, Int) {
   state = @states.first_where(each => each.machine == step.machine) else return (0, 0)
   (state.free_at, if state.set_up_for is some(kind) { @changeover(kind, step.kind) } else { 0 })
 }
@@ -47,7 +47,7 @@ fn random_work(seed: Int) -> Work {
 }
 
 // The same work, with some jobs late and some machines busy or set up. No step is on m4.
-fn work_in_progress(seed: Int) -> Work {
+pub fn work_in_progress(seed: Int) -> Work {
   var rng = random.stream(seed, 1), work = random_work(seed)
   for edit job in work.jobs { job.release = rng.below(2) * rng.below(40) }
   for machine in reverse 0..5 {
@@ -60,7 +60,7 @@ fn work_in_progress(seed: Int) -> Work {
   work
 }
 
-fn check_rules(work: Work, schedule: Schedule) {
+pub fn check_rules(work: Work, schedule: Schedule) {
   steps = work.jobs.flat_map(job => job.route)
   jobs = List
     .filled_by(work.jobs.size, job => List.filled(work.jobs[job].route.size, job))
