@@ -36,6 +36,37 @@ pub proof fn routes_are_kept(schedule: Schedule, job: Size, earlier: Size, later
   if earlier < later - 1 { routes_are_kept(schedule, job, earlier, later - 1) }
 }
 
+// Nothing starts before its job's release, or before its machine is free.
+pub proof fn nothing_starts_early(schedule: Schedule, id: OperationId) {
+  require id < schedule.starts.size
+  claim schedule.starts[id] >= schedule.shop.jobs[schedule.shop.operations[id].job].release
+  claim every state in schedule.shop.states {
+    if state.machine == given_step(schedule.shop, id).machine {
+      schedule.starts[id] >= state.free_at
+    }
+  }
+
+  machine = schedule.shop.operations[id].machine
+  prove is_first_on_machine(schedule.sequences, schedule.sequences[machine][0])
+  if schedule.sequences[machine].find(id) is some(at) and at > 0 {
+    sequence_is_in_time_order(schedule, machine, 0, at)
+  }
+}
+
+// Once a machine is free, it has the whole changeover from its setup before its first operation.
+pub proof fn first_changeovers_are_kept(
+  schedule: Schedule,
+  id: OperationId,
+  state: MachineState,
+  changeover: Changeover,
+) {
+  require id < schedule.starts.size, is_first_on_machine(schedule.sequences, id)
+  require schedule.shop.states.has(state), state.machine == given_step(schedule.shop, id).machine
+  require schedule.shop.changeovers.has(changeover), state.set_up_for == changeover.from
+  require changeover.to == given_step(schedule.shop, id).kind
+  claim schedule.starts[id] >= state.free_at + changeover.time
+}
+
 // No schedule has a circular wait, so a swap that would make one can't succeed.
 pub proof fn nothing_waits_in_a_circle(schedule: Schedule, circle: [OperationId]) {
   claim not is_circular_wait(schedule.shop, schedule.sequences, circle)

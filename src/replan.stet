@@ -15,8 +15,8 @@ data Entry { key: Int, id: OperationId }
 type Time = Int where 0 <= it <= max_total_time
 
 // A time at which a job's first step is released to a machine, or, with no arrival, at which the
-// machine is first free.
-data Opening { time: Time, machine: Size, arrival: OperationId? }
+// machine is first free. The key is the arrival's place in the queue.
+data Opening { time: Time, machine: Size, arrival: OperationId?, key: Int }
 
 type Machine {
   is_kept: Bool,
@@ -36,10 +36,10 @@ pub fn around(shop: Shop, kept: [Sequence?], latest: Int) -> Plan? {
   claim never panics
 
   keys = try queue_keys(shop, kept, latest)
-  var machines = List.filled_by(kept.size, number => Machine {
-    is_kept: kept[number] is not none,
-    free_since: shop.free_at(number),
-  })
+  var machines = List<Machine>()
+  for number, sequence in kept {
+    machines.push(Machine { is_kept: sequence is not none, free_since: shop.free_at(number) })
+  }
 
   for id, operation in shop.operations {
     if operation.step == 0 and shop.release_of(id) == 0 {
@@ -56,14 +56,19 @@ pub fn around(shop: Shop, kept: [Sequence?], latest: Int) -> Plan? {
   for count in 0..shop.operations.size {
     invariant machines.size == kept.size and every machine in machines { machine.is_in_range(shop) }
     invariant are_ends(shop, running.items())
+    invariant are_openings(shop, openings)
     invariant 0 <= changeover_time <= count * max_total_time
 
     while openings.last() is some(opening) and not ends_before(running, opening.time) {
       decreases openings.size
+      invariant machines.size == kept.size
+        and every machine in machines { machine.is_in_range(shop) }
+      invariant are_ends(shop, running.items())
+      invariant are_openings(shop, openings)
 
       _ = openings.pop()
       edit machine = machines[opening.machine]
-      if opening.arrival is some(id) { machine.admit(id, keys[id]) }
+      if opening.arrival is some(id) { machine.admit(id, opening.key) }
       machine.start_next(shop, opening.time, edit running)
     }
 
@@ -126,19 +131,26 @@ fn queue_keys(shop: Shop, kept: [Sequence?], latest: Int) -> List<Int>? {
 // Returns the openings after time 0, with the next one last. A free machine starts work at any of
 // its openings, so those at one time begin with the arrival that has the lowest key.
 fn later_openings(shop: Shop, keys: [Int]) -> List<Opening> {
+  proved require keys.size == shop.operations.size
+  claim are_openings(shop, result)
+  claim never panics
+
   var openings = List<Opening>()
   for id, operation in shop.operations {
     if operation.step == 0 and shop.release_of(id) > 0 {
-      openings.push(Opening { time: shop.release_of(id), machine: operation.machine, arrival: id })
+      time = shop.release_of(id)
+      openings.push(Opening { time, machine: operation.machine, arrival: id, key: keys[id] })
     }
   }
 
   for machine in 0..shop.machines.size {
     time = shop.free_at(machine)
-    if time > 0 { openings.push(Opening { time, machine, arrival: none }) }
+    if time > 0 {
+      openings.push(Opening { time, machine, arrival: none, key: Int.max_value() })
+    }
   }
 
-  openings.sort_by(each => (each.time, each.arrival.map(id => keys[id]) else Int.max_value()))
+  openings.sort_by(each => (each.time, each.key))
   openings.reverse()
   openings
 }
@@ -204,4 +216,11 @@ spec fn Machine.is_in_range(self, shop: Shop) -> Bool {
 
 spec fn are_ends(shop: Shop, entries: [Entry]) -> Bool {
   every entry in entries { entry.id < shop.operations.size and entry.key >= 0 }
+}
+
+spec fn are_openings(shop: Shop, openings: [Opening]) -> Bool {
+  every opening in openings {
+    opening.machine < shop.machines.size
+      and if opening.arrival is some(id) { id < shop.operations.size }
+  }
 }

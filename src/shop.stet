@@ -55,6 +55,11 @@ pub type Shop {
 
   claim every machine in @batch_machines { machine < @machines.size }
 
+  // The numbered changeovers and setups are those that were given.
+  claim are_listed_times(@times, @changeovers, @kinds)
+  claim @setups.size == @machines.size
+  claim every machine, setup in @setups { is_setup_for(setup, @machines[machine], @states, @kinds) }
+
   // One name is one machine.
   claim every a in 0..@machines.size {
     every b in 0..a { @machines[a] != @machines[b] }
@@ -64,7 +69,6 @@ pub type Shop {
   // changeover.
   claim @longest_changeover >= 0 and @last_opening >= 0
   claim every job in @jobs { 0 <= job.release <= @last_opening }
-  claim @setups.size == @machines.size
   claim every setup in @setups { 0 <= setup.free_at <= @last_opening }
   claim every _, time in @times { 0 <= time <= @longest_changeover }
   claim @last_opening + @operations.sum(operation => operation.duration + @longest_changeover)
@@ -119,19 +123,6 @@ pub fn Shop.new(jobs: [Job], changeovers: [Changeover] = [], states: [MachineSta
     result.jobs == jobs and result.changeovers == changeovers and result.states == states
   }
 
-  claim if succeeds {
-    every from, first in result.operations {
-      every to, second in result.operations {
-        is_listed_time(
-          changeovers,
-          result.kinds[first.kind],
-          result.kinds[second.kind],
-          result.changeover(from, to),
-        )
-      }
-    }
-  }
-
   var machines = Names.new(), kinds = Names.new()
   (operations, first_operations) = number_steps(jobs, edit machines, edit kinds)
   setups = number_states(states, machines.list, edit kinds)
@@ -140,6 +131,7 @@ pub fn Shop.new(jobs: [Job], changeovers: [Changeover] = [], states: [MachineSta
   prove longest_changeover == longest_time(changeovers)
   if jobs.find_where(job => job.release < 0) is some(job) { fail :negative_release(job) }
   last_opening = (jobs.map(job => job.release) + states.map(state => state.free_at)).max() else 0
+  prove last_opening == max(latest_release(jobs), latest_free_time(states))
   if not is_short_enough(operations, longest_changeover, last_opening) { fail :too_long }
   check_kinds(jobs, changeovers, states)
   proof each_job_is_within_the_total(jobs)
@@ -216,15 +208,43 @@ fn number_steps(
 // Checks all the states, and returns a setup for each of `machines`.
 fn number_states(states: [MachineState], machines: [Text], edit kinds: Names) -> List<Setup>
     fails ShopError {
+  claim (old kinds).list.is_prefix_of(kinds.list)
+  claim succeeds == are_sound(states)
+  claim if fails error {
+    every jobs: List<Job> {
+      every changeovers: List<Changeover> { is_fault(error, jobs, changeovers, states) }
+    }
+  }
+
+  claim if succeeds {
+    result.size == machines.size and every number, setup in result {
+      is_setup_for(setup, machines[number], states, kinds.list)
+    }
+  }
+
+  claim never panics
+
   var positions = Map<Text, Size>()
   for at, state in states {
+    invariant every name, first in positions { first < at and states[first].machine == name }
+    invariant every earlier in states[..at] {
+      earlier.free_at >= 0
+        and positions.get(earlier.machine) is some(first)
+        and states[first] == earlier
+    }
+
     if state.free_at < 0 { fail :negative_free_time(state.machine) }
     first = positions.get_or_insert(state.machine, at)
     if states[first] != state { fail :conflicting_states(state.machine) }
   }
 
   var setups = List<Setup>()
-  for machine in machines {
+  for number, machine in machines {
+    invariant (old kinds).list.is_prefix_of(kinds.list) and setups.size == number
+    invariant every done, setup in setups {
+      is_setup_for(setup, machines[done], states, kinds.list)
+    }
+
     var setup = Setup {}
     if positions.get(machine) is some(at) {
       setup.free_at = states[at].free_at
@@ -247,13 +267,7 @@ fn changeover_times(changeovers: [Changeover], edit kinds: Names) -> Map<(Size, 
   }
 
   claim if succeeds { holds_times(result, changeovers, kinds.list) }
-  claim if succeeds {
-    every from, from_name in kinds.list {
-      every to, to_name in kinds.list {
-        is_listed_time(changeovers, from_name, to_name, result.get((from, to)) else 0)
-      }
-    }
-  }
+  claim if succeeds { are_listed_times(result, changeovers, kinds.list) }
 
   var times = Map<(Size, Size), Int>()
   for at, given in changeovers {
@@ -446,6 +460,12 @@ pub fn Shop.step_of(self, id: OperationId) -> read Step {
 pub fn Shop.changeover(self, from: OperationId, to: OperationId) -> Int {
   require from < @operations.size, to < @operations.size
   claim 0 <= result and @operations[to].duration + result <= @allowance(to) <= max_total_time
+  claim is_listed_time(
+    @changeovers,
+    @kinds[@operations[from].kind],
+    @kinds[@operations[to].kind],
+    result,
+  )
   claim never panics
 
   @times.get((@operations[from].kind, @operations[to].kind)) else 0
@@ -455,6 +475,12 @@ pub fn Shop.changeover(self, from: OperationId, to: OperationId) -> Int {
 pub fn Shop.first_changeover(self, id: OperationId) -> Int {
   require id < @operations.size
   claim 0 <= result and @operations[id].duration + result <= @allowance(id) <= max_total_time
+  claim if @state_of(@operations[id].machine).set_up_for is some(kind) {
+    is_listed_time(@changeovers, kind, @step_of(id).kind, result)
+  } else {
+    result == 0
+  }
+
   claim never panics
 
   operation = @operations[id]
@@ -474,6 +500,12 @@ pub fn Shop.free_at(self, machine: Size) -> Int {
 // The state that was given for one of `machines`, or else the default.
 internal fn Shop.state_of(self, machine: Size) -> MachineState {
   require machine < @machines.size
+  claim result.machine == @machines[machine] and result.free_at == @free_at(machine)
+  claim every given in @states {
+    if given.machine == result.machine { given == result }
+  }
+
+  claim @states.has(result) or (result.free_at == 0 and result.set_up_for is none)
   claim never panics
 
   setup = @setups[machine]
@@ -761,6 +793,35 @@ spec fn is_listed_time(changeovers: [Changeover], from: Str, to: Str, time: Int)
   (every given in changeovers {
     if given.from == from and given.to == to { given.time == time }
   }) and (time == 0 or any given in changeovers { given.from == from and given.to == to })
+}
+
+spec fn are_listed_times(
+  times: Map<(Size, Size), Int>,
+  changeovers: [Changeover],
+  kinds: [Text],
+) -> Bool {
+  every from, from_name in kinds {
+    every to, to_name in kinds {
+      is_listed_time(changeovers, from_name, to_name, times.get((from, to)) else 0)
+    }
+  }
+}
+
+// Whether the setup is what the user's states say for a machine, or the default if they say
+// nothing.
+spec fn is_setup_for(setup: Setup, machine: Str, states: [MachineState], kinds: [Text]) -> Bool {
+  (if setup.kind is some(kind) { kind < kinds.size })
+    and (every state in states {
+      if state.machine == machine {
+        state.free_at == setup.free_at
+          and if setup.kind is some(kind) {
+            state.set_up_for == kinds[kind]
+          } else {
+            state.set_up_for is none
+          }
+      }
+    })
+    and (setup == Setup {} or any state in states { state.machine == machine })
 }
 
 // Whether the table has every listed changeover, and nothing else.
