@@ -1,5 +1,5 @@
 // A schedule, and the rules that every one of them keeps.
-part laws, rest
+part laws, rest, rest_proof
 
 import ./chain { Link, chain_to, is_tight, length_of }
 import ./dispatch
