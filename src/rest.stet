@@ -22,6 +22,7 @@ TimeOutOfRange is Shown {
 pub fn Schedule.rest(self, time: Int) -> Rest fails TimeOutOfRange {
   claim succeeds == (0 <= time <= 10.power(18))
   claim if succeeds { @is_split_at(time, result) }
+  claim if succeeds { is_valid(result.jobs, result.changeovers, result.states) }
 
   if time < 0 or time > max_total_time { fail TimeOutOfRange { time } }
 
@@ -36,6 +37,7 @@ pub fn Schedule.rest(self, time: Int) -> Rest fails TimeOutOfRange {
   prove @flags_for(kept) == is_kept
   jobs = @jobs_left(is_kept, time)
   states = @states_left(is_kept, time)
+  proof rest_is_valid(self, is_kept, time, jobs, states)
   next = Shop.new(jobs, @shop.changeovers, states) catch e {
     panic("the rest isn't a valid shop: {e}")
   }

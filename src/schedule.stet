@@ -9,7 +9,10 @@ import ./sequences {
   Sequence, SequenceError, are_waits_in, follows_in_job, follows_on_machine, is_circular_wait,
   is_complete, is_first_on_machine, waits_for, waits_in,
 }
-import ./shop { Changeover, Job, MachineState, OperationId, Shop, Step, max_total_time }
+import ./shop {
+  Changeover, Job, MachineState, OperationId, Shop, Step, allowances_fit, is_valid, max_total_time,
+  remainder_is_valid,
+}
 import ./timing { are_earliest, earliest_starts, end_of, ready_after }
 import ./waits { Order, Waits, is_before, is_order, order_or_circle }
 

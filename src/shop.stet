@@ -1,4 +1,6 @@
 // What the user asks for, and the checked and numbered form of it that scheduling works on.
+part shop_proof
+
 import ./names { Names }
 
 // No schedule of a shop may be able to last longer than this. It leaves room in an Int for the
@@ -55,6 +57,8 @@ pub type Shop {
 
   claim every machine in @batch_machines { machine < @machines.size }
 
+  claim @was_accepted()
+
   // The numbered changeovers and setups are those that were given.
   claim are_listed_times(@times, @changeovers, @kinds)
   claim @setups.size == @machines.size
@@ -69,6 +73,7 @@ pub type Shop {
   // changeover.
   claim @longest_changeover >= 0 and @last_opening >= 0
   claim every job in @jobs { 0 <= job.release <= @last_opening }
+  claim every state in @states { state.free_at <= @last_opening }
   claim every setup in @setups { 0 <= setup.free_at <= @last_opening }
   claim every _, time in @times { 0 <= time <= @longest_changeover }
   claim @last_opening + @operations.sum(operation => operation.duration + @longest_changeover)
@@ -588,13 +593,19 @@ proof fn allowances_fit_below(shop: Shop, ids: [OperationId], limit: Int) {
 
 // Whether a shop has to be accepted. The limit is written out, so that it doesn't follow the
 // code's.
-spec fn is_valid(jobs: [Job], changeovers: [Changeover], states: [MachineState]) -> Bool {
+pub spec fn is_valid(jobs: [Job], changeovers: [Changeover], states: [MachineState]) -> Bool {
   has_no_negative_duration(jobs)
     and are_consistent(changeovers)
     and (every job in jobs { job.release >= 0 })
     and are_sound(states)
     and worst_case(jobs, changeovers, states) <= 10.power(18)
     and has_no_mixed_machine(jobs, changeovers, states)
+}
+
+spec fn Shop.was_accepted(self) -> Bool {
+  opaque
+
+  is_valid(@jobs, @changeovers, @states) and @longest_changeover == longest_time(@changeovers)
 }
 
 // Whether what the error says is true of what the user gave.
