@@ -23,6 +23,15 @@ pub fn Schedule.rest(self, time: Int) -> Rest fails TimeOutOfRange {
   claim succeeds == (0 <= time <= 10.power(18))
   claim if succeeds { @is_split_at(time, result) }
   claim if succeeds { is_valid(result.jobs, result.changeovers, result.states) }
+  claim if succeeds {
+    @has_same_starts(
+      result.kept,
+      Schedule.new(Shop.new(result.jobs, result.changeovers, result.states), result.sequences),
+    )
+  }
+
+  claim never panics
+  claim terminates
 
   if time < 0 or time > max_total_time { fail TimeOutOfRange { time } }
 
@@ -42,7 +51,17 @@ pub fn Schedule.rest(self, time: Int) -> Rest fails TimeOutOfRange {
     panic("the rest isn't a valid shop: {e}")
   }
 
+  proof operations_pair_up(self, is_kept, time, next)
+  proof kept_come_first(self, is_kept, time)
   sequences = @sequences_left(is_kept, next)
+
+  proof sequences_are_complete(self, is_kept, next, sequences)
+  prove every circle: List<OperationId> { not is_circular_wait(next, sequences, circle) } by {
+    nothing_left_waits_in_a_circle(self, is_kept, next, sequences, circle)
+  }
+
+  spec resumed = Schedule.new(next, sequences)
+  proof starts_are_the_same(self, kept, is_kept, time, resumed)
   Rest { kept, jobs, changeovers: @shop.changeovers, states, sequences }
 }
 
@@ -171,19 +190,48 @@ fn Schedule.state_left(self, is_kept: [Bool], time: Int, machine: Size) -> Machi
 
 // The new shop numbers only the machines that have work left, and may put them in another order.
 fn Schedule.sequences_left(self, is_kept: [Bool], next: Shop) -> List<Sequence> {
-  proved require is_kept.size == @starts.size
+  proved require are_paired(@shop, is_kept, next) and @has_kept_first(is_kept)
+  claim @are_sequences_left(is_kept, next, result, @sequences.size)
+  claim never panics
 
   var sequences = List<Sequence>.filled(next.machines.size, [])
-  for sequence in @sequences {
-    left = sequence[kept_count(sequence, is_kept)..].map(id => renumbered(@shop, next, id))
+  for machine in 0..@sequences.size {
+    invariant @are_sequences_left(is_kept, next, sequences, machine)
+
+    left = @sequence_left(is_kept, next, machine)
     if left.first() is some(first) { sequences[next.operations[first].machine] = left }
   }
 
   sequences
 }
 
+fn Schedule.sequence_left(self, is_kept: [Bool], next: Shop, machine: Size) -> Sequence {
+  proved require are_paired(@shop, is_kept, next)
+    and @has_kept_first(is_kept)
+    and machine < @sequences.size
+  claim @is_sequence_left(is_kept, next, machine, result)
+  claim never panics
+
+  sequence = @sequences[machine]
+  count = kept_count(sequence, is_kept)
+  var left = Sequence()
+  for at in count..sequence.size {
+    invariant left.size == at - count
+      and every done, twin in left { are_twins(@shop, next, sequence[count + done], twin) }
+
+    prove not is_kept[sequence[at]]
+    left.push(renumbered(@shop, next, sequence[at]))
+  }
+
+  left
+}
+
 // Returns the id in `next` of an operation of `shop` that's left.
 fn renumbered(shop: Shop, next: Shop, id: OperationId) -> OperationId {
+  proved require counterpart(shop, next, id) >= 0
+  claim result == counterpart(shop, next, id)
+  claim never panics
+
   operation = shop.operations[id]
   count = shop.jobs[operation.job].route.size - next.jobs[operation.job].route.size
   next.operation_id(operation.job, operation.step - count) else panic("the operation is left")
@@ -207,6 +255,22 @@ spec fn Schedule.is_split_at(self, time: Int, rest: Rest) -> Bool {
     and @are_jobs_left(is_kept, time, rest.jobs)
     and rest.changeovers == @shop.changeovers
     and @are_states_left(is_kept, time, rest.states)
+}
+
+// Whether `resumed` starts each operation that isn't kept just when this schedule does.
+spec fn Schedule.has_same_starts(self, kept: [OperationId], resumed: Schedule) -> Bool {
+  every id, start in @starts {
+    kept.has(id) or resumed.starts.get(counterpart(@shop, resumed.shop, id)) == start
+  }
+}
+
+// The operation of `other` that's in the same job as one of `shop`, and as far from the end of its
+// route. It's -1 if there's none.
+spec fn counterpart(shop: Shop, other: Shop, id: Int) -> Int {
+  operation = shop.operations.get(id) else return -1
+  if operation.job >= other.jobs.size { return -1 }
+  steps_to_go = shop.jobs[operation.job].route.size - operation.step
+  other.operation_id(operation.job, other.jobs[operation.job].route.size - steps_to_go) else -1
 }
 
 spec fn Schedule.flags_for(self, ids: [OperationId]) -> [Bool] {

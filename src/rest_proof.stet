@@ -224,3 +224,440 @@ proof fn time_leaves_room(
     }
   }
 }
+
+// Whether `next` is the shop of what's left.
+spec fn Schedule.leaves(self, is_kept: [Bool], time: Int, next: Shop) -> Bool {
+  @is_cut(is_kept, time)
+    and @are_jobs_left(is_kept, time, next.jobs)
+    and @are_states_left(is_kept, time, next.states)
+    and next.changeovers == @shop.changeovers
+}
+
+// Whether the two operations are the same step, and each is the other's counterpart.
+spec fn are_twins(shop: Shop, next: Shop, id: Int, twin: Int) -> Bool {
+  if not (0 <= id < shop.operations.size and 0 <= twin < next.operations.size) { return false }
+  before = shop.operations[id]
+  after = next.operations[twin]
+  (counterpart(shop, next, id) == twin and counterpart(next, shop, twin) == id)
+    and (before.job == after.job and before.duration == after.duration)
+    and before.step - after.step
+      == shop.jobs[before.job].route.size - next.jobs[after.job].route.size
+    and shop.machines[before.machine] == next.machines[after.machine]
+    and shop.kinds[before.kind] == next.kinds[after.kind]
+}
+
+// The operations that are left are exactly those of the new shop.
+spec fn are_paired(shop: Shop, is_kept: [Bool], next: Shop) -> Bool {
+  is_kept.size == shop.operations.size
+    and (every id, flag in is_kept {
+      flag or are_twins(shop, next, id, counterpart(shop, next, id))
+    })
+    and every twin in 0..next.operations.size {
+      are_twins(shop, next, counterpart(next, shop, twin), twin)
+        and not is_kept[counterpart(next, shop, twin)]
+    }
+}
+
+proof fn operations_pair_up(schedule: Schedule, is_kept: [Bool], time: Int, next: Shop) {
+  spec shop = schedule.shop
+
+  require schedule.are_jobs_left(is_kept, time, next.jobs), is_kept.size == schedule.starts.size
+
+  claim are_paired(shop, is_kept, next)
+
+  prove every id, flag in is_kept {
+    flag or are_twins(shop, next, id, counterpart(shop, next, id))
+  } by {
+    job = shop.operations[id].job
+    prove schedule.is_job_left(is_kept, time, job, next.jobs[job])
+  }
+
+  prove every twin in 0..next.operations.size {
+    are_twins(shop, next, counterpart(next, shop, twin), twin)
+      and not is_kept[counterpart(next, shop, twin)]
+  } by {
+    job = next.operations[twin].job
+    prove schedule.is_job_left(is_kept, time, job, next.jobs[job])
+  }
+}
+
+// Whether each machine of the new shop has the end of its old sequence, for the first `count` old
+// machines.
+spec fn Schedule.are_sequences_left(
+  self,
+  is_kept: [Bool],
+  next: Shop,
+  sequences: [Sequence],
+  count: Int,
+) -> Bool {
+  sequences.size == next.machines.size
+    and count <= @sequences.size
+    and every number, left in sequences {
+      (left.is_empty()
+          or any machine in 0..count { @shop.machines[machine] == next.machines[number] })
+        and every machine in 0..count {
+          if @shop.machines[machine] == next.machines[number] {
+            @is_sequence_left(is_kept, next, machine, left)
+          }
+        }
+    }
+}
+
+spec fn Schedule.is_sequence_left(
+  self,
+  is_kept: [Bool],
+  next: Shop,
+  machine: Size,
+  left: [OperationId],
+) -> Bool {
+  if machine >= @sequences.size { return false }
+  count = first_left(@sequences[machine], is_kept)
+  left.size == @sequences[machine].size - count and every at, twin in left {
+    are_twins(@shop, next, @sequences[machine][count + at], twin)
+  }
+}
+
+// A machine's kept operations come before all its others.
+spec fn Schedule.has_kept_first(self, is_kept: [Bool]) -> Bool {
+  is_kept.size == @starts.size and every sequence in @sequences {
+    every at, id in sequence { is_kept[id] == (at < first_left(sequence, is_kept)) }
+  }
+}
+
+proof fn kept_come_first(schedule: Schedule, is_kept: [Bool], time: Int) {
+  require schedule.is_cut(is_kept, time)
+  claim schedule.has_kept_first(is_kept)
+
+  prove every sequence in schedule.sequences {
+    every at, id in sequence { is_kept[id] == (at < first_left(sequence, is_kept)) }
+  } by {
+    prove every later in 1..sequence.size {
+      if is_kept[sequence[later]] { is_kept[sequence[later - 1]] }
+    }
+
+    flags_fall_once(sequence, is_kept, at)
+  }
+}
+
+proof fn flags_fall_once(sequence: [OperationId], is_kept: [Bool], at: Size) {
+  require at < sequence.size, every id in sequence { id < is_kept.size }
+  require every later in 1..sequence.size {
+    if is_kept[sequence[later]] { is_kept[sequence[later - 1]] }
+  }
+
+  claim is_kept[sequence[at]] == (at < first_left(sequence, is_kept))
+
+  if at > 0 { flags_fall_once(sequence, is_kept, at - 1) }
+}
+
+proof fn sequences_are_complete(
+  schedule: Schedule,
+  is_kept: [Bool],
+  next: Shop,
+  sequences: [Sequence],
+) {
+  spec shop = schedule.shop
+
+  require are_paired(shop, is_kept, next), schedule.has_kept_first(is_kept)
+  require schedule.are_sequences_left(is_kept, next, sequences, schedule.sequences.size)
+
+  claim is_complete(next, sequences)
+
+  prove every number, left in sequences {
+    every at, twin in left {
+      twin < next.operations.size
+        and next.operations[twin].machine == number
+        and every earlier in 0..at { left[earlier] != twin }
+    }
+  } by {
+    if shop.machines.find(next.machines[number]) is some(machine) {
+      prove schedule.is_sequence_left(is_kept, next, machine, left)
+    }
+  }
+
+  prove every twin, operation in next.operations { sequences[operation.machine].has(twin) } by {
+    id = counterpart(next, shop, twin)
+    prove are_twins(shop, next, id, twin) and not is_kept[id]
+    machine = shop.operations[id].machine
+    prove schedule.is_sequence_left(is_kept, next, machine, sequences[operation.machine])
+    if schedule.sequences[machine].find(id) is some(at) {
+      prove sequences[operation.machine][at - first_left(schedule.sequences[machine], is_kept)]
+        == twin
+    }
+  }
+}
+
+// The old order is an order for the new shop too.
+proof fn nothing_left_waits_in_a_circle(
+  schedule: Schedule,
+  is_kept: [Bool],
+  next: Shop,
+  sequences: [Sequence],
+  circle: [OperationId],
+) {
+  spec shop = schedule.shop
+
+  require are_paired(shop, is_kept, next)
+  require schedule.are_sequences_left(is_kept, next, sequences, schedule.sequences.size)
+
+  claim not is_circular_wait(next, sequences, circle)
+
+  ranks = range_list(0, next.operations.size).map(twin => old_rank(schedule, next, twin))
+  prove every second: OperationId {
+    every first: OperationId {
+      if waits_for(next, sequences, second, first) {
+        max(first, second) < ranks.size and ranks[first] < ranks[second]
+      }
+    }
+  } by {
+    twins_wait_alike(schedule, is_kept, next, sequences, first, second)
+    waits_for_earlier(schedule, counterpart(next, shop, second), counterpart(next, shop, first))
+  }
+
+  no_circle_in_rank_order(next, sequences, ranks, circle)
+}
+
+spec fn old_rank(schedule: Schedule, next: Shop, twin: Int) -> Int {
+  schedule.order.ranks.get(counterpart(next, schedule.shop, twin)) else 0
+}
+
+proof fn twins_wait_alike(
+  schedule: Schedule,
+  is_kept: [Bool],
+  next: Shop,
+  sequences: [Sequence],
+  first: OperationId,
+  second: OperationId,
+) {
+  spec shop = schedule.shop
+
+  require are_paired(shop, is_kept, next), waits_for(next, sequences, second, first)
+  require schedule.are_sequences_left(is_kept, next, sequences, schedule.sequences.size)
+
+  claim are_twins(shop, next, counterpart(next, shop, first), first)
+  claim are_twins(shop, next, counterpart(next, shop, second), second)
+  claim waits_for(
+    shop,
+    schedule.sequences,
+    counterpart(next, shop, second),
+    counterpart(next, shop, first),
+  )
+
+  prove every number, left in sequences {
+    every at in 1..left.size {
+      if left[at - 1] == first and left[at] == second {
+        max(first, second) < next.operations.size
+          and follows_on_machine(
+            schedule.sequences,
+            counterpart(next, shop, first),
+            counterpart(next, shop, second),
+          )
+      }
+    }
+  } by {
+    if shop.machines.find(next.machines[number]) is some(machine) {
+      prove schedule.is_sequence_left(is_kept, next, machine, left)
+      count = first_left(schedule.sequences[machine], is_kept)
+      prove are_twins(shop, next, schedule.sequences[machine][count + at - 1], first)
+      prove are_twins(shop, next, schedule.sequences[machine][count + at], second)
+    }
+  }
+}
+
+// Whether `resumed` is the schedule of the remaining sequences.
+spec fn Schedule.is_resumed_by(self, is_kept: [Bool], time: Int, resumed: Schedule) -> Bool {
+  @leaves(is_kept, time, resumed.shop)
+    and are_paired(@shop, is_kept, resumed.shop)
+    and @has_kept_first(is_kept)
+    and @are_sequences_left(is_kept, resumed.shop, resumed.sequences, @sequences.size)
+}
+
+proof fn starts_are_the_same(
+  schedule: Schedule,
+  kept: [OperationId],
+  is_kept: [Bool],
+  time: Int,
+  resumed: Schedule,
+) {
+  require schedule.is_resumed_by(is_kept, time, resumed),
+    every id, flag in is_kept { kept.has(id) == flag }
+  claim schedule.has_same_starts(kept, resumed)
+
+  prove every id, start in schedule.starts {
+    if not is_kept[id] {
+      resumed.starts.get(counterpart(schedule.shop, resumed.shop, id)) == start
+    }
+  } by {
+    start_is_the_same(
+      schedule,
+      is_kept,
+      time,
+      resumed,
+      id,
+      counterpart(schedule.shop, resumed.shop, id),
+    )
+  }
+}
+
+proof fn start_is_the_same(
+  schedule: Schedule,
+  is_kept: [Bool],
+  time: Int,
+  resumed: Schedule,
+  id: OperationId,
+  twin: OperationId,
+) {
+  spec shop = schedule.shop
+  spec next = resumed.shop
+
+  require schedule.is_resumed_by(is_kept, time, resumed), are_twins(shop, next, id, twin)
+  decreases schedule.order.ranks[id]
+
+  claim resumed.starts[twin] == schedule.starts[id]
+
+  prove not is_kept[id]
+  if schedule.waits[id].job is some(first) and not is_kept[first] {
+    start_is_the_same(schedule, is_kept, time, resumed, first, counterpart(shop, next, first))
+  }
+
+  if schedule.waits[id].machine is some(first) and not is_kept[first] {
+    start_is_the_same(schedule, is_kept, time, resumed, first, counterpart(shop, next, first))
+  }
+
+  job_is_ready_alike(schedule, is_kept, time, resumed, id, twin)
+  machine_is_ready_alike(schedule, is_kept, time, resumed, id, twin)
+  prove not schedule.has_begun(id, time)
+  prove schedule.starts[id] == max(schedule.job_ready(id), schedule.machine_ready(id))
+  prove resumed.starts[twin] == max(resumed.job_ready(twin), resumed.machine_ready(twin))
+}
+
+spec fn Schedule.job_ready(self, id: OperationId) -> Int {
+  require id < @starts.size
+
+  max(
+    @shop.release_of(id),
+    if @waits[id].job is some(first) { end_of(@shop, @starts, first) } else { 0 },
+  )
+}
+
+spec fn Schedule.machine_ready(self, id: OperationId) -> Int {
+  require id < @starts.size
+
+  if @waits[id].machine is some(first) {
+    ready_after(@shop, @starts, first, id)
+  } else {
+    @shop.first_ready(id)
+  }
+}
+
+// Whether the operation, if it's left, starts at the same time as its twin.
+spec fn Schedule.agrees_on(self, is_kept: [Bool], resumed: Schedule, first: OperationId?) -> Bool {
+  id = first else return true
+  is_kept.get(id) == true
+    or resumed.starts.get(counterpart(@shop, resumed.shop, id)) == @starts.get(id)
+}
+
+// The new release only adds a wait until the time, by which the operation hadn't begun anyway.
+proof fn job_is_ready_alike(
+  schedule: Schedule,
+  is_kept: [Bool],
+  time: Int,
+  resumed: Schedule,
+  id: OperationId,
+  twin: OperationId,
+) {
+  require schedule.are_jobs_left(is_kept, time, resumed.shop.jobs),
+    are_paired(schedule.shop, is_kept, resumed.shop)
+  require are_twins(schedule.shop, resumed.shop, id, twin),
+    schedule.agrees_on(is_kept, resumed, schedule.waits[id].job)
+  claim resumed.job_ready(twin) == max(schedule.job_ready(id), time)
+
+  job = schedule.shop.operations[id].job
+  prove schedule.is_job_left(is_kept, time, job, resumed.shop.jobs[job])
+  if resumed.waits[twin].job is some(before) {
+    prove are_twins(schedule.shop, resumed.shop, id - 1, before)
+      and schedule.waits[id].job == id - 1
+    prove resumed.starts[before] >= resumed.shop.release_of(before)
+  }
+}
+
+// The new free time only adds a wait until the time, by which the changeover hadn't begun anyway.
+proof fn machine_is_ready_alike(
+  schedule: Schedule,
+  is_kept: [Bool],
+  time: Int,
+  resumed: Schedule,
+  id: OperationId,
+  twin: OperationId,
+) {
+  spec shop = schedule.shop
+  spec next = resumed.shop
+
+  require schedule.is_resumed_by(is_kept, time, resumed), are_twins(shop, next, id, twin)
+  require schedule.agrees_on(is_kept, resumed, schedule.waits[id].machine)
+
+  claim schedule.machine_ready(id) <= resumed.machine_ready(twin) <= schedule.starts[id]
+
+  machine = shop.operations[id].machine
+  number = next.operations[twin].machine
+  sequence = schedule.sequences[machine]
+  left = resumed.sequences[number]
+  count = first_left(sequence, is_kept)
+  prove schedule.is_sequence_left(is_kept, next, machine, left)
+  prove not is_kept[id] and not schedule.has_begun(id, time)
+  prove schedule.machine_ready(id) <= schedule.starts[id]
+  if left.find(twin) is some(at) {
+    prove sequence[count + at] == id
+    if at > 0 {
+      first = sequence[count + at - 1]
+      prove are_twins(shop, next, first, left[at - 1]) and not is_kept[first]
+      prove schedule.waits[id].machine == first and resumed.waits[twin].machine == left[at - 1]
+      prove next.changeover(left[at - 1], twin) == shop.changeover(first, id)
+    } else {
+      state = next.states[machine]
+      prove schedule.is_state_left(is_kept, time, machine, state)
+      prove next.state_of(number) == state and resumed.waits[twin].machine is none
+      first_is_ready_alike(schedule, is_kept, time, next, id, twin)
+    }
+  }
+}
+
+proof fn first_is_ready_alike(
+  schedule: Schedule,
+  is_kept: [Bool],
+  time: Int,
+  next: Shop,
+  id: OperationId,
+  twin: OperationId,
+) {
+  spec shop = schedule.shop
+
+  require are_twins(shop, next, id, twin),
+    next.changeovers == shop.changeovers,
+    not schedule.has_begun(id, time)
+
+  spec machine = shop.operations[id].machine
+  spec count = first_left(schedule.sequences[machine], is_kept)
+
+  require schedule.sequences[machine].get(count) == id
+  require schedule.is_state_left(
+    is_kept,
+    time,
+    machine,
+    next.state_of(next.operations[twin].machine),
+  )
+
+  claim schedule.machine_ready(id) <= next.first_ready(twin) <= schedule.starts[id]
+
+  prove schedule.machine_ready(id) <= schedule.starts[id]
+  if count == 0 {
+    prove schedule.waits[id].machine is none
+    prove next.first_changeover(twin) == shop.first_changeover(id)
+  } else {
+    last = schedule.sequences[machine][count - 1]
+    prove schedule.waits[id].machine == last
+    nothing_starts_early(schedule, last)
+    prove shop.free_at(machine) <= schedule.starts[last]
+    prove next.first_changeover(twin) == shop.changeover(last, id)
+  }
+}

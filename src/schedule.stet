@@ -7,7 +7,7 @@ import ./network { Network }
 import ./search { Options }
 import ./sequences {
   Sequence, SequenceError, are_waits_in, follows_in_job, follows_on_machine, is_circular_wait,
-  is_complete, is_first_on_machine, waits_for, waits_in,
+  is_complete, is_first_on_machine, no_circle_in_rank_order, waits_for, waits_in,
 }
 import ./shop {
   Changeover, Job, MachineState, OperationId, Shop, Step, allowances_fit, is_valid, max_total_time,
