@@ -219,7 +219,6 @@ fn Schedule.sequence_left(self, is_kept: [Bool], next: Shop, machine: Size) -> S
     invariant left.size == at - count
       and every done, twin in left { are_twins(@shop, next, sequence[count + done], twin) }
 
-    prove not is_kept[sequence[at]]
     left.push(renumbered(@shop, next, sequence[at]))
   }
 

@@ -40,11 +40,9 @@ proof fn rest_is_valid(
   left = ids_left(shop, jobs, 0, 0)
   ids_left_add_up(schedule, is_kept, time, jobs, 0, 0)
   latest = max_total_time - shop.allowance_for_jobs(jobs)
-  prove latest == max_total_time - left.sum(id => shop.allowance(id))
 
   // Each new release and free time is an old one, the end of a kept operation, or the time itself.
   allowances_fit(shop, left)
-  prove shop.allowance_for([]) <= latest
   prove every id, flag in is_kept {
     if flag { end_of(shop, schedule.starts, id) <= latest }
   } by {
@@ -52,7 +50,6 @@ proof fn rest_is_valid(
   }
 
   if left.first() is some(id) { time_leaves_room(schedule, is_kept, time, id, left) }
-  prove time <= latest
 
   prove every job, each in jobs { is_job_within(shop, each, latest) } by {
     job_is_within(schedule, is_kept, time, job, each, latest)
@@ -264,21 +261,6 @@ proof fn operations_pair_up(schedule: Schedule, is_kept: [Bool], time: Int, next
   require schedule.are_jobs_left(is_kept, time, next.jobs), is_kept.size == schedule.starts.size
 
   claim are_paired(shop, is_kept, next)
-
-  prove every id, flag in is_kept {
-    flag or are_twins(shop, next, id, counterpart(shop, next, id))
-  } by {
-    job = shop.operations[id].job
-    prove schedule.is_job_left(is_kept, time, job, next.jobs[job])
-  }
-
-  prove every twin in 0..next.operations.size {
-    are_twins(shop, next, counterpart(next, shop, twin), twin)
-      and not is_kept[counterpart(next, shop, twin)]
-  } by {
-    job = next.operations[twin].job
-    prove schedule.is_job_left(is_kept, time, job, next.jobs[job])
-  }
 }
 
 // Whether each machine of the new shop has the end of its old sequence, for the first `count` old
@@ -331,10 +313,6 @@ proof fn kept_come_first(schedule: Schedule, is_kept: [Bool], time: Int) {
   prove every sequence in schedule.sequences {
     every at, id in sequence { is_kept[id] == (at < first_left(sequence, is_kept)) }
   } by {
-    prove every later in 1..sequence.size {
-      if is_kept[sequence[later]] { is_kept[sequence[later - 1]] }
-    }
-
     flags_fall_once(sequence, is_kept, at)
   }
 }
@@ -377,7 +355,6 @@ proof fn sequences_are_complete(
 
   prove every twin, operation in next.operations { sequences[operation.machine].has(twin) } by {
     id = counterpart(next, shop, twin)
-    prove are_twins(shop, next, id, twin) and not is_kept[id]
     machine = shop.operations[id].machine
     prove schedule.is_sequence_left(is_kept, next, machine, sequences[operation.machine])
     if schedule.sequences[machine].find(id) is some(at) {
@@ -457,9 +434,6 @@ proof fn twins_wait_alike(
   } by {
     if shop.machines.find(next.machines[number]) is some(machine) {
       prove schedule.is_sequence_left(is_kept, next, machine, left)
-      count = first_left(schedule.sequences[machine], is_kept)
-      prove are_twins(shop, next, schedule.sequences[machine][count + at - 1], first)
-      prove are_twins(shop, next, schedule.sequences[machine][count + at], second)
     }
   }
 }
@@ -515,7 +489,6 @@ proof fn start_is_the_same(
 
   claim resumed.starts[twin] == schedule.starts[id]
 
-  prove not is_kept[id]
   if schedule.waits[id].job is some(first) and not is_kept[first] {
     start_is_the_same(schedule, is_kept, time, resumed, first, counterpart(shop, next, first))
   }
@@ -527,6 +500,8 @@ proof fn start_is_the_same(
   job_is_ready_alike(schedule, is_kept, time, resumed, id, twin)
   machine_is_ready_alike(schedule, is_kept, time, resumed, id, twin)
   prove not schedule.has_begun(id, time)
+
+  // Both schedules start it as soon as its job and its machine are ready.
   prove schedule.starts[id] == max(schedule.job_ready(id), schedule.machine_ready(id))
   prove resumed.starts[twin] == max(resumed.job_ready(twin), resumed.machine_ready(twin))
 }
@@ -651,11 +626,9 @@ proof fn first_is_ready_alike(
 
   prove schedule.machine_ready(id) <= schedule.starts[id]
   if count == 0 {
-    prove schedule.waits[id].machine is none
     prove next.first_changeover(twin) == shop.first_changeover(id)
   } else {
     last = schedule.sequences[machine][count - 1]
-    prove schedule.waits[id].machine == last
     nothing_starts_early(schedule, last)
     prove shop.free_at(machine) <= schedule.starts[last]
     prove next.first_changeover(twin) == shop.changeover(last, id)

@@ -246,9 +246,6 @@ fn number_states(states: [MachineState], machines: [Text], edit kinds: Names) ->
   var setups = List<Setup>()
   for number, machine in machines {
     invariant (old kinds).list.is_prefix_of(kinds.list) and setups.size == number
-    invariant every done, setup in setups {
-      is_setup_for(setup, machines[done], states, kinds.list)
-    }
 
     var setup = Setup {}
     if positions.get(machine) is some(at) {

@@ -40,8 +40,6 @@ pub proof fn remainder_is_valid(shop: Shop, jobs: [Job], states: [MachineState])
   claim is_valid(jobs, shop.changeovers, states)
 
   allowances_add_up(shop, jobs)
-  prove shop.was_accepted()
-  prove worst_case(jobs, shop.changeovers, states) <= max_total_time
   prove every job in jobs {
     every step in job.route { not is_stray(step, jobs, shop.changeovers, states) }
   } by {
@@ -61,11 +59,7 @@ proof fn allowances_add_up(shop: Shop, jobs: [Job]) {
   claim shop.allowance_for_jobs(jobs)
     == total_duration(jobs) + step_count(jobs) * shop.longest_changeover
 
-  if jobs.last() is some(last) {
-    allowances_add_up(shop, jobs[..jobs.size - 1])
-    prove shop.allowance_for_steps(last.route)
-      == last.route.sum(step => step.duration) + last.route.size * shop.longest_changeover
-  }
+  if jobs.last() is some(last) { allowances_add_up(shop, jobs[..jobs.size - 1]) }
 }
 
 proof fn no_kind_is_listed(shop: Shop, machine: Str, unlisted: Str) {
@@ -75,6 +69,4 @@ proof fn no_kind_is_listed(shop: Shop, machine: Str, unlisted: Str) {
   }
 
   prove shop.was_accepted()
-  prove not has_listed_step(machine, shop.jobs, shop.changeovers)
-  prove not has_listed_setup(machine, shop.changeovers, shop.states)
 }
