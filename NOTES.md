@@ -21,9 +21,7 @@ None.
 
 ## Other rules
 - A machine may change over before the job arrives, while the job is still on its previous step or
-  isn't yet released. It can't begin its first changeover before it's free.
-- A machine that's set up for nothing needs no changeover before its first operation. One that's set
-  up for the kind "" needs the changeover from "".
+  isn't yet released.
 - A machine's state may be given again if it's exactly the same. A state for a machine with no steps
   gives it no number and no sequence.
 - A changeover depends on the two kinds alone. A kind belongs to a step, so machines that differ can
@@ -46,9 +44,8 @@ None.
 - Where several chains are critical, the one returned ends at the first listed operation that ends
   last. Going back from there, it follows the job or its release rather than the machine when both
   were ready together. It stops with no opening wait at an operation that starts at 0.
-- The rest of a schedule at a time from 0 to 10^18 keeps each operation that starts before then, or
-  whose changeover would if it ran just before the operation. It also keeps everything before a kept
-  one, in its job or on its machine. So an operation that takes no time, at just that time, is left.
+- In the rest of a schedule, an operation that starts at just that time, with no changeover, hasn't
+  begun, even if it takes no time.
 - What's left has one state for each machine: first those that had steps, in the old shop's order,
   and then the others as they were given.
 - `improve` leaves a schedule exactly as it was unless it finds an earlier finish.

@@ -4,6 +4,7 @@ A Stet package that orders operations on several machines when each job follows 
 give it the routes, the durations and the changeover times between kinds of work. It builds a first
 schedule, improves it by reversing neighbors on the critical chain and by moving batches of one kind,
 and returns each machine's sequence, the start times and the chain that explains the finishing time.
+It can plan from the shop as it stands, and tell you what's left of a schedule to plan again.
 
 ## Using it
 In your project, run `stet add PATH/TO/THIS/FOLDER local/jobshop`. It needs no grants.
@@ -55,7 +56,9 @@ A kind is *listed* if any changeover names it, on either side, even with a time 
 kind has the kind "". Changeovers only apply between one step and the next, so a step of an unlisted
 kind could be put between two others to dodge theirs. `Shop.new` therefore refuses a shop in which one
 machine has both listed and unlisted kinds. It fails with `:unlisted_kind(job, step, machine, kind)`
-for the first such unlisted step. A machine with only unlisted kinds is fine.
+for the first such unlisted step. The kind that a machine is set up for counts too, and if that's the
+unlisted one, the error is `:unlisted_setup(machine, kind)`. A machine with only unlisted kinds is
+fine.
 
 To allow a kind that needs no changeover, list it with a time of 0, as in
 `Changeover { from: "clear", to: "clear", time: 0 }`. It may then be run between red and white in
@@ -71,6 +74,8 @@ These slips aren't caught:
 - A machine on which no kind is listed, because all of its steps, or all of its changeovers, are
   misspelled or missing. It gets no changeovers at all.
 - A misspelled machine, which is taken to be another machine.
+- A misspelled machine in a state. That's a state for a machine with no steps, which affects no
+  schedule, so the real machine is planned as free at 0 and set up for nothing.
 
 An operation is one step of one job, and its id is its position in `shop.operations`, which lists the
 jobs' steps in order. demo/main.stet is a larger program that draws a chart. Build it with
@@ -78,15 +83,16 @@ jobs' steps in order. demo/main.stet is a larger program that draws a chart. Bui
 
 | Call | What it does |
 |-|-|
-| `Shop.new(jobs, changeovers)` | Checks and numbers the work. It refuses a negative time, two different times for one changeover, listed and unlisted kinds on one machine, and work so long that it could overflow. |
+| `Shop.new(jobs, changeovers, states)` | Checks and numbers the work. It refuses a negative time, two different times for one changeover, two different states for one machine, listed and unlisted kinds on one machine, and work so long that it could overflow. |
 | `jobshop.solve(shop, options)` | Builds a first schedule and improves it. |
 | `Schedule.first(shop)` | Builds a schedule in one pass, with no search. |
 | `Schedule.new(shop, sequences)` | Times sequences of your own, one for each of `shop.machines`. |
 | `schedule.improve(options)` | Searches for an earlier finish, starting from this schedule. |
 | `schedule.swap(a, b)` | Exchanges two neighbors on a machine. It fails with `:circular_wait(ids)` if those operations would then wait for each other. |
 | `schedule.sequences`, `.starts`, `.end(id)`, `.finish` | Each machine's operations in order, and their times. |
-| `schedule.chain` | The critical chain. Each link has an `operation`, what it `waited_for` (`:nothing`, `:job` or `:machine`), a `changeover` and a `duration`. |
-| `shop.operation_id(job, step)`, `.job_of(id)`, `.step_of(id)`, `.changeover(from, to)` | Go between ids and what you gave. |
+| `schedule.chain` | The critical chain. Each link has an `operation`, what it `waited_for` (`:nothing`, `:release` or `:free_time` for the first, and `:job` or `:machine` for the others), a `wait`, a `changeover` and a `duration`. |
+| `schedule.rest(time)` | Says what's kept at a time, and what's left. It fails with `TimeOutOfRange` below 0 or above 10^18. |
+| `shop.operation_id(job, step)`, `.job_of(id)`, `.step_of(id)`, `.changeover(from, to)`, `.first_changeover(id)`, `.free_at(machine)` | Go between ids and what you gave. |
 
 The options can be left out, and are `Options { max_steps: 100_000, seed: 0 }` by default. The same
 options always give the same schedule, and a `max_steps` of 0 changes nothing. The search finds a good
@@ -109,23 +115,83 @@ steps took 10 to 20 s for 2,000 jobs, and a minute and a half for 10,000. The fi
 grows with the square of a machine's queue. It was 0.07 s for 1,000 jobs on 100 machines, but on one
 machine it was 7 s for 30,000 jobs and four minutes for 200,000.
 
+## Planning from the shop as it stands
+A job may have a `release`, and none of its steps starts before then. A `MachineState` says when a
+machine is free, and which kind it's set up for. Its first operation needs the changeover from that
+kind, which can't begin before the machine is free, but may run before the job arrives. By default, a
+job is released at 0, and a machine is free at 0 and set up for nothing, so it needs no first
+changeover. That differs from being set up for the kind "".
+
+The chain may then open with a wait from time 0, which is its first link's `wait`. That link's
+`waited_for` says whether it's for the job's `:release` or for the machine's `:free_time`. After a
+wait for a machine, even one of 0, the link's `changeover` is the machine's first.
+
+```stet
+import local/jobshop { Changeover, Job, MachineState, Shop, Step }
+
+fn painting(name: Str, duration: Int, kind: Str, release: Int) -> Job {
+  Job { name, route: [Step { machine: "booth", duration, kind }], release }
+}
+
+fn main() {
+  shop = Shop.new(
+    [painting("table", 10, "red", 0), painting("door", 10, "white", 50)],
+    [Changeover { from: "red", to: "white", time: 60 }],
+    [MachineState { machine: "booth", free_at: 20, set_up_for: "red" }],
+  )
+
+  morning = jobshop.solve(shop)
+  Console.print("Starts: {morning.starts}, after a wait of {morning.chain[0].wait}")
+
+  // At 25, a rush order comes.
+  var rest = morning.rest(25)
+  rest.jobs.push(painting("sign", 5, "red", 25))
+  replanned = jobshop.solve(Shop.new(rest.jobs, rest.changeovers, rest.states))
+  Console.print("Kept: {rest.kept}, and the others start at {replanned.starts}")
+}
+```
+```text
+Starts: [20, 90], after a wait of 20
+Kept: [0], and the others start at [95, 30]
+```
+
+For `rest`, a changeover runs just before its operation. An operation is kept if it or its changeover
+starts before the time, and so is everything before a kept one, in its job or on its machine. What's
+left is on the same clock, and is yours to edit:
+
+| Field | What it holds |
+|-|-|
+| `kept` | The kept operations, by their ids in the old shop. |
+| `jobs` | Every job, with its name and place and only its unkept steps, perhaps none. Its release is the latest of the time, its old release and the end of its last kept step. |
+| `changeovers` | The same as before. |
+| `states` | One for every machine that had a step or a state. It's free at the latest of the time, its old free time and the end of its last kept operation. It's set up for that operation's kind, or as before if it has none. |
+| `sequences` | The remaining sequences, for `Schedule.new`. They use the ids and machine numbers of the unedited new shop, which aren't those of the old one. |
+
+Give a job that you add a release, and give a state to any machine that only it uses. Otherwise
+they're taken to be ready at 0, which is in the past.
+
 ## What's proved
 These hold for every schedule, whichever call made it:
-- Its shop has exactly the steps and changeover times that you gave, and each step is in its
-  machine's sequence exactly once.
+- Its shop has exactly the steps, releases, changeover times and machine states that you gave, and
+  each step is in its machine's sequence exactly once.
+- Nothing starts before its job's release, or before its machine is free. A machine then has the full
+  changeover from the kind that it's set up for, before its first operation.
 - A machine never runs two operations at once, and always has the full changeover between one
   operation and the next.
 - Every job keeps its route order.
 - Nothing waits in a circle, and with the same sequences no operation could start earlier.
-- The critical chain runs from time 0 to the finish, and its durations and changeovers add up exactly
-  to the finishing time. With the same sequences, delaying an operation on it delays the finish.
+- The critical chain runs from time 0 to the finish, and its opening wait, durations and changeovers
+  add up exactly to the finishing time. That wait is the first operation's release or its machine's
+  free time, as the link says. With the same sequences, delaying an operation on the chain delays the
+  finish.
 - Every start and end is between 0 and the finish, which is at most 10^18.
 
 And these hold for the calls:
 - `Shop.new` accepts a shop exactly when no time is negative, no changeover has two different times,
-  no machine has both a listed and an unlisted kind, and the durations, plus the longest listed
-  changeover once for each step, come to at most 10^18. When it refuses one, the fault that it names
-  is really there, and an unlisted step that it names is the first on any such machine.
+  no machine has two different states or both a listed and an unlisted kind, and the durations, plus
+  the longest listed changeover once for each step, plus the latest release or free time, come to at
+  most 10^18. When it refuses one, the fault that it names is really there, and an unlisted step that
+  it names is the first on any such machine.
 - Every accepted shop gets a schedule from `Schedule.first` and from `solve`, and `solve`'s finishes
   no later than the first.
 - `improve` either makes the finish earlier, or changes nothing.
@@ -133,11 +199,16 @@ And these hold for the calls:
   it names, and a refused swap changes nothing.
 - `Schedule.new` keeps the sequences that you gave. If they list each operation once on its own
   machine, it refuses them only for a real circular wait.
+- `rest` accepts exactly the times from 0 to 10^18. It keeps just the operations described above, and
+  gives the jobs, changeovers and states in the table. Unedited, those are always a valid shop, and
+  `Schedule.new` accepts the remaining sequences and starts every operation exactly when the old
+  schedule did.
 - Ids follow the order of your jobs and steps. `operation_id` finds every step's id, `job_of` and
   `step_of` give back the job and the step that you wrote, and `end` is the start plus that step's
   duration.
-- `Shop.new`, `Schedule.first`, `Schedule.new`, `swap`, `improve` and `solve` always come to an end,
-  and never panic or overflow. The lookups panic only for an id that isn't in the shop.
+- `Shop.new`, `Schedule.first`, `Schedule.new`, `swap`, `improve`, `solve` and `rest` always come to
+  an end, and never panic or overflow. The lookups panic only for an id or a machine number that
+  isn't in the shop.
 
 The proofs don't cover running out of memory, or how long a call takes. They say nothing of how good
 a schedule is, so a search that never found anything would meet them all.
@@ -150,6 +221,10 @@ a schedule is, so a search that never found anything would meet them all.
   hand, and never more than 3% later, whether the search starts from the first schedule or from the
   jobs as listed. One shop with two routes, and one with two booths, are tested too.
 - That small shops get their best finish even if every swap on the first chain is a circular wait.
+- That the search makes good use of releases and states. It finds the exact best in shops of two to
+  four jobs, and comes within 5% of the best known in one paint line of 30.
+- That a state for a machine with no steps affects no schedule, and the order of a rest's `kept` and
+  `states`.
 - The search's own rules: which swap it takes, its estimates, its bans, going back to the best
   schedule, which batches it moves, when it gives up, the default options, and that a seed repeats
   its search.
@@ -160,5 +235,6 @@ a schedule is, so a search that never found anything would meet them all.
 - Which error sequences get for a missing, repeated or misplaced operation, the ids in
   `:not_neighbors`, and the wording of every error.
 - That large shops run: one job of 200,000 steps, 1,000 jobs on 100 machines, and 5,000 jobs on one.
+  Each is replanned from its rest too.
 - That a search step's time grows in line with the operations, in 100 shapes of shop. The times above
   were measured by hand.
