@@ -7,8 +7,9 @@ import ./names { Names }
 // search to add a few such times together.
 pub const max_total_time = 1_000_000_000_000_000_000
 
-// One visit of a job to a machine. The kind of work decides which changeovers apply.
-pub data Step { machine: Text, duration: Int, kind: Text = "" }
+// One visit of a job to a machine. The kind of work decides which changeovers apply. The job's
+// next step can't start until `drying` after this one ends, but the machine is free at once.
+pub data Step { machine: Text, duration: Int, kind: Text = "", drying: Int = 0 }
 
 // A job takes its steps in the order of its route, and starts none before its release. The name is
 // only a label.
@@ -26,7 +27,14 @@ data Setup { free_at: Int = 0, kind: Size? = none }
 
 // A step in numbered form. `job`, `machine` and `kind` are positions in the shop's lists, and
 // `step` is a position in the job's route.
-pub data Operation { job: Size, step: Size, machine: Size, kind: Size, duration: Int }
+pub data Operation {
+  job: Size,
+  step: Size,
+  machine: Size,
+  kind: Size,
+  duration: Int,
+  drying: Int = 0,
+}
 
 // An operation's position in `Shop.operations`.
 pub type OperationId = Size
@@ -50,7 +58,7 @@ pub type Shop {
   // The latest release or free time.
   last_opening: Int,
 }
-  // Every operation is a step of a job, on the machine and with the kind and duration given there.
+  // Every operation is a step of a job, on the machine and with the kind and times given there.
   claim every operation in @operations { is_as_given(operation, @jobs, @machines, @kinds) }
 
   claim are_numbered(@jobs, @operations, @first_operations)
@@ -70,15 +78,15 @@ pub type Shop {
   }
 
   // After the last opening, there's time for every operation in turn, each after the longest
-  // changeover.
+  // changeover and followed by its drying.
   claim @longest_changeover >= 0 and @last_opening >= 0
   claim every job in @jobs { 0 <= job.release <= @last_opening }
   claim every state in @states { state.free_at <= @last_opening }
   claim every setup in @setups { 0 <= setup.free_at <= @last_opening }
   claim every _, time in @times { 0 <= time <= @longest_changeover }
-  claim @last_opening + @operations.sum(operation => operation.duration + @longest_changeover)
+  claim @last_opening + @operations.sum(operation => operation.time() + @longest_changeover)
     <= max_total_time
-  claim has_no_negative_duration(@jobs)
+  claim has_no_negative_step(@jobs)
   claim every job in @jobs { job.route.sum(step => step.duration) <= max_total_time }
 
 pub type ShopError =
@@ -94,6 +102,7 @@ pub type ShopError =
   // A machine is set up for a kind that no changeover names, and has a step of a kind that one
   // does.
   | unlisted_setup(machine: Text, kind: Text)
+  | negative_drying(job: Size, step: Size)
 
 ShopError is Shown {
   fn text(self) -> Text {
@@ -111,6 +120,7 @@ ShopError is Shown {
       :unlisted_setup(machine, kind) =>
         "{machine} is set up for the kind \"{kind}\", which no changeover lists, "
           + "but other kinds on it are listed"
+      :negative_drying(job, step) => "step {step} of job {job} has a negative drying time"
     }
   }
 }
@@ -140,7 +150,7 @@ pub fn Shop.new(jobs: [Job], changeovers: [Changeover] = [], states: [MachineSta
   if not is_short_enough(operations, longest_changeover, last_opening) { fail :too_long }
   check_kinds(jobs, changeovers, states)
   proof each_job_is_within_the_total(jobs)
-  prove total_duration(jobs) <= max_total_time
+  prove total_time(jobs) <= max_total_time
 
   Shop {
     jobs: copy jobs,
@@ -164,7 +174,7 @@ fn number_steps(
   edit machines: Names,
   edit kinds: Names,
 ) -> (List<Operation>, List<OperationId>) fails ShopError {
-  claim succeeds == has_no_negative_duration(jobs)
+  claim succeeds == has_no_negative_step(jobs)
   claim if fails error {
     every changeovers: List<Changeover> {
       every states: List<MachineState> { is_fault(error, jobs, changeovers, states) }
@@ -175,7 +185,7 @@ fn number_steps(
     (every operation in result.0 { is_as_given(operation, jobs, machines.list, kinds.list) })
       and are_numbered(jobs, result.0, result.1)
       and result.0.size == step_count(jobs)
-      and result.0.sum(operation => operation.duration) == total_duration(jobs)
+      and result.0.sum(operation => operation.time()) == total_time(jobs)
   }
 
   claim never panics
@@ -187,7 +197,7 @@ fn number_steps(
       operation.job < job and is_as_given(operation, jobs, machines.list, kinds.list)
     }
 
-    invariant operations.sum(operation => operation.duration) == total_duration(jobs[..job])
+    invariant operations.sum(operation => operation.time()) == total_time(jobs[..job])
     invariant every done in 0..job {
       every step in 0..jobs[done].route.size {
         has_step_at(operations, first_operations[done] + step, done, step)
@@ -196,14 +206,22 @@ fn number_steps(
 
     first_operations.push(operations.size)
     for step, given in jobs[job].route {
-      invariant every done in 0..step { jobs[job].route[done].duration >= 0 }
-      invariant operations.sum(operation => operation.duration)
-        == total_duration(jobs[..job]) + jobs[job].route[..step].sum(each => each.duration)
+      invariant every done in 0..step { jobs[job].route[done].has_no_negative_time() }
+      invariant operations.sum(operation => operation.time())
+        == total_time(jobs[..job]) + jobs[job].route[..step].sum(each => each.time())
 
       if given.duration < 0 { fail :negative_duration(job, step) }
+      if given.drying < 0 { fail :negative_drying(job, step) }
       machine = machines.number(given.machine)
       kind = kinds.number(given.kind)
-      operations.push(Operation { job, step, machine, kind, duration: given.duration })
+      operations.push(Operation {
+        job,
+        step,
+        machine,
+        kind,
+        duration: given.duration,
+        drying: given.drying,
+      })
     }
   }
 
@@ -405,16 +423,16 @@ fn find_batch_machines(operations: [Operation], times: Map<(Size, Size), Int>) -
 }
 
 // The longest that a schedule could be is a wait for the last opening, and then every operation in
-// turn, each after the longest changeover.
+// turn, each after the longest changeover and followed by its drying.
 fn is_short_enough(operations: [Operation], longest_changeover: Int, last_opening: Int) -> Bool {
-  spec durations = operations.sum(operation => operation.duration)
+  spec times = operations.sum(operation => operation.time())
+  claim result == (last_opening + times + operations.size * longest_changeover <= max_total_time)
   claim result
-    == (last_opening + durations + operations.size * longest_changeover <= max_total_time)
-  claim result
-    == (last_opening + operations.sum(operation => operation.duration + longest_changeover)
+    == (last_opening + operations.sum(operation => operation.time() + longest_changeover)
       <= max_total_time)
 
-  work = operations.sum(operation => i128(operation.duration) + longest_changeover)
+  work =
+    operations.sum(operation => i128(operation.duration) + operation.drying + longest_changeover)
   work + last_opening <= max_total_time
 }
 
@@ -453,7 +471,7 @@ pub fn Shop.step_of(self, id: OperationId) -> read Step {
 
   claim result.machine == @machines[@operations[id].machine]
   claim result.kind == @kinds[@operations[id].kind]
-  claim result.duration == @operations[id].duration
+  claim result.duration == @operations[id].duration and result.drying == @operations[id].drying
 
   @job_of(id).route[@operations[id].step]
 }
@@ -461,7 +479,7 @@ pub fn Shop.step_of(self, id: OperationId) -> read Step {
 // The time that a machine needs between the end of one operation and the start of the next.
 pub fn Shop.changeover(self, from: OperationId, to: OperationId) -> Int {
   require from < @operations.size, to < @operations.size
-  claim 0 <= result and @operations[to].duration + result <= @allowance(to) <= max_total_time
+  claim 0 <= result and @operations[to].time() + result <= @allowance(to) <= max_total_time
   claim is_listed_time(
     @changeovers,
     @kinds[@operations[from].kind],
@@ -476,7 +494,7 @@ pub fn Shop.changeover(self, from: OperationId, to: OperationId) -> Int {
 // The changeover that an operation needs if it's the first on its machine.
 pub fn Shop.first_changeover(self, id: OperationId) -> Int {
   require id < @operations.size
-  claim 0 <= result and @operations[id].duration + result <= @allowance(id) <= max_total_time
+  claim 0 <= result and @operations[id].time() + result <= @allowance(id) <= max_total_time
   claim if @state_of(@operations[id].machine).set_up_for is some(kind) {
     is_listed_time(@changeovers, kind, @step_of(id).kind, result)
   } else {
@@ -519,7 +537,7 @@ internal fn Shop.state_of(self, machine: Size) -> MachineState {
 internal fn Shop.first_ready(self, id: OperationId) -> Int {
   require id < @operations.size
   claim 0 <= result
-    and @operations[id].duration + result <= @allowance_for([]) + @allowance(id) <= max_total_time
+    and @operations[id].time() + result <= @allowance_for([]) + @allowance(id) <= max_total_time
   claim never panics
 
   @free_at(@operations[id].machine) + @first_changeover(id)
@@ -536,11 +554,17 @@ internal fn Shop.release_of(self, id: OperationId) -> Int {
 
 // The claims above are written in terms of these definitions, which are never compiled.
 
-// The most that an operation can add to a schedule: its duration, and the longest changeover.
+// The time from a step's start until it's dry.
+pub spec fn Step.time(self) -> Int { @duration + @drying }
+pub spec fn Operation.time(self) -> Int { @duration + @drying }
+
+pub spec fn Step.has_no_negative_time(self) -> Bool { @duration >= 0 and @drying >= 0 }
+
+// The most that an operation can add to a schedule: its own time, and the longest changeover.
 pub spec fn Shop.allowance(self, id: Int) -> Int {
   claim result >= 0
 
-  if 0 <= id < @operations.size { @operations[id].duration + @longest_changeover } else { 0 }
+  if 0 <= id < @operations.size { @operations[id].time() + @longest_changeover } else { 0 }
 }
 
 // The latest that these operations can end, if they wait for no others.
@@ -551,8 +575,8 @@ pub spec fn Shop.allowance_for(self, ids: [OperationId]) -> Int {
 }
 
 proof fn each_job_is_within_the_total(jobs: [Job]) {
-  require has_no_negative_duration(jobs)
-  claim every job in jobs { job.route.sum(step => step.duration) <= total_duration(jobs) }
+  require has_no_negative_step(jobs)
+  claim every job in jobs { job.route.sum(step => step.duration) <= total_time(jobs) }
 }
 
 // Any operations fit in the limit, if none is counted twice.
@@ -573,7 +597,7 @@ proof fn allowances_fit_below(shop: Shop, ids: [OperationId], limit: Int) {
 
   require 0 <= limit <= shop.operations.size
   claim ids.sum(id => if id < limit { shop.allowance(id) } else { 0 })
-    <= shop.operations[..limit].sum(operation => operation.duration + shop.longest_changeover)
+    <= shop.operations[..limit].sum(operation => operation.time() + shop.longest_changeover)
 
   if limit > 0 {
     allowances_fit_below(shop, ids, limit - 1)
@@ -591,7 +615,7 @@ proof fn allowances_fit_below(shop: Shop, ids: [OperationId], limit: Int) {
 // Whether a shop has to be accepted. The limit is written out, so that it doesn't follow the
 // code's.
 pub spec fn is_valid(jobs: [Job], changeovers: [Changeover], states: [MachineState]) -> Bool {
-  has_no_negative_duration(jobs)
+  has_no_negative_step(jobs)
     and are_consistent(changeovers)
     and (every job in jobs { job.release >= 0 })
     and are_sound(states)
@@ -615,6 +639,8 @@ spec fn is_fault(
   match error {
     :negative_duration(job, step) =>
       job < jobs.size and step < jobs[job].route.size and jobs[job].route[step].duration < 0
+    :negative_drying(job, step) =>
+      job < jobs.size and step < jobs[job].route.size and jobs[job].route[step].drying < 0
     :negative_changeover(from, to) => any given in changeovers {
       given.from == from and given.to == to and given.time < 0
     }
@@ -640,9 +666,9 @@ spec fn is_fault(
   }
 }
 
-spec fn has_no_negative_duration(jobs: [Job]) -> Bool {
+spec fn has_no_negative_step(jobs: [Job]) -> Bool {
   every job in jobs {
-    every step in job.route { step.duration >= 0 }
+    every step in job.route { step.has_no_negative_time() }
   }
 }
 
@@ -728,11 +754,11 @@ spec fn is_listed(kind: Str, changeovers: [Changeover]) -> Bool {
   any given in changeovers { given.from == kind or given.to == kind }
 }
 
-// The latest release or free time, all the durations, and the longest listed changeover once for
-// each step.
+// The latest release or free time, all the durations and drying times, and the longest listed
+// changeover once for each step.
 spec fn worst_case(jobs: [Job], changeovers: [Changeover], states: [MachineState]) -> Int {
   max(latest_release(jobs), latest_free_time(states))
-    + total_duration(jobs)
+    + total_time(jobs)
     + step_count(jobs) * longest_time(changeovers)
 }
 
@@ -752,7 +778,7 @@ spec fn latest_free_time(states: [MachineState]) -> Int {
   max(latest_free_time(states[..states.size - 1]), last.free_at)
 }
 
-spec fn total_duration(jobs: [Job]) -> Int { jobs.sum(job => job.route.sum(step => step.duration)) }
+spec fn total_time(jobs: [Job]) -> Int { jobs.sum(job => job.route.sum(step => step.time())) }
 spec fn step_count(jobs: [Job]) -> Int { jobs.sum(job => job.route.size) }
 
 spec fn longest_time(changeovers: [Changeover]) -> Int {
@@ -768,8 +794,8 @@ spec fn is_as_given(operation: Operation, jobs: [Job], machines: [Text], kinds: 
   given = jobs[operation.job].route[operation.step]
   (operation.machine < machines.size and machines[operation.machine] == given.machine)
     and (operation.kind < kinds.size and kinds[operation.kind] == given.kind)
-    and operation.duration == given.duration
-    and operation.duration >= 0
+    and (operation.duration == given.duration and operation.duration >= 0)
+    and (operation.drying == given.drying and operation.drying >= 0)
 }
 
 // Whether every step of every job is exactly one operation, in the order that they were given.

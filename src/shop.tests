@@ -88,6 +88,7 @@ test "work that could overflow is refused" {
 test "each error says what's wrong" {
   (error, text): (ShopError, Str) = each(
     (:negative_duration(2, 5), "step 5 of job 2 has a negative duration"),
+    (:negative_drying(2, 5), "step 5 of job 2 has a negative drying time"),
     (:negative_changeover("red", "white"), "the changeover from red to white has a negative time"),
     (:conflicting_changeovers("red", "white"), "the changeover from red to white has two times"),
     (:negative_release(2), "job 2 has a negative release"),

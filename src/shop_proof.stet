@@ -9,7 +9,7 @@ pub spec fn Shop.has_kind(self, machine: Str, kind: Str) -> Bool {
 }
 
 pub spec fn Shop.allowance_for_steps(self, steps: [Step]) -> Int {
-  steps.sum(step => step.duration + @longest_changeover)
+  steps.sum(step => step.time() + @longest_changeover)
 }
 
 pub spec fn Shop.allowance_for_jobs(self, jobs: [Job]) -> Int {
@@ -24,7 +24,7 @@ pub proof fn remainder_is_valid(shop: Shop, jobs: [Job], states: [MachineState])
   require latest >= 0, every job in jobs { 0 <= job.release <= latest }
   require every job in jobs {
     every step in job.route {
-      step.duration >= 0 and shop.has_kind(step.machine, step.kind)
+      step.has_no_negative_time() and shop.has_kind(step.machine, step.kind)
     }
   }
 
@@ -57,7 +57,7 @@ pub proof fn remainder_is_valid(shop: Shop, jobs: [Job], states: [MachineState])
 
 proof fn allowances_add_up(shop: Shop, jobs: [Job]) {
   claim shop.allowance_for_jobs(jobs)
-    == total_duration(jobs) + step_count(jobs) * shop.longest_changeover
+    == total_time(jobs) + step_count(jobs) * shop.longest_changeover
 
   if jobs.last() is some(last) { allowances_add_up(shop, jobs[..jobs.size - 1]) }
 }
