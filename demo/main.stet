@@ -56,6 +56,7 @@ fn print_chain(schedule: Schedule) {
       :nothing => "starts at once"
       :release => "waits {link.wait} for its release"
       :free_time => "waits {link.wait} for the machine, and {link.changeover} for its changeover"
+      :job if link.drying > 0 => "waits for its previous step and {link.drying} of drying"
       :job => "waits for its previous step"
       :machine if link.changeover > 0 =>
         "waits for the machine and a changeover of {link.changeover}"

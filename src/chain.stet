@@ -9,7 +9,7 @@ import ./waits { Order, Waits, is_order }
 // job or on its machine.
 pub type Cause = nothing | job | machine | release | free_time
 
-// An operation on the chain, after its wait and then its changeover.
+// An operation on the chain, after its wait, and then its changeover or its job's drying.
 pub data Link {
   operation: OperationId,
   waited_for: Cause,
@@ -17,6 +17,8 @@ pub data Link {
   wait: Int = 0,
   // This is 0 unless it waited for `:machine` or `:free_time`.
   changeover: Int,
+  // The drying time of the step before this one. It's 0 unless it waited for `:job`.
+  drying: Int = 0,
   duration: Int,
 }
 
@@ -65,9 +67,11 @@ fn link_for(shop: Shop, waits: [Waits], starts: [Int], id: OperationId) -> Link 
   }
 
   if starts[id] == 0 { return link }
-  if waits[id].job is some(first)
-      and starts[first] + shop.operations[first].duration == starts[id] {
-    return Link { ..link, waited_for: :job }
+  if waits[id].job is some(first) {
+    before = shop.operations[first]
+    if starts[first] + before.duration + before.drying == starts[id] {
+      return Link { ..link, waited_for: :job, drying: before.drying }
+    }
   }
 
   if starts[id] == shop.release_of(id) {
@@ -96,7 +100,7 @@ pub fn awaited(waits: [Waits], link: Link) -> OperationId? {
 // The claims are written in terms of these definitions, which are never compiled.
 
 pub spec fn length_of(chain: [Link]) -> Int {
-  chain.sum(link => link.wait + link.changeover + link.duration)
+  chain.sum(link => link.wait + link.changeover + link.drying + link.duration)
 }
 
 pub spec fn is_joined(shop: Shop, waits: [Waits], starts: [Int], chain: [Link]) -> Bool {
@@ -110,6 +114,7 @@ pub spec fn is_tight(shop: Shop, waits: [Waits], starts: [Int], link: Link) -> B
   id = link.operation
   if id >= waits.size or id >= starts.size or id >= shop.operations.size { return false }
   if link.duration != shop.operations[id].duration { return false }
+  if link.waited_for is not :job and link.drying != 0 { return false }
   if link.waited_for is :nothing {
     return link.wait == 0 and link.changeover == 0 and starts[id] == 0
   }
@@ -130,5 +135,6 @@ pub spec fn is_tight(shop: Shop, waits: [Waits], starts: [Int], link: Link) -> B
     and link.wait == 0
     and link.changeover
       == (if link.waited_for is :machine { shop.changeover(first, id) } else { 0 })
-    and starts[id] == end_of(shop, starts, first) + link.changeover
+    and (if link.waited_for is :job { link.drying == shop.operations[first].drying })
+    and starts[id] == end_of(shop, starts, first) + link.changeover + link.drying
 }

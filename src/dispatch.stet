@@ -5,7 +5,8 @@ part dispatch_proof
 import ./sequences { Sequence, is_circular_wait, is_complete, no_circle_in_rank_order }
 import ./shop { OperationId, Shop, allowances_fit, max_total_time }
 
-// An operation whose job has been released, and has finished all its earlier steps, by `ready`.
+// An operation whose job has been released, and whose earlier steps have ended and dried, by
+// `ready`.
 data Arrival { id: OperationId, ready: Int, work_left: Int }
 
 // The time at which an operation would start if its machine took it next.
@@ -62,7 +63,7 @@ pub fn first_sequences(shop: Shop) -> List<Sequence> {
     prove history.is_next(shop, offer.id)
     spec history = history.with_next(offer.id)
     proof history_grows(shop, earlier, offer.id)
-    prove 0 <= offer.start and offer.start + operation.duration <= shop.allowance_for(history.ids)
+    prove 0 <= offer.start and offer.start + operation.time() <= shop.allowance_for(history.ids)
 
     end = offer.start + operation.duration
     machines[operation.machine].run(shop, offer.id, end, edit offers)
@@ -86,7 +87,8 @@ pub fn first_sequences(shop: Shop) -> List<Sequence> {
     }
 
     if shop.operation_id(operation.job, operation.step + 1) is some(id) {
-      arrival = Arrival { id, ready: end, work_left: offer.work_left - operation.duration }
+      ready = end + operation.drying
+      arrival = Arrival { id, ready, work_left: offer.work_left - operation.duration }
       machines[shop.operations[id].machine].admit(shop, arrival, edit offers)
     }
   }

@@ -26,6 +26,7 @@ fn plain_sequences(shop: Shop) -> List<Sequence> {
       if ends[id] is not none { continue }
       release = shop.jobs[operation.job].release
       var start = if operation.step == 0 { release } else { ends[id - 1] else continue }
+      if operation.step > 0 { start += shop.step_of(id - 1).drying }
       if sequences[operation.machine].last() is some(last) {
         start = max(start, (ends[last] else panic("it has run")) + shop.changeover(last, id))
       } else {
@@ -54,4 +55,9 @@ test "it does so in busy shops" {
   for shop in [samples.busy_shop(seed, 12, 5), samples.shop_in_progress(seed, 12, 5)] {
     expect first_sequences(shop) == plain_sequences(shop)
   }
+}
+
+test "it does so while pieces dry" {
+  shop = samples.wet_shop(each(0..20), 12, 5)
+  expect first_sequences(shop) == plain_sequences(shop)
 }

@@ -48,7 +48,7 @@ spec fn Machine.is_offer_for(self, shop: Shop, arrival: Arrival, offer: Offer) -
   (offer.id == arrival.id and offer.work_left == arrival.work_left)
     and offer.id < shop.operations.size
     and offer.start >= 0
-    and offer.start + shop.operations[offer.id].duration
+    and offer.start + shop.operations[offer.id].time()
       <= max(arrival.ready, @free_at) + shop.allowance(offer.id)
 }
 

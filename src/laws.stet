@@ -26,12 +26,14 @@ proof fn sequence_is_in_time_order(schedule: Schedule, machine: Size, earlier: I
   }
 }
 
-// No step of a job starts until all of its earlier steps have ended.
+// No step of a job starts until all of its earlier steps have ended and dried.
 pub proof fn routes_are_kept(schedule: Schedule, job: Size, earlier: Size, later: Size) {
   require job < schedule.shop.jobs.size, earlier < later < schedule.shop.jobs[job].route.size
+
+  spec step = schedule.shop.jobs[job].route[earlier]
   claim schedule.shop.operation_id(job, earlier) is some(a)
     and schedule.shop.operation_id(job, later) is some(b)
-    and schedule.starts[a] + schedule.shop.jobs[job].route[earlier].duration <= schedule.starts[b]
+    and schedule.starts[a] + step.duration + step.drying <= schedule.starts[b]
 
   if earlier < later - 1 { routes_are_kept(schedule, job, earlier, later - 1) }
 }

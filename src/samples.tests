@@ -107,3 +107,15 @@ pub fn shop_in_progress(seed: Int, job_count: Size, steps: Size) -> Shop {
 
   Shop.new(late_jobs, changeovers, states)
 }
+
+// A shop in progress in which about half of the steps have to dry.
+pub fn wet_shop(seed: Int, job_count: Size, steps: Size) -> Shop {
+  var rng = random.stream(seed, 2)
+  shop = shop_in_progress(seed, job_count, steps)
+  jobs = shop.jobs.map(job => Job {
+    ..job,
+    route: job.route.map(step => Step { ..step, drying: rng.below(2) * rng.below(40) }),
+  })
+
+  Shop.new(jobs, shop.changeovers, shop.states)
+}

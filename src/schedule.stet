@@ -13,7 +13,7 @@ import ./shop {
   Changeover, Job, MachineState, OperationId, Shop, Step, allowances_fit, is_valid, max_total_time,
   remainder_is_valid,
 }
-import ./timing { are_earliest, earliest_starts, end_of, ready_after }
+import ./timing { are_earliest, dry_at, earliest_starts, end_of, ready_after }
 import ./waits { Order, Waits, is_before, is_order, order_or_circle }
 
 pub type Schedule {
@@ -174,8 +174,8 @@ pub fn Schedule.improve(edit self, options: Options = Options {}) {
 
 // The claims are written in terms of these definitions, which are never compiled.
 
-// Whether the start times keep every release, every machine's state, every route, every sequence
-// and every changeover.
+// Whether the start times keep every release, every machine's state, every route, every drying
+// time, every sequence and every changeover.
 pub spec fn is_feasible(shop: Shop, sequences: [Sequence], starts: [Int]) -> Bool {
   starts.size == shop.operations.size
     and (every id, start in starts { start >= shop.release_of(id) >= 0 })
@@ -184,7 +184,7 @@ pub spec fn is_feasible(shop: Shop, sequences: [Sequence], starts: [Int]) -> Boo
     })
     and every first in 0..starts.size {
       every second in 0..starts.size {
-        (if follows_in_job(shop, first, second) { starts[second] >= end_of(shop, starts, first) })
+        (if follows_in_job(shop, first, second) { starts[second] >= dry_at(shop, starts, first) })
           and if follows_on_machine(sequences, first, second) {
             starts[second] >= ready_after(shop, starts, first, second)
           }
@@ -218,6 +218,8 @@ pub spec fn is_opening(shop: Shop, sequences: [Sequence], starts: [Int], link: L
   id = link.operation
   if id >= min(starts.size, shop.operations.size) { return false }
 
+  if link.drying != 0 { return false }
+
   starts[id] == link.wait + link.changeover and match link.waited_for {
     :nothing => link.wait == 0 and link.changeover == 0
     :release => link.wait == shop.release_of(id) and link.changeover == 0
@@ -240,12 +242,16 @@ pub spec fn is_held_up_by(
 
   if link.wait != 0 { return false }
 
-  starts[id] == end_of(shop, starts, first) + link.changeover and match link.waited_for {
-    :nothing | :release | :free_time => false
-    :job => follows_in_job(shop, first, id) and link.changeover == 0
-    :machine =>
-      follows_on_machine(sequences, first, id) and link.changeover == shop.changeover(first, id)
-  }
+  starts[id] == end_of(shop, starts, first) + link.changeover + link.drying
+    and match link.waited_for {
+      :nothing | :release | :free_time => false
+      :job => follows_in_job(shop, first, id)
+        and link.changeover == 0
+        and link.drying == shop.step_of(first).drying
+      :machine => follows_on_machine(sequences, first, id)
+        and link.changeover == shop.changeover(first, id)
+        and link.drying == 0
+    }
 }
 
 pub spec fn exchanged(sequences: [Sequence], a: OperationId, b: OperationId) -> [Sequence] {

@@ -16,14 +16,15 @@ pub fn earliest_starts(shop: Shop, waits: [Waits], order: Order) -> List<Int> {
       starts[done] >= 0
         and if order.ranks[done] < rank {
           is_earliest(shop, waits, starts, done)
-            and end_of(shop, starts, done) <= shop.allowance_for(order.ids[..rank])
+            and dry_at(shop, starts, done) <= shop.allowance_for(order.ids[..rank])
         }
     }
 
     proof allowances_fit(shop, order.ids[..rank + 1])
     var start = shop.release_of(id)
     if waits[id].job is some(first) {
-      start = max(start, starts[first] + shop.operations[first].duration)
+      end = starts[first] + shop.operations[first].duration
+      start = max(start, end + shop.operations[first].drying)
     }
 
     if waits[id].machine is some(first) {
@@ -50,7 +51,7 @@ pub spec fn are_earliest(shop: Shop, waits: [Waits], starts: [Int]) -> Bool {
 pub spec fn is_earliest(shop: Shop, waits: [Waits], starts: [Int], id: OperationId) -> Bool {
   require id < waits.size, waits.size == shop.operations.size, starts.size == shop.operations.size
 
-  job_ready = if waits[id].job is some(first) { end_of(shop, starts, first) } else { 0 }
+  job_ready = if waits[id].job is some(first) { dry_at(shop, starts, first) } else { 0 }
   machine_ready = if waits[id].machine is some(first) {
     ready_after(shop, starts, first, id)
   } else {
@@ -66,6 +67,11 @@ pub spec fn end_of(shop: Shop, starts: [Int], id: Int) -> Int {
   } else {
     0
   }
+}
+
+// When an operation has ended and dried, so that its job can go on.
+pub spec fn dry_at(shop: Shop, starts: [Int], id: Int) -> Int {
+  end_of(shop, starts, id) + (shop.operations.get(id)?.drying else 0)
 }
 
 // When a machine that runs `first` has been changed over for `second`.

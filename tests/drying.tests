@@ -1,5 +1,5 @@
 // Pieces that have to dry before their next step, while their machine gets on with other work.
-import jobshop { Job, Shop, Step }
+import jobshop { Changeover, Job, Link, MachineState, Schedule, Shop, Step }
 
 const limit = 1_000_000_000_000_000_000
 
@@ -10,6 +10,90 @@ fn booth(duration: Int, drying: Int = 0, kind: Str = "") -> Step {
 fn sander(duration: Int) -> Step { Step { machine: "sander", duration } }
 fn job(take route: List<Step>) -> Job { Job { name: "job", route } }
 
+fn door() -> Job { job([booth(5, drying: 30), sander(4)]) }
+
+test "the next step waits for the drying, and the chain says so" {
+  schedule = Schedule.first(Shop.new([door()]))
+  expect schedule.starts == [0, 35] and schedule.end(0) == 5 and schedule.finish == 39
+  expect schedule.chain == [
+    Link { operation: 0, waited_for: :nothing, changeover: 0, duration: 5 },
+    Link { operation: 1, waited_for: :job, changeover: 0, drying: 30, duration: 4 },
+  ]
+}
+
+test "the machine gets on with other work, and a swap waits for the drying too" {
+  var schedule = Schedule.new(Shop.new([door(), job([booth(20)])]), [[0, 2], [1]])
+  expect schedule.starts == [0, 35, 5] and schedule.finish == 39
+  schedule.swap(0, 2)
+  expect schedule.starts == [20, 55, 0] and schedule.finish == 59
+}
+
+test "any number of pieces may dry at once" {
+  expect Schedule.first(Shop.new([door(), door(), door()])).starts == [0, 35, 5, 40, 10, 45]
+}
+
+test "a changeover runs while a piece dries, and the chain follows the job on a tie" {
+  changeovers = [
+    Changeover { from: "red", to: "white", time: 60 },
+    Changeover { from: "white", to: "red", time: 5 },
+  ]
+
+  (first, drying, second, start, link): (Str, Int, Str, Int, Link) = each(
+    (
+      "white",
+      30,
+      "red",
+      35,
+      Link { operation: 1, waited_for: :job, changeover: 0, drying: 30, duration: 5 },
+    ),
+    (
+      "red",
+      30,
+      "white",
+      65,
+      Link { operation: 1, waited_for: :machine, changeover: 60, duration: 5 },
+    ),
+    (
+      "red",
+      60,
+      "white",
+      65,
+      Link { operation: 1, waited_for: :job, changeover: 0, drying: 60, duration: 5 },
+    ),
+  )
+
+  coats = job([booth(5, drying, first), booth(5, kind: second)])
+  schedule = Schedule.first(Shop.new([coats], changeovers))
+  expect schedule.starts == [0, start] and schedule.finish == start + 5
+  expect schedule.chain
+    == [Link { operation: 0, waited_for: :nothing, changeover: 0, duration: 5 }, link]
+}
+
+test "drying after a job's last step delays nothing" {
+  schedule = Schedule.first(Shop.new([job([booth(5, drying: 30)])]))
+  expect schedule.finish == 5
+  expect schedule.chain == [Link { operation: 0, waited_for: :nothing, changeover: 0, duration: 5 }]
+}
+
+fn late_door(sander_free_at: Int) -> Schedule {
+  state = MachineState { machine: "sander", free_at: sander_free_at }
+  Schedule.first(Shop.new([Job { ..door(), release: 10 }], [], [state]))
+}
+
+test "a piece that's dry before its machine is free has no drying on the chain" {
+  expect late_door(50).finish == 54
+  expect late_door(50).chain
+    == [Link { operation: 1, waited_for: :free_time, wait: 50, changeover: 0, duration: 4 }]
+}
+
+test "when a piece is dry just as its machine is free, the chain follows the job" {
+  expect late_door(45).finish == 49
+  expect late_door(45).chain == [
+    Link { operation: 0, waited_for: :release, wait: 10, changeover: 0, duration: 5 },
+    Link { operation: 1, waited_for: :job, changeover: 0, drying: 30, duration: 4 },
+  ]
+}
+
 test "a negative drying time is refused, with its job and step" {
   expect Shop.new([job([booth(1, drying: -1), sander(1)])]) fails :negative_drying(0, 0)
 
@@ -18,7 +102,7 @@ test "a negative drying time is refused, with its job and step" {
 }
 
 test "a drying time counts toward the limit" {
-  _ = Shop.new([job([booth(1, drying: limit - 2), sander(1)])])
+  expect Schedule.first(Shop.new([job([booth(1, drying: limit - 2), sander(1)])])).finish == limit
 
   drying = each(limit - 1, Int.max_value())
   expect Shop.new([job([booth(1, drying), sander(1)])]) fails :too_long
