@@ -11,11 +11,12 @@ import ./waits { Order, Waits, is_order }
 
 type Node {
   duration: Int,
-  release: Int = 0,
   job_before: OperationId,
   job_after: OperationId,
   machine_before: OperationId,
   machine_after: OperationId,
+  // The least time from the end of `job_before` to this operation's start.
+  job_gap: Int = 0,
   // The least time from the end of `machine_before` to this operation's start.
   gap: Int = 0,
   end: Int = 0,
@@ -65,7 +66,7 @@ pub fn Network.new(take shop: Frozen<Shop>, waits: [Waits], take order: Order) -
     }
 
     nodes[id].duration = shop.operations[id].duration
-    nodes[id].release = shop.release_of(id)
+    nodes[id].job_gap = job_gap(shop, id)
     join(shop, edit nodes, awaited.machine else nobody, id)
     if awaited.job is some(before) {
       nodes[id].job_before = before
@@ -166,8 +167,8 @@ pub fn Network.estimate(self, pair: Pair) -> Int {
   first_end = max(second_end + between, job_ready(@nodes, first)) + first.duration
 
   machine_tail = gap(@shop, pair.first, second.machine_after) + @nodes[second.machine_after].tail
-  through_first = first_end + max(machine_tail, @nodes[first.job_after].tail)
-  max(through_first, second_end + @nodes[second.job_after].tail)
+  through_first = first_end + max(machine_tail, job_tail(@nodes, first))
+  max(through_first, second_end + job_tail(@nodes, second))
 }
 
 // Reverses the pair. If that would create a circular wait, it changes nothing and returns false.
@@ -294,8 +295,24 @@ fn join(shop: Shop, edit nodes: [Node], first: OperationId, second: OperationId)
   }
 }
 
-// When the node's job has been released, and has finished its earlier steps.
-fn job_ready(nodes: [Node], node: Node) -> Int { max(node.release, nodes[node.job_before].end) }
+// When the node's job has been released, and its earlier steps have ended and dried.
+fn job_ready(nodes: [Node], node: Node) -> Int { nodes[node.job_before].end + node.job_gap }
+
+// The longest chain that goes on from the node's end through its job's next step.
+fn job_tail(nodes: [Node], node: Node) -> Int {
+  next = nodes[node.job_after]
+  next.job_gap + next.tail
+}
+
+// The drying time of the step before. Since `nobody` ends at 0, the gap before a job's first step
+// is its release. Drying after a last step is in no gap, so it delays nothing.
+fn job_gap(shop: Shop, id: OperationId) -> Int {
+  proved require id < shop.operations.size
+  claim 0 <= result <= max_total_time
+  claim never panics
+
+  if shop.operations[id].step == 0 { shop.release_of(id) } else { shop.operations[id - 1].drying }
+}
 
 // The changeover between neighbors. Since `nobody` ends at 0, the gap before a machine's first
 // operation includes the wait for the machine to be free.
@@ -342,7 +359,7 @@ fn retime(shop: Shop, edit nodes: [Node], order: Order, from: Size, to: Size) {
     prove id == order.ids[at] and order.ranks[id] == at
     node = nodes[id]
     next = nodes[node.machine_after]
-    nodes[id].tail = node.duration + max(nodes[node.job_after].tail, next.gap + next.tail)
+    nodes[id].tail = node.duration + max(job_tail(nodes, node), next.gap + next.tail)
   }
 
   proof ends_fit(shop, nodes, order, order.ids.size)

@@ -73,4 +73,5 @@ test "it does so over long runs in busy shops" {
   var rng = random.new(seed)
   compare_reversals(samples.busy_shop(seed, 8, 5), rng.bytes(200))
   compare_reversals(samples.shop_in_progress(seed, 8, 5), rng.bytes(200))
+  compare_reversals(samples.wet_shop(seed, 8, 5), rng.bytes(200))
 }

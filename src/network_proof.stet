@@ -161,11 +161,12 @@ spec fn is_ranked(order: Order, size: Int) -> Bool {
 spec fn follows_routes(shop: Shop, nodes: [Node]) -> Bool {
   nobody = shop.operations.size
   nodes.size == nobody + 1
-    and (nodes[nobody].gap == 0 and nodes[nobody].end == 0 and nodes[nobody].tail == 0)
+    and (nodes[nobody].job_gap == 0 and nodes[nobody].gap == 0)
+    and (nodes[nobody].end == 0 and nodes[nobody].tail == 0)
     and every id, operation in shop.operations {
       is_last = id + 1 == nobody or shop.operations[id + 1].step == 0
       nodes[id].duration == operation.duration
-        and nodes[id].release == shop.release_of(id)
+        and nodes[id].job_gap == job_gap(shop, id)
         and nodes[id].job_before == (if operation.step == 0 { nobody } else { id - 1 })
         and nodes[id].job_after == (if is_last { nobody } else { id + 1 })
     }
@@ -218,17 +219,16 @@ spec fn has_right_end(nodes: [Node], id: Int) -> Bool {
   node = nodes.get(id) else return false
   max(node.job_before, node.machine_before) < nodes.size
     and node.end
-      == node.duration + max(
-        max(node.release, nodes[node.job_before].end),
-        nodes[node.machine_before].end + node.gap,
-      )
+      == node.duration
+        + max(nodes[node.job_before].end + node.job_gap, nodes[node.machine_before].end + node.gap)
 }
 
 spec fn has_right_tail(nodes: [Node], id: Int) -> Bool {
   node = nodes.get(id) else return false
   if max(node.job_after, node.machine_after) >= nodes.size { return false }
+  next_step = nodes[node.job_after]
   next = nodes[node.machine_after]
-  node.tail == node.duration + max(nodes[node.job_after].tail, next.gap + next.tail)
+  node.tail == node.duration + max(next_step.job_gap + next_step.tail, next.gap + next.tail)
 }
 
 spec fn have_right_ends(nodes: [Node], order: Order, until: Int) -> Bool {
@@ -277,7 +277,7 @@ spec fn is_built(shop: Shop, waits: [Waits], node: Node, id: Size, count: Int) -
       or (node.machine_after < count and waits[node.machine_after].machine == id))
     and if id < count {
       node.duration == shop.operations[id].duration
-        and node.release == shop.release_of(id)
+        and node.job_gap == job_gap(shop, id)
         and node.job_before == (waits[id].job else nobody)
         and node.machine_before == (waits[id].machine else nobody)
         and node.machine_before <= nobody
@@ -291,7 +291,8 @@ proof fn building_wires(shop: Shop, waits: [Waits], order: Order, nodes: [Node])
   spec nobody = shop.operations.size
 
   require are_in_line(shop, waits, order), nodes.size == nobody + 1
-  require nodes[nobody].gap == 0, nodes[nobody].end == 0, nodes[nobody].tail == 0
+  require nodes[nobody].job_gap == 0, nodes[nobody].gap == 0
+  require nodes[nobody].end == 0, nodes[nobody].tail == 0
   require every id in 0..nobody { is_built(shop, waits, nodes[id], id, nobody) }
   require every id in 0..nobody {
     if waits[id].machine is some(before) { nodes[before].machine_after == id }
@@ -330,21 +331,25 @@ proof fn ranks_rise(waits: [Waits], order: Order, sequence: [OperationId]) {
   if sequence.size > 1 { ranks_rise(waits, order, sequence[..sequence.size - 1]) }
 }
 
-// No end is later than the allowances of the operations up to it.
+// Nothing is dry later than the allowances of the operations up to it.
 proof fn ends_fit(shop: Shop, nodes: [Node], order: Order, until: Int) {
   require is_wired(shop, nodes, order),
     0 <= until <= order.ids.size,
     have_right_ends(nodes, order, until)
   claim shop.allowance_for(order.ids[..until]) <= max_total_time
   claim every id, rank in order.ranks {
-    if rank < until { 0 <= nodes[id].end <= shop.allowance_for(order.ids[..until]) }
+    if rank < until {
+      0 <= nodes[id].end
+        and nodes[id].end + shop.operations[id].drying <= shop.allowance_for(order.ids[..until])
+    }
   }
 
   allowances_fit(shop, order.ids[..until])
   if until > 0 {
     ends_fit(shop, nodes, order, until - 1)
     id = order.ids[until - 1]
-    prove 0 <= nodes[id].end <= shop.allowance_for(order.ids[..until])
+    prove 0 <= nodes[id].end
+      and nodes[id].end + shop.operations[id].drying <= shop.allowance_for(order.ids[..until])
   }
 }
 

@@ -13,7 +13,7 @@ fn job(take route: List<Step>) -> Job { Job { name: "job", route } }
 fn door() -> Job { job([booth(5, drying: 30), sander(4)]) }
 
 test "the next step waits for the drying, and the chain says so" {
-  schedule = Schedule.first(Shop.new([door()]))
+  schedule = jobshop.solve(Shop.new([door()]))
   expect schedule.starts == [0, 35] and schedule.end(0) == 5 and schedule.finish == 39
   expect schedule.chain == [
     Link { operation: 0, waited_for: :nothing, changeover: 0, duration: 5 },
@@ -29,7 +29,7 @@ test "the machine gets on with other work, and a swap waits for the drying too" 
 }
 
 test "any number of pieces may dry at once" {
-  expect Schedule.first(Shop.new([door(), door(), door()])).starts == [0, 35, 5, 40, 10, 45]
+  expect jobshop.solve(Shop.new([door(), door(), door()])).starts == [0, 35, 5, 40, 10, 45]
 }
 
 test "a changeover runs while a piece dries, and the chain follows the job on a tie" {
@@ -63,21 +63,21 @@ test "a changeover runs while a piece dries, and the chain follows the job on a 
   )
 
   coats = job([booth(5, drying, first), booth(5, kind: second)])
-  schedule = Schedule.first(Shop.new([coats], changeovers))
+  schedule = jobshop.solve(Shop.new([coats], changeovers))
   expect schedule.starts == [0, start] and schedule.finish == start + 5
   expect schedule.chain
     == [Link { operation: 0, waited_for: :nothing, changeover: 0, duration: 5 }, link]
 }
 
 test "drying after a job's last step delays nothing" {
-  schedule = Schedule.first(Shop.new([job([booth(5, drying: 30)])]))
+  schedule = jobshop.solve(Shop.new([job([booth(5, drying: 30)])]))
   expect schedule.finish == 5
   expect schedule.chain == [Link { operation: 0, waited_for: :nothing, changeover: 0, duration: 5 }]
 }
 
 fn late_door(sander_free_at: Int) -> Schedule {
   state = MachineState { machine: "sander", free_at: sander_free_at }
-  Schedule.first(Shop.new([Job { ..door(), release: 10 }], [], [state]))
+  jobshop.solve(Shop.new([Job { ..door(), release: 10 }], [], [state]))
 }
 
 test "a piece that's dry before its machine is free has no drying on the chain" {
@@ -94,6 +94,22 @@ test "when a piece is dry just as its machine is free, the chain follows the job
   ]
 }
 
+test "the search fills the booth while a piece dries" {
+  schedule = jobshop.solve(Shop.new([door(), job([booth(20)])]))
+  expect schedule.starts == [0, 35, 5] and schedule.finish == 39
+}
+
+test "the search paints first what's slow to dry" {
+  shop = Shop.new([job([booth(10), sander(1)]), job([booth(5, drying: 50), sander(1)])])
+  solved = jobshop.solve(shop)
+  expect solved.sequences[0] == [2, 0] and solved.finish == 56
+
+  var own = Schedule.new(shop, [[0, 2], [1, 3]])
+  expect own.finish == 66
+  own.improve()
+  expect own.finish == 56
+}
+
 test "a negative drying time is refused, with its job and step" {
   expect Shop.new([job([booth(1, drying: -1), sander(1)])]) fails :negative_drying(0, 0)
 
@@ -102,7 +118,7 @@ test "a negative drying time is refused, with its job and step" {
 }
 
 test "a drying time counts toward the limit" {
-  expect Schedule.first(Shop.new([job([booth(1, drying: limit - 2), sander(1)])])).finish == limit
+  expect jobshop.solve(Shop.new([job([booth(1, drying: limit - 2), sander(1)])])).finish == limit
 
   drying = each(limit - 1, Int.max_value())
   expect Shop.new([job([booth(1, drying), sander(1)])]) fails :too_long
