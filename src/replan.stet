@@ -14,8 +14,8 @@ data Entry { key: Int, id: OperationId }
 
 type Time = Int where 0 <= it <= max_total_time
 
-// A time at which a job's first step is released to a machine, or, with no arrival, at which the
-// machine is first free. The key is the arrival's place in the queue.
+// A time at which a job that has just been released or has dried comes to a machine, or, with no
+// arrival, at which the machine is first free. The key is the arrival's place in the queue.
 data Opening { time: Time, machine: Size, arrival: OperationId?, key: Int }
 
 type Machine {
@@ -47,7 +47,7 @@ pub fn around(shop: Shop, kept: [Sequence?], latest: Int) -> Plan? {
     }
   }
 
-  var openings = later_openings(shop, keys)
+  var openings = Heap.of(later_openings(shop, keys), opens_before)
 
   // These are keyed by when they end.
   var running = Heap<Entry>(), now: Time = 0, changeover_time: i128 = 0
@@ -56,17 +56,17 @@ pub fn around(shop: Shop, kept: [Sequence?], latest: Int) -> Plan? {
   for count in 0..shop.operations.size {
     invariant machines.size == kept.size and every machine in machines { machine.is_in_range(shop) }
     invariant are_ends(shop, running.items())
-    invariant are_openings(shop, openings)
+    invariant are_openings(shop, openings.items())
     invariant 0 <= changeover_time <= count * max_total_time
 
-    while openings.last() is some(opening) and not ends_before(running, opening.time) {
+    while openings.peek() is some(opening) and not ends_before(running, opening.time) {
       decreases openings.size
       invariant machines.size == kept.size
         and every machine in machines { machine.is_in_range(shop) }
       invariant are_ends(shop, running.items())
-      invariant are_openings(shop, openings)
+      invariant are_openings(shop, openings.items())
 
-      _ = openings.pop()
+      _ = openings.pop(opens_before)
       edit machine = machines[opening.machine]
       if opening.arrival is some(id) { machine.admit(id, opening.key) }
       machine.start_next(shop, opening.time, edit running)
@@ -80,9 +80,15 @@ pub fn around(shop: Shop, kept: [Sequence?], latest: Int) -> Plan? {
     machines[number].free_since = now
     changeover_time += machines[number].last_changeover
     if next_step(shop, done.id) is some(id) {
-      edit next_machine = machines[shop.operations[id].machine]
-      next_machine.admit(id, keys[id])
-      next_machine.start_next(shop, now, edit running)
+      machine = shop.operations[id].machine
+      time = now + shop.operations[done.id].drying
+      if time > latest { return none }
+      if time > now {
+        openings.push(Opening { time, machine, arrival: id, key: keys[id] }, opens_before)
+      } else {
+        machines[machine].admit(id, keys[id])
+        machines[machine].start_next(shop, now, edit running)
+      }
     }
 
     machines[number].start_next(shop, now, edit running)
@@ -92,8 +98,9 @@ pub fn around(shop: Shop, kept: [Sequence?], latest: Int) -> Plan? {
 }
 
 // Returns each operation's key in its machine's queue, or none if some operation has more work left
-// than `latest` allows. That work is the rest of its job, or the rest of a kept sequence that the
-// job comes to, so the other machines supply a kept one in about the order that it needs.
+// than `latest` allows. That work is the rest of its job with the drying between its steps, or the
+// rest of a kept sequence that the job comes to, so the other machines supply a kept one in about
+// the order that it needs.
 fn queue_keys(shop: Shop, kept: [Sequence?], latest: Int) -> List<Int>? {
   proved require are_in_range(shop, kept) and latest <= max_total_time
   claim if result is some(keys) { keys.size == shop.operations.size }
@@ -114,7 +121,7 @@ fn queue_keys(shop: Shop, kept: [Sequence?], latest: Int) -> List<Int>? {
   }
 
   for id, operation in reverse shop.operations {
-    after = if next_step(shop, id) is some(next) { work_left[next] } else { 0 }
+    after = if next_step(shop, id) is some(next) { operation.drying + work_left[next] } else { 0 }
     if operation.duration + after > latest { return none }
     work_left[id] = max(work_left[id], operation.duration + after)
   }
@@ -128,8 +135,7 @@ fn queue_keys(shop: Shop, kept: [Sequence?], latest: Int) -> List<Int>? {
   keys
 }
 
-// Returns the openings after time 0, with the next one last. A free machine starts work at any of
-// its openings, so those at one time begin with the arrival that has the lowest key.
+// Returns the releases and free times that are after time 0.
 fn later_openings(shop: Shop, keys: [Int]) -> List<Opening> {
   proved require keys.size == shop.operations.size
   claim are_openings(shop, result)
@@ -150,9 +156,13 @@ fn later_openings(shop: Shop, keys: [Int]) -> List<Opening> {
     }
   }
 
-  openings.sort_by(each => (each.time, each.key))
-  openings.reverse()
   openings
+}
+
+// A free machine starts work at any of its openings, so those at one time begin with the arrival
+// that's first in its queue.
+fn opens_before(a: Opening, b: Opening) -> Bool {
+  (a.time, a.key, a.arrival else 0) < (b.time, b.key, b.arrival else 0)
 }
 
 fn ends_before(running: Heap<Entry>, time: Time) -> Bool {

@@ -36,6 +36,20 @@ test "a busy machine doesn't choose until it's free" {
   expect around(shop, [none, none], 100)?.sequences[0] == [2, 0]
 }
 
+test "the drying between a job's steps counts as work left, but not that after its last" {
+  (step, saw_sequence) = each((0, [0, 2]), (1, [2, 0]))
+  var jobs = copy saw_then_booth([(1, 2), (1, 9)]).jobs
+  jobs[0].route[step].drying = 20
+  expect around(Shop.new(jobs), [none, none], 100)?.sequences[0] == saw_sequence[..]
+}
+
+test "a machine chooses among the pieces that are dry" {
+  var jobs = copy saw_then_booth([(1, 9), (1, 2), (1, 1)]).jobs
+  jobs[0].route[0].drying = 20
+  expect around(Shop.new(jobs), [none, none], 100)
+    == Plan { sequences: [[0, 2, 4], [3, 5, 1]], finish: 30, changeover_time: 0 }
+}
+
 test "a kept machine waits for its next operation, though another has arrived" {
   expect around(samples.crossing_jobs(), [none, [1, 2]], 100)
     == Plan { sequences: [[0, 3], [1, 2]], finish: 15, changeover_time: 5 }
@@ -82,4 +96,5 @@ test "so is a plan for a busy shop" {
   seed = each(0..20)
   check_plan(samples.busy_shop(seed, 8, 5), seed)
   check_plan(samples.shop_in_progress(seed, 8, 5), seed)
+  check_plan(samples.wet_shop(seed, 8, 5), seed)
 }

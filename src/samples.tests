@@ -37,6 +37,8 @@ pub data SmallShop {
   changeovers: [[ShortTime; 3]; 3],
   // This is none for a shop that's empty at time 0.
   openings: SmallOpenings?,
+  // These are by job and step, or none for a shop in which nothing has to dry.
+  drying: [[ShortTime; 5]; 6]?,
 }
 
 pub data SmallOpenings { releases: [ShortTime; 6], states: [SmallState?; 3] }
@@ -45,10 +47,10 @@ pub data SmallState { free_at: ShortTime, kind: Few? }
 pub fn SmallShop.shop(self) -> Shop {
   jobs = List.filled_by(@routes.size, job => Job {
     name: "job",
-    route: @routes[job].map(step => Step {
-      machine: "m{step.machine}",
-      duration: step.duration,
-      kind: "k{step.kind}",
+    route: List.filled_by(@routes[job].size, at => {
+      step = @routes[job][at]
+      drying = if @drying is some(times) { times[job][at] } else { 0 }
+      Step { machine: "m{step.machine}", duration: step.duration, kind: "k{step.kind}", drying }
     }),
     release: if @openings is some(openings) { openings.releases[job] } else { 0 },
   })

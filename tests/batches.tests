@@ -1,7 +1,7 @@
 // Shops that only finish in good time if whole batches of one kind are moved.
 import jobshop { Changeover, Job, Schedule, Shop, Step }
 
-import ./lines { paint_line, paint_line_in_progress }
+import ./lines { paint_line, paint_line_in_progress, paint_line_with_drying }
 
 // Each booth gets ten one-minute jobs of red, then ten of pink, then ten of white.
 fn three_batches(booths: [Str]) -> Shop {
@@ -62,4 +62,9 @@ test "jobs with differing routes gain too, even from sequences of my own" {
 test "a paint line that's left black, with late timber, finishes close to the best known 668" {
   set_time_limit(120s)
   expect jobshop.solve(paint_line_in_progress()).finish <= 700
+}
+
+test "a paint line whose pieces dry before packing finishes close to the best known 669" {
+  set_time_limit(120s)
+  expect jobshop.solve(paint_line_with_drying()).finish <= 725
 }

@@ -37,3 +37,15 @@ pub fn paint_line_in_progress() -> Shop {
     MachineState { machine: "sander", free_at: 30 },
   ])
 }
+
+// Each piece dries for 30, 90, 150 or 210 after the booth, and is then packed.
+pub fn paint_line_with_drying() -> Shop {
+  line = paint_line(30)
+  var jobs = copy line.jobs
+  for i in 0..jobs.size {
+    jobs[i].route[2].drying = 30 + 60 * (i % 4)
+    jobs[i].route.push(Step { machine: "packing", duration: 5 })
+  }
+
+  Shop.new(jobs, line.changeovers)
+}
