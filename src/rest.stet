@@ -128,7 +128,7 @@ fn Schedule.job_left(self, is_kept: [Bool], time: Int, job: Size) -> Job {
       if operation.job == job and operation.step < count { is_kept[each] }
     }
 
-    release = max(release, @end(id))
+    release = max(release, @end(id) + @shop.operations[id].drying)
     count += 1
   }
 
@@ -325,17 +325,17 @@ spec fn Schedule.is_job_left(self, is_kept: [Bool], time: Int, job: Size, left: 
     }
 }
 
-// The latest of the time, a job's release, and the end of its first `count` steps.
+// The latest of the time, a job's release, and when its first `count` steps have ended and dried.
 spec fn Schedule.release_after(self, time: Int, job: Size, count: Size) -> Int {
   require job < @shop.jobs.size
 
-  end = if @shop.operation_id(job, count - 1) is some(last) {
-    end_of(@shop, @starts, last)
+  dry = if @shop.operation_id(job, count - 1) is some(last) {
+    dry_at(@shop, @starts, last)
   } else {
     0
   }
 
-  max(max(time, @shop.jobs[job].release), if count > 0 { end } else { time })
+  max(max(time, @shop.jobs[job].release), if count > 0 { dry } else { time })
 }
 
 // Whether there's one state for each machine that had a step or a state, and no other.

@@ -41,10 +41,11 @@ proof fn rest_is_valid(
   ids_left_add_up(schedule, is_kept, time, jobs, 0, 0)
   latest = max_total_time - shop.allowance_for_jobs(jobs)
 
-  // Each new release and free time is an old one, the end of a kept operation, or the time itself.
+  // Each new release and free time is an old one, the time itself, or no later than when a kept
+  // operation is dry.
   allowances_fit(shop, left)
   prove every id, flag in is_kept {
-    if flag { end_of(shop, schedule.starts, id) <= latest }
+    if flag { dry_at(shop, schedule.starts, id) <= latest }
   } by {
     end_leaves_room(schedule, is_kept, time, id, left)
   }
@@ -64,7 +65,7 @@ proof fn rest_is_valid(
 
 spec fn is_job_within(shop: Shop, job: Job, latest: Int) -> Bool {
   0 <= job.release <= latest and every step in job.route {
-    step.duration >= 0 and shop.has_kind(step.machine, step.kind)
+    step.has_no_negative_time() and shop.has_kind(step.machine, step.kind)
   }
 }
 
@@ -75,7 +76,7 @@ spec fn is_state_within(shop: Shop, state: MachineState, latest: Int) -> Bool {
 
 spec fn Schedule.is_past_by(self, is_kept: [Bool], time: Int, latest: Int) -> Bool {
   0 <= time <= latest and @shop.allowance_for([]) <= latest and every id, flag in is_kept {
-    if flag { end_of(@shop, @starts, id) <= latest }
+    if flag { dry_at(@shop, @starts, id) <= latest }
   }
 }
 
@@ -164,7 +165,7 @@ proof fn ids_left_add_up(
   }
 }
 
-// After a kept operation, there's time for any others that it doesn't wait for.
+// Once a kept operation is dry, there's time for any others that it doesn't wait for.
 proof fn end_leaves_room(
   schedule: Schedule,
   is_kept: [Bool],
@@ -179,7 +180,7 @@ proof fn end_leaves_room(
   }
 
   decreases schedule.order.ranks[id]
-  claim end_of(schedule.shop, schedule.starts, id)
+  claim dry_at(schedule.shop, schedule.starts, id)
       + others.sum(other => schedule.shop.allowance(other))
     <= max_total_time
 
@@ -237,6 +238,7 @@ spec fn are_twins(shop: Shop, next: Shop, id: Int, twin: Int) -> Bool {
   after = next.operations[twin]
   (counterpart(shop, next, id) == twin and counterpart(next, shop, twin) == id)
     and (before.job == after.job and before.duration == after.duration)
+    and before.drying == after.drying
     and before.step - after.step
       == shop.jobs[before.job].route.size - next.jobs[after.job].route.size
     and shop.machines[before.machine] == next.machines[after.machine]
@@ -511,7 +513,7 @@ spec fn Schedule.job_ready(self, id: OperationId) -> Int {
 
   max(
     @shop.release_of(id),
-    if @waits[id].job is some(first) { end_of(@shop, @starts, first) } else { 0 },
+    if @waits[id].job is some(first) { dry_at(@shop, @starts, first) } else { 0 },
   )
 }
 

@@ -113,3 +113,27 @@ test "a solved paint line's remaining sequences keep their starts, at any time" 
     expect resumed(rest).starts == left.map(id => schedule.starts[id])
   }
 }
+
+fn wet(duration: Int, drying: Int) -> Step { Step { machine: "booth", duration, drying } }
+
+test "a piece that's still drying isn't released until it's dry, though its machine is free" {
+  door = Job { name: "door", route: [wet(5, 30), saw(4)] }
+  rest = Schedule.first(Shop.new([door])).rest(10)
+  expect rest.jobs == [Job { name: "door", route: [saw(4)], release: 35 }]
+  expect rest.states == [state("booth", 10, ""), state("saw", 10, none)]
+  expect resumed(rest).starts == [35] and resumed(rest).chain[0].waited_for is :release
+}
+
+test "a step that's added to a finished job waits for its drying" {
+  var rest = Schedule.first(Shop.new([Job { name: "door", route: [wet(5, 30)] }])).rest(10)
+  expect resumed(rest).finish == 0
+  rest.jobs[0].route.push(saw(4))
+  expect jobshop.solve(Shop.new(rest.jobs, rest.changeovers, rest.states)).starts == [35]
+}
+
+test "the rest of a shop whose drying takes it to the limit is within the limit" {
+  route = each([wet(1, limit - 2), saw(1)], [saw(1), wet(1, limit - 2)])
+  schedule = Schedule.first(Shop.new([Job { name: "door", route: copy route[..] }]))
+  rest = schedule.rest(each(0, 1, 2, limit - 1, limit))
+  expect resumed(rest).starts == schedule.starts[rest.kept.size..]
+}

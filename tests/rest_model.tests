@@ -2,7 +2,7 @@
 // and README.md, and reads the work as the user gave it.
 import jobshop { Job, MachineState, Options, Schedule, Shop }
 
-import ./rules { Work, check_rules, work_in_progress }
+import ./rules { Work, check_rules, wet_work, work_in_progress }
 
 fn plain_kept(work: Work, schedule: Schedule, time: Int) -> List<Size> {
   shop = schedule.shop
@@ -38,7 +38,7 @@ fn plain_job(schedule: Schedule, kept: [Size], time: Int, number: Size) -> Job {
   for id, operation in schedule.shop.operations {
     if operation.job != number { continue }
     if kept.has(id) {
-      job.release = max(job.release, schedule.end(id))
+      job.release = max(job.release, schedule.end(id) + given.route[operation.step].drying)
     } else {
       job.route.push(given.route[operation.step])
     }
@@ -87,7 +87,7 @@ test "the rest at any time is as the rules say, and so is the rest of that" (
   first: u8,
   second: u8,
 ) {
-  work = work_in_progress(seed)
+  work = each(work_in_progress(seed), wet_work(seed))
   shop = Shop.new(work.jobs, work.changeovers, work.states)
   schedule = jobshop.solve(shop, Options { max_steps: 20, seed })
   (left, resumed) = check_rest(work, schedule, Int(first) % (schedule.finish + 5))

@@ -60,6 +60,16 @@ pub fn work_in_progress(seed: Int) -> Work {
   work
 }
 
+// Work in progress in which about half of the steps have to dry.
+pub fn wet_work(seed: Int) -> Work {
+  var rng = random.stream(seed, 2), work = work_in_progress(seed)
+  for edit job in work.jobs {
+    for edit step in job.route { step.drying = rng.below(2) * rng.below(30) }
+  }
+
+  work
+}
+
 pub fn check_rules(work: Work, schedule: Schedule) {
   steps = work.jobs.flat_map(job => job.route)
   jobs = List
@@ -70,10 +80,10 @@ pub fn check_rules(work: Work, schedule: Schedule) {
   expect starts.size == steps.size and starts.all(start => start >= 0)
   expect schedule.finish == (ends.max() else 0)
 
-  // Every job waits for its release, and keeps its route order.
+  // Every job waits for its release, keeps its route order and dries between its steps.
   for id, start in starts { expect start >= work.jobs[jobs[id]].release }
   for id in 1..steps.size {
-    if jobs[id] == jobs[id - 1] { expect starts[id] >= ends[id - 1] }
+    if jobs[id] == jobs[id - 1] { expect starts[id] >= ends[id - 1] + steps[id - 1].drying }
   }
 
   // A machine runs just its own steps, one at a time, and with every changeover.
@@ -95,7 +105,7 @@ pub fn check_rules(work: Work, schedule: Schedule) {
     id = link.operation
     expect (at > 0) == (link.waited_for is :job | :machine)
     expect (link.waited_for is :nothing) == (starts[id] == 0)
-    var wait = 0, changeover = 0
+    var wait = 0, changeover = 0, drying = 0
     if link.waited_for is :release {
       wait = work.jobs[jobs[id]].release
     } else if link.waited_for is :free_time {
@@ -106,6 +116,7 @@ pub fn check_rules(work: Work, schedule: Schedule) {
       before = schedule.chain[at - 1].operation
       if link.waited_for is :job {
         expect id == before + 1 and jobs[id] == jobs[before]
+        drying = steps[before].drying
       } else {
         expect schedule.sequences.any(
           ids => ids.find(before) is some(place) and ids.get(place + 1) == id
@@ -116,8 +127,13 @@ pub fn check_rules(work: Work, schedule: Schedule) {
 
     expect link.wait == wait
       and link.changeover == changeover
+      and link.drying == drying
       and link.duration == steps[id].duration
-    expect starts[id] == time + wait + changeover
+    expect starts[id] == time + wait + changeover + drying
+    if link.waited_for is :machine | :free_time and id > 0 and jobs[id] == jobs[id - 1] {
+      expect starts[id] > ends[id - 1] + steps[id - 1].drying
+    }
+
     time = ends[id]
   }
 
@@ -125,7 +141,7 @@ pub fn check_rules(work: Work, schedule: Schedule) {
 }
 
 test "first and improved schedules keep every rule" (seed: Int) {
-  work = each(random_work(seed), work_in_progress(seed))
+  work = each(random_work(seed), work_in_progress(seed), wet_work(seed))
   shop = Shop.new(work.jobs, work.changeovers, work.states)
   first = Schedule.first(shop)
 
