@@ -5,14 +5,14 @@ import jobshop { Changeover, Job, Options, Schedule, Shop, Step }
 
 const kind_count = 10
 
-// Each job visits every machine once, in its own order.
-fn random_shop(job_count: Size, machine_count: Size) -> Shop {
+// Each job visits every machine once, in its own order, and dries for `drying` after each.
+fn random_shop(job_count: Size, machine_count: Size, drying: Int) -> Shop {
   var rng = random.new(1), machines = List.filled_by(machine_count, machine => "m{machine}")
   var jobs = List<Job>(), changeovers = List<Changeover>()
   for job in 0..job_count {
     rng.shuffle(edit machines)
     kind = "k{rng.below(kind_count)}"
-    route = machines.map(machine => Step { machine, duration: rng.between(1, 99), kind })
+    route = machines.map(machine => Step { machine, duration: rng.between(1, 99), kind, drying })
     jobs.push(Job { name: "job {job}", route })
   }
 
@@ -28,15 +28,16 @@ fn random_shop(job_count: Size, machine_count: Size) -> Shop {
 }
 
 // Returns how much time the search saved.
-fn solve(job_count: Size, machine_count: Size, max_steps: Size) -> Int {
+fn solve(job_count: Size, machine_count: Size, max_steps: Size, drying: Int = 0) -> Int {
   began = Clock.monotonic()
-  var schedule = Schedule.first(random_shop(job_count, machine_count))
+  var schedule = Schedule.first(random_shop(job_count, machine_count, drying))
   first_finish = schedule.finish
   schedule.improve(Options { max_steps })
   took = Clock.monotonic() - began
   Console.print("{job_count} by {machine_count}: {first_finish}, then {schedule.finish}, in {took}")
 
-  if schedule.chain.sum(link => link.wait + link.changeover + link.duration) != schedule.finish {
+  if schedule.chain.sum(link => link.wait + link.changeover + link.drying + link.duration)
+      != schedule.finish {
     panic("the chain doesn't add up to the finish")
   }
 
@@ -44,8 +45,8 @@ fn solve(job_count: Size, machine_count: Size, max_steps: Size) -> Int {
 }
 
 // Plans again a third of the way through, and checks that the remaining sequences keep their times.
-fn replan(job_count: Size, machine_count: Size) {
-  schedule = Schedule.first(random_shop(job_count, machine_count))
+fn replan(job_count: Size, machine_count: Size, drying: Int = 0) {
+  schedule = Schedule.first(random_shop(job_count, machine_count, drying))
   began = Clock.monotonic()
   rest = schedule.rest(schedule.finish / 3)
   var resumed = Schedule.new(Shop.new(rest.jobs, rest.changeovers, rest.states), rest.sequences)
@@ -70,4 +71,8 @@ fn main() {
   replan(1_000, 100)
   replan(5_000, 1)
   replan(1, 200_000)
+
+  if solve(1_000, 100, 500, drying: 300) <= 0 { panic("100,000 wet operations weren't improved") }
+  replan(1_000, 100, drying: 300)
+  replan(1, 200_000, drying: 300)
 }

@@ -143,6 +143,7 @@ fn exact_finish(
     if ends[id] is not none { continue }
     release = shop.jobs[operation.job].release
     var start = if operation.step == 0 { release } else { ends[id - 1] else continue }
+    if operation.step > 0 { start += shop.step_of(id - 1).drying }
     previous = lasts[operation.machine]
     if previous is some(last) {
       start = max(start, (ends[last] else panic("it has run")) + shop.changeover(last, id))
@@ -252,5 +253,28 @@ test "where no swap on the chain is possible, it still finds the best finish" {
 
 test "with releases and machine states, it finds the best finish of a few short jobs" {
   shop = shop_with_long_changeovers(each(0..200), is_in_progress: true)
+  expect jobshop.solve(shop, Options { max_steps: 3_000 }).finish == best_finish(shop)
+}
+
+// The same shop, but about half of its steps have to dry.
+fn with_drying(shop: Shop, seed: Int) -> Shop {
+  var rng = random.stream(seed, 1), jobs = copy shop.jobs
+  for edit job in jobs {
+    for edit step in job.route { step.drying = rng.below(2) * rng.below(60) }
+  }
+
+  Shop.new(jobs, shop.changeovers, shop.states)
+}
+
+test "with drying, it finds the best finish of a few short jobs" {
+  set_time_limit(120s)
+  seed = each(0..200)
+  shop = with_drying(shop_with_long_changeovers(seed, is_in_progress: seed % 2 == 1), seed)
+  expect jobshop.solve(shop).finish == best_finish(shop)
+}
+
+test "with drying and no changeovers, swaps alone find the best finish of four jobs" {
+  seed = each(0..20)
+  shop = with_drying(Shop.new(shop_with_changeovers(seed, 4, 3, 1).jobs), seed)
   expect jobshop.solve(shop, Options { max_steps: 3_000 }).finish == best_finish(shop)
 }

@@ -183,3 +183,20 @@ test "the state of a machine with no steps affects no schedule" (seed: Int) {
     and other.starts == plain.starts
     and other.chain == plain.chain
 }
+
+test "drying after the jobs' last steps affects no schedule" (seed: Int) {
+  work = wet_work(seed)
+  var jobs = copy work.jobs
+  for number, job in work.jobs {
+    if job.route.size > 0 {
+      jobs[number].route[job.route.size - 1].drying += 100 * number
+    }
+  }
+
+  options = Options { max_steps: each(0, 400), seed }
+  plain = jobshop.solve(Shop.new(work.jobs, work.changeovers, work.states), options)
+  other = jobshop.solve(Shop.new(jobs, work.changeovers, work.states), options)
+  expect other.sequences == plain.sequences
+    and other.starts == plain.starts
+    and other.chain == plain.chain
+}
