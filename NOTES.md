@@ -18,8 +18,6 @@ None.
 10. Nothing starts before its job's release, or before its machine is free and changed over.
 11. Unedited, what's left of a schedule is always a valid shop, and its remaining sequences start
     every operation exactly when the old schedule did.
-12. A shop with no drying times gets the same schedules as it did before steps could have them, about
-    as fast, from the same calls.
 
 ## Other rules
 - A machine may change over before the job arrives, while the job is still on its previous step, is

@@ -4,7 +4,8 @@ A Stet package that orders operations on several machines when each job follows 
 give it the routes, the durations and the changeover times between kinds of work. It builds a first
 schedule, improves it by reversing neighbors on the critical chain and by moving batches of one kind,
 and returns each machine's sequence, the start times and the chain that explains the finishing time.
-It can plan from the shop as it stands, and tell you what's left of a schedule to plan again.
+A step may need time to dry. It can plan from the shop as it stands, and tell you what's left of a
+schedule to plan again.
 
 ## Using it
 In your project, run `stet add PATH/TO/THIS/FOLDER local/jobshop`. It needs no grants.
@@ -90,7 +91,7 @@ jobs' steps in order. demo/main.stet is a larger program that draws a chart. Bui
 | `schedule.improve(options)` | Searches for an earlier finish, starting from this schedule. |
 | `schedule.swap(a, b)` | Exchanges two neighbors on a machine. It fails with `:circular_wait(ids)` if those operations would then wait for each other. |
 | `schedule.sequences`, `.starts`, `.end(id)`, `.finish` | Each machine's operations in order, and their times. |
-| `schedule.chain` | The critical chain. Each link has an `operation`, what it `waited_for` (`:nothing`, `:release` or `:free_time` for the first, and `:job` or `:machine` for the others), a `wait`, a `changeover` and a `duration`. |
+| `schedule.chain` | The critical chain. Each link has an `operation`, what it `waited_for` (`:nothing`, `:release` or `:free_time` for the first, and `:job` or `:machine` for the others), a `wait`, a `changeover`, a `drying` time and a `duration`. Those four add up to the finish, over the whole chain. |
 | `schedule.rest(time)` | Says what's kept at a time, and what's left. It fails with `TimeOutOfRange` below 0 or above 10^18. |
 | `shop.operation_id(job, step)`, `.job_of(id)`, `.step_of(id)`, `.changeover(from, to)`, `.first_changeover(id)`, `.free_at(machine)` | Go between ids and what you gave. |
 
@@ -114,6 +115,39 @@ about a second.
 steps took 10 to 20 s for 2,000 jobs, and a minute and a half for 10,000. The first schedule's time
 grows with the square of a machine's queue. It was 0.07 s for 1,000 jobs on 100 machines, but on one
 machine it was 7 s for 30,000 jobs and four minutes for 200,000.
+
+## Drying
+A step may have a `drying` time, which is 0 by default. Its job's next step can't start until that
+long after it ends. The machine is free as soon as the step ends, any number of pieces may dry at
+once, and a changeover may run meanwhile. Drying isn't part of an operation, so it doesn't move
+`end(id)`, and drying after a job's last step delays nothing.
+
+A link that waited for its `:job` has the `drying` of the step *before* it. Any other link's is 0.
+
+```stet
+import local/jobshop { Job, Shop, Step }
+
+fn main() {
+  door: List<Step> = [
+    Step { machine: "booth", duration: 5, drying: 30 },
+    Step { machine: "sander", duration: 4 },
+  ]
+
+  fence: List<Step> = [Step { machine: "booth", duration: 20 }]
+  shop = Shop.new([Job { name: "door", route: door }, Job { name: "fence", route: fence }])
+  schedule = jobshop.solve(shop)
+  Console.print("Starts: {schedule.starts}, and the finish is {schedule.finish}")
+  for link in schedule.chain { Console.print("  drying {link.drying}, work {link.duration}") }
+}
+```
+```text
+Starts: [0, 35, 5], and the finish is 39
+  drying 0, work 5
+  drying 30, work 4
+```
+
+`Shop.new` refuses a negative drying time with `:negative_drying(job, step)`. Every drying time counts
+toward the limit of 10^18, as a duration does.
 
 ## Planning from the shop as it stands
 A job may have a `release`, and none of its steps starts before then. A `MachineState` says when a
@@ -162,7 +196,7 @@ left is on the same clock, and is yours to edit:
 | Field | What it holds |
 |-|-|
 | `kept` | The kept operations, by their ids in the old shop. |
-| `jobs` | Every job, with its name and place and only its unkept steps, perhaps none. Its release is the latest of the time, its old release and the end of its last kept step. |
+| `jobs` | Every job, with its name and place and only its unkept steps, perhaps none. Its release is the latest of the time, its old release and when its last kept step has ended and dried. |
 | `changeovers` | The same as before. |
 | `states` | One for every machine that had a step or a state. It's free at the latest of the time, its old free time and the end of its last kept operation. It's set up for that operation's kind, or as before if it has none. |
 | `sequences` | The remaining sequences, for `Schedule.new`. They use the ids and machine numbers of the unedited new shop, which aren't those of the old one. |
@@ -172,26 +206,28 @@ they're taken to be ready at 0, which is in the past.
 
 ## What's proved
 These hold for every schedule, whichever call made it:
-- Its shop has exactly the steps, releases, changeover times and machine states that you gave, and
-  each step is in its machine's sequence exactly once.
+- Its shop has exactly the steps, drying times, releases, changeover times and machine states that
+  you gave, and each step is in its machine's sequence exactly once.
 - Nothing starts before its job's release, or before its machine is free. A machine then has the full
   changeover from the kind that it's set up for, before its first operation.
 - A machine never runs two operations at once, and always has the full changeover between one
   operation and the next.
-- Every job keeps its route order.
+- Every job keeps its route order, and no step starts before the one before it has ended and dried.
 - Nothing waits in a circle, and with the same sequences no operation could start earlier.
-- The critical chain runs from time 0 to the finish, and its opening wait, durations and changeovers
-  add up exactly to the finishing time. That wait is the first operation's release or its machine's
-  free time, as the link says. With the same sequences, delaying an operation on the chain delays the
-  finish.
-- Every start and end is between 0 and the finish, which is at most 10^18.
+- The critical chain runs from time 0 to the finish, and its opening wait, durations, changeovers and
+  drying times add up exactly to the finishing time. That wait is the first operation's release or its
+  machine's free time, as the link says. A link that waited for its job has the drying time of the
+  step before, and no other link has any. With the same sequences, delaying an operation on the chain
+  delays the finish.
+- Every start and end is between 0 and the finish, which is when the last operation ends, and is at
+  most 10^18.
 
 And these hold for the calls:
 - `Shop.new` accepts a shop exactly when no time is negative, no changeover has two different times,
-  no machine has two different states or both a listed and an unlisted kind, and the durations, plus
-  the longest listed changeover once for each step, plus the latest release or free time, come to at
-  most 10^18. When it refuses one, the fault that it names is really there, and an unlisted step that
-  it names is the first on any such machine.
+  no machine has two different states or both a listed and an unlisted kind, and the durations and
+  drying times, plus the longest listed changeover once for each step, plus the latest release or free
+  time, come to at most 10^18. When it refuses one, the fault that it names is really there, and an
+  unlisted step that it names is the first on any such machine.
 - Every accepted shop gets a schedule from `Schedule.first` and from `solve`, and `solve`'s finishes
   no later than the first.
 - `improve` either makes the finish earlier, or changes nothing.
@@ -223,6 +259,9 @@ a schedule is, so a search that never found anything would meet them all.
 - That small shops get their best finish even if every swap on the first chain is a circular wait.
 - That the search makes good use of releases and states. It finds the exact best in shops of two to
   four jobs, and comes within 5% of the best known in one paint line of 30.
+- That the search makes good use of drying. It finds the exact best in 220 drawn shops of two to four
+  jobs, and finishes one paint line of 30 by 725, where the best known is 669. Drying after a job's
+  last step doesn't change which schedule it finds.
 - That a state for a machine with no steps affects no schedule, and the order of a rest's `kept` and
   `states`.
 - The search's own rules: which swap it takes, its estimates, its bans, going back to the best
@@ -235,6 +274,6 @@ a schedule is, so a search that never found anything would meet them all.
 - Which error sequences get for a missing, repeated or misplaced operation, the ids in
   `:not_neighbors`, and the wording of every error.
 - That large shops run: one job of 200,000 steps, 1,000 jobs on 100 machines, and 5,000 jobs on one.
-  Each is replanned from its rest too.
+  Each is replanned from its rest too, and the first two also with drying.
 - That a search step's time grows in line with the operations, in 100 shapes of shop. The times above
   were measured by hand.
