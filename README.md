@@ -215,21 +215,25 @@ These hold for every schedule, whichever call made it:
 - Every job keeps its route order, and no step starts before the one before it has ended and dried.
 - Nothing waits in a circle, and with the same sequences no operation could start earlier.
 - The critical chain runs from time 0 to the finish, and its opening wait, durations, changeovers and
-  drying times add up exactly to the finishing time. That wait is the first operation's release or its
-  machine's free time, as the link says. A link that waited for its job has the drying time of the
-  step before, and no other link has any. With the same sequences, delaying an operation on the chain
-  delays the finish.
+  drying times add up exactly to the finishing time. With the same sequences, delaying an operation on
+  the chain delays the finish.
+- Each link really waited for what it says. An opening wait is for the job's release or the machine's
+  free time. A link that waited for its job has the drying time of the step before, and no other link
+  has any.
 - Every start and end is between 0 and the finish, which is when the last operation ends, and is at
-  most 10^18.
+  most 10^18. After a replan, that covers only what was left, so kept work may end after the new
+  finish.
 
 And these hold for the calls:
-- `Shop.new` accepts a shop exactly when no time is negative, no changeover has two different times,
-  no machine has two different states or both a listed and an unlisted kind, and the durations and
-  drying times, plus the longest listed changeover once for each step, plus the latest release or free
-  time, come to at most 10^18. When it refuses one, the fault that it names is really there, and an
-  unlisted step that it names is the first on any such machine.
-- Every accepted shop gets a schedule from `Schedule.first` and from `solve`, and `solve`'s finishes
-  no later than the first.
+- `Shop.new` accepts a shop exactly when all of these hold:
+  - No time is negative, and no changeover has two different times.
+  - No machine has two different states, or both a listed and an unlisted kind.
+  - The durations and drying times, plus the longest listed changeover once for each step, plus the
+    latest release or free time, come to at most 10^18.
+- When `Shop.new` refuses a shop, the fault that it names is really there. `:unlisted_kind` names the
+  first step with that fault, in the order that you gave them.
+- Every accepted shop gets a schedule from `Schedule.first` and from `solve`, and `solve` never
+  finishes later than `Schedule.first`.
 - `improve` either makes the finish earlier, or changes nothing.
 - `swap` exchanges just the two operations. It refuses neighbors only for a real circular wait, which
   it names, and a refused swap changes nothing.
@@ -237,14 +241,15 @@ And these hold for the calls:
   machine, it refuses them only for a real circular wait.
 - `rest` accepts exactly the times from 0 to 10^18. It keeps just the operations described above, and
   gives the jobs, changeovers and states in the table. Unedited, those are always a valid shop, and
-  `Schedule.new` accepts the remaining sequences and starts every operation exactly when the old
-  schedule did.
+  `Schedule.new` accepts the remaining sequences and starts every remaining operation exactly when the
+  old schedule did. That isn't so of `solve`, which starts afresh and may finish later than the old
+  schedule, even if you changed nothing.
 - Ids follow the order of your jobs and steps. `operation_id` finds every step's id, `job_of` and
   `step_of` give back the job and the step that you wrote, and `end` is the start plus that step's
   duration.
 - `Shop.new`, `Schedule.first`, `Schedule.new`, `swap`, `improve`, `solve` and `rest` always come to
   an end, and never panic or overflow. The lookups panic only for an id or a machine number that
-  isn't in the shop.
+  isn't in the shop. But a negative id or `max_steps` panics in your own code, before the call.
 
 The proofs don't cover running out of memory, or how long a call takes. They say nothing of how good
 a schedule is, so a search that never found anything would meet them all.
@@ -261,7 +266,8 @@ a schedule is, so a search that never found anything would meet them all.
   four jobs, and comes within 5% of the best known in one paint line of 30.
 - That the search makes good use of drying. It finds the exact best in 220 drawn shops of two to four
   jobs, and finishes one paint line of 30 by 725, where the best known is 669. Drying after a job's
-  last step doesn't change which schedule it finds.
+  last step doesn't change which schedule it finds. In lines of 100 jobs or more with long drying
+  times, it can finish far later than painting the slow-drying pieces first. REVIEWS.md has examples.
 - That a state for a machine with no steps affects no schedule, and the order of a rest's `kept` and
   `states`.
 - The search's own rules: which swap it takes, its estimates, its bans, going back to the best
