@@ -60,3 +60,70 @@ and each painting step takes 10.
 8. **Should `:too_long` mention drying, releases and free times?** Case 6's refused shop has durations
    of 2 and no changeovers, but is told that "the durations and changeovers could add up to more than"
    the limit.
+
+## 2027-01-07, a second look (at 0672376)
+
+### What was tried
+All of it ran from a separate project that imports the package. It left out what the review above
+covered, whose bug is still open.
+- 5,000 drawn days with six replans each, and a rush job at each replan. The kept work and the new
+  plans, checked as one timetable against the jobs as first given, broke no rule.
+- 15,000 drawn shops of two to five jobs against an exact search, with repeat visits, uneven
+  changeovers, releases, states and drying. `solve` found the best in all but three, which were 2%, 3%
+  and 16% later.
+- 2,020 drawn paint lines of 12 to 200 jobs, from the first schedule and from the jobs as listed. None
+  finished later than running whole colors by hand.
+- Up to ten copies of one shop side by side, so that their chains tie. They finished within 6% of one.
+- One change at a time to a line of 200 jobs: a clock that starts at 1,800,000,000, times multiplied by
+  60,000, 100,000 empty jobs or unused states, and a million unused changeovers. None changed how long
+  the plan takes, or slowed the search much. The lowest and highest seeds work, and more steps never
+  did worse.
+- Times in shops where nearly every swap is a circular wait. The slowest took 38 s for 4,000
+  operations, with other runs going on. Nothing panicked.
+- Shops built from a known answer, which showed the bug below, and questions 11 and 12.
+
+### Bug: with no changeovers, the search can't put a line of two products in order
+The shop has a saw and a sander, and no changeovers, drying, releases or states. The first half of the
+jobs are saw (30) and sander (5). The second half are saw (5) and sander (29).
+
+The right answer is a finish near the one by hand, in which both machines take the second half first.
+`Schedule.new` accepted that plan, and gave the finish in the table. It's the best possible, since the
+saw never stops and only 5 of sanding follows it. The search needn't find the best, but here it
+finishes 27% to 65% later, and with 200 jobs gains only 2% on the first schedule.
+
+| Jobs | First schedule | `solve` | Seeds 0 to 9 | By hand |
+|-|-|-|-|-|
+| 30 | 890 | 674 | 625 to 722 | 530 |
+| 60 | 1,775 | 1,605 | 1,581 to 1,607 | 1,055 |
+| 100 | 2,955 | 2,785 | 2,785 to 2,835 | 1,755 |
+| 200 | 5,905 | 5,785 | 5,735 to 5,785 | 3,505 |
+
+- **A changeover that can never happen gets the best finish.** Give every saw step the kind "x", and
+  list "x" to "y" at 1, though no step is "y". Every plan takes just as long as before, but `solve`
+  now gives the finish by hand in all four rows.
+- With 2,000,000 steps, 60 jobs reach 1,144, and 200 jobs only 5,517.
+- It doesn't need equal times. Let odd jobs draw saw (30 to 40) and sander (5 to 15), and even ones saw
+  (3 to 8) and sander (22 to 32). Ten such lines of 100 jobs finished 19% to 28% later than the best,
+  and ten of 200 jobs 37% to 45% later.
+- A replan loses the good order. Take the plan by hand for 60 jobs, and solve its `rest(1)` unedited.
+  It finishes at 1,583.
+- It's like the bug above, but needs no drying, and shows with 30 jobs. So check a cure against both.
+
+### For the owner to decide
+These follow the written rules, but could hurt a user. The numbers go on from the list above.
+
+9. **Should one late job switch off the search for all the others?** Case 8's 30 jobs, without drying
+   or packing, are done at 599, with four changeovers. Add a job of saw, sander and white booth, 5
+   each, that's released at 1,440. The finish is now 1,455 whatever they do, so they stay as in the
+   first schedule, and are done at 938, with eight changeovers.
+10. **Should a replan be able to move work that's kept but hasn't started?** Red to white takes 60. Job
+    0 is booth (10, red), job 1 is saw (30), and job 2 is saw (20) and booth (10, white), taken in that
+    order. At 11 the booth's changeover has begun, so `rest(11)` keeps job 2's sawing at 30 and its
+    painting at 70. If the saw has just broken down, a later free time for it moves neither.
+11. **Should the search do better with many colors?** One booth has n jobs of 10, and job i has shade
+    7i mod n. Changing to a higher shade takes 5, and to a lower one 60. With 20, 30 and 40 jobs,
+    `solve` gives 350, 555 and 815, where going from lowest to highest gives 295, 445 and 595.
+12. **Should it do better when the saw has changeovers too?** This is question 6 with a known answer.
+    Job i of 200 is saw (10, wood i mod 2), sander (8) and booth (10, color i mod 5). Changing wood
+    takes 10, and colors change as in case 8. `solve` gives 2,623. Going color by color, and starting
+    each with the wood that the last one ended with, gives 2,088.
