@@ -1,7 +1,7 @@
 // Shops that only finish in good time if whole batches of one kind are moved.
-import jobshop { Changeover, Job, Schedule, Shop, Step }
+import jobshop { Changeover, Job, Shop, Step }
 
-import ./lines { paint_line, paint_line_in_progress, paint_line_with_drying }
+import ./lines { as_listed, paint_line, paint_line_in_progress, paint_line_with_drying }
 
 // Each booth gets ten one-minute jobs of red, then ten of pink, then ten of white.
 fn three_batches(booths: [Str]) -> Shop {
@@ -22,11 +22,6 @@ fn three_batches(booths: [Str]) -> Shop {
   ]
 
   Shop.new(jobs, times.map(((from, to, time)) => Changeover { from, to, time }))
-}
-
-// Every machine takes its operations in the order that they were given.
-fn as_listed(shop: Shop) -> Schedule {
-  Schedule.new(shop, Schedule.first(shop).sequences.map(sequence => sequence.sorted()))
 }
 
 test "three batches are put in their best order" {

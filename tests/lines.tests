@@ -1,5 +1,5 @@
 // Paint lines for the other tests to use.
-import jobshop { Changeover, Job, MachineState, Shop, Step }
+import jobshop { Changeover, Job, MachineState, Schedule, Shop, Step }
 
 // Jobs go to the saw, the sander and the booth, but with `has_two_routes` each odd one is sawn
 // last. Changing to a later color takes 15, and to an earlier one 60.
@@ -48,4 +48,9 @@ pub fn paint_line_with_drying() -> Shop {
   }
 
   Shop.new(jobs, line.changeovers)
+}
+
+// Every machine takes its operations in the order that they were given.
+pub fn as_listed(shop: Shop) -> Schedule {
+  Schedule.new(shop, Schedule.first(shop).sequences.map(sequence => sequence.sorted()))
 }

@@ -1,0 +1,36 @@
+// Long lines that a planner can put in order by hand. Each limit is 5% over the planner's finish.
+import jobshop { Job, Schedule, Shop, Step }
+
+import ./lines { as_listed }
+
+// The first half of the jobs are slow to saw, and the second half are slow to sand.
+fn two_products(job_count: Size) -> Shop {
+  Shop.new(List.filled_by(job_count, i => {
+    (saw, sander) = if i < job_count / 2 { (30, 5) } else { (5, 29) }
+    Job {
+      name: "job",
+      route: [Step { machine: "saw", duration: saw }, Step { machine: "sander", duration: sander }],
+    }
+  }))
+}
+
+test "a line of two products starts with the one that's quick to saw" {
+  set_time_limit(120s)
+  (job_count, limit) = each((30, 556), (200, 3_680))
+  shop = two_products(job_count)
+  expect jobshop.solve(shop).finish <= limit
+
+  var own = as_listed(shop)
+  own.improve()
+  expect own.finish <= limit
+}
+
+test "solving what's left of that line keeps a good order" {
+  set_time_limit(120s)
+  shop = two_products(60)
+  by_hand = Schedule.new(shop, as_listed(shop).sequences.map(ids => ids[30..] + ids[..30]))
+  expect by_hand.finish == 1_055
+
+  rest = by_hand.rest(1)
+  expect jobshop.solve(Shop.new(rest.jobs, rest.changeovers, rest.states)).finish <= 1_107
+}
