@@ -1,5 +1,6 @@
 // Plans a shop around the sequences of some of its machines, by playing it forward in time. Each
-// other machine, whenever it's free, takes the waiting operation with the most work left.
+// other machine, whenever it's free, takes the waiting operation with the most work left. It can
+// also plan a shop around one order of its jobs.
 //
 // Unlike dispatch.stet, it doesn't look at changeovers when it chooses, so a long queue costs it
 // little, and the search can call it thousands of times.
@@ -36,9 +37,43 @@ pub fn around(shop: Shop, kept: [Sequence?], latest: Int) -> Plan? {
   claim never panics
 
   keys = try queue_keys(shop, kept, latest)
+  play(shop, kept.map(sequence => sequence is not none), keys, latest)
+}
+
+// Plans the jobs in one order. Each machine takes the first of those that have arrived. Returns
+// none if the plan would finish after `latest`.
+pub fn in_order(shop: Shop, jobs: [Size], latest: Int) -> Plan? {
+  proved require latest <= max_total_time
+  claim if result is some(plan) { plan.is_in_range(shop) }
+  claim never panics
+
+  var sequences = List<Sequence>.filled(shop.machines.size, [])
+  var keys = List.filled(shop.operations.size, 0)
+  for job in jobs {
+    var next = shop.operation_id(job, 0)
+    while next is some(id) {
+      decreases shop.operations.size - (next else shop.operations.size)
+
+      edit sequence = sequences[shop.operations[id].machine]
+      keys[id] = sequence.size
+      sequence.push(id)
+      next = next_step(shop, id)
+    }
+  }
+
+  play(shop, List.filled(shop.machines.size, false), keys, latest)
+}
+
+// Each machine takes the waiting operation with the lowest key.
+fn play(shop: Shop, is_kept: [Bool], keys: [Int], latest: Int) -> Plan? {
+  proved require is_kept.size == shop.machines.size and keys.size == shop.operations.size
+  proved require latest <= max_total_time
+  claim if result is some(plan) { plan.is_in_range(shop) }
+  claim never panics
+
   var machines = List<Machine>()
-  for number, sequence in kept {
-    machines.push(Machine { is_kept: sequence is not none, free_since: shop.free_at(number) })
+  for number in 0..is_kept.size {
+    machines.push(Machine { is_kept: is_kept[number], free_since: shop.free_at(number) })
   }
 
   for id, operation in shop.operations {
@@ -54,14 +89,15 @@ pub fn around(shop: Shop, kept: [Sequence?], latest: Int) -> Plan? {
   for edit machine in machines { machine.start_next(shop, now, edit running) }
 
   for count in 0..shop.operations.size {
-    invariant machines.size == kept.size and every machine in machines { machine.is_in_range(shop) }
+    invariant machines.size == is_kept.size
+      and every machine in machines { machine.is_in_range(shop) }
     invariant are_ends(shop, running.items())
     invariant are_openings(shop, openings.items())
     invariant 0 <= changeover_time <= count * max_total_time
 
     while openings.peek() is some(opening) and not ends_before(running, opening.time) {
       decreases openings.size
-      invariant machines.size == kept.size
+      invariant machines.size == is_kept.size
         and every machine in machines { machine.is_in_range(shop) }
       invariant are_ends(shop, running.items())
       invariant are_openings(shop, openings.items())

@@ -1,16 +1,19 @@
 // A tabu search. Each step reverses the most promising pair of neighbors on the critical chain,
 // even if that makes things worse for now, and forbids putting them back for a while.
 // Where there are changeovers, a second search moves whole batches, and the two share their best.
+// Early on, it also draws orders for all the jobs, and carries on from any that beats its best.
 import random
 
 import ./batches { Mover }
 import ./network { Network, Pair }
-import ./sequences { waits_in }
+import ./orders
+import ./sequences { Sequence, waits_in }
 import ./shop { Shop }
 import ./waits { order_or_circle }
 
-// `max_steps` limits the swaps that the search makes, and with them its tries at moving a batch.
-// The same options always give the same result, and another seed gives a different search.
+// `max_steps` limits the swaps that the search makes, and with them its tries at moving a batch and
+// at ordering the jobs. The same options always give the same result, and another seed gives a
+// different search.
 pub data Options { max_steps: Size = 100_000, seed: Int = 0 }
 
 // A swap can't be undone for a random number of steps in this range.
@@ -25,6 +28,10 @@ const random_swaps = 10
 // If no swap can be made from the best, every step tries a batch, up to this many times.
 const dead_end_tries = 1_000
 
+// The search draws an order for the jobs once in this many steps, until it has drawn `most_orders`.
+const steps_per_order = 100
+const most_orders = 200
+
 type Search {
   current: Network,
   best: Network,
@@ -37,6 +44,7 @@ type Search {
   mover: Mover,
   // How many times it has tried to move a batch since it found the best.
   tries_from_best: Int = 0,
+  order_rng: random.Rng,
 }
 
 // Candidates that have an estimate are tried first, lowest first, and then the rest in random
@@ -61,6 +69,10 @@ pub fn best_from(start: Network, options: Options) -> Network {
     } else {
       break
     }
+
+    if (step + 1) % steps_per_order == 0 and step < most_orders * steps_per_order {
+      search.try_order()
+    }
   }
 
   search.best
@@ -72,7 +84,8 @@ fn steps_per_try(shop: Shop) -> Int { min(50 + shop.machines.size, 150) }
 
 fn Search.new(start: Network, seed: Int) -> Search {
   mover = Mover.new(start.shop, start.sequences(), random.stream(seed, 1))
-  Search { current: start, best: start, rng: random.new(seed), mover }
+  order_rng = random.stream(seed, 2)
+  Search { current: start, best: start, rng: random.new(seed), mover, order_rng }
 }
 
 // Takes a step, and then keeps a new best or goes back to the old one. Returns false if there's
@@ -125,16 +138,29 @@ fn Search.try_batch(edit self) {
   @tries_from_best += 1
 
   has_run_dry = @mover.is_stale() and @tries_from_best >= batches.patience
-  if @mover.plan.finish < @best.finish or has_run_dry { @take_plan() }
+  if @mover.plan.finish < @best.finish or has_run_dry { @take_plan(@mover.plan.sequences) }
   if @mover.is_stale() { @mover.restart(@best.sequences()) }
 }
 
+// Draws an order for the jobs, and carries on from its plan if that beats the best.
+fn Search.try_order(edit self) {
+  proved require @is_for(@best.shop)
+  claim @is_for(old @best.shop) and @best.finish <= old @best.finish
+  claim @steps_from_best <= max(old @steps_from_best, 1)
+    and @tries_from_best <= max(old @tries_from_best, 0)
+  claim never panics
+
+  plan = orders.draw_plan(@best.shop, @best.finish - 1, edit @order_rng) else return
+  @take_plan(plan.sequences)
+  @mover.restart(@best.sequences())
+}
+
 // A plan isn't proved to be a schedule, so it's checked here as a user's sequences would be.
-fn Search.take_plan(edit self) {
+fn Search.take_plan(edit self, sequences: [Sequence]) {
   shop = @best.shop
-  waits = waits_in(shop, @mover.plan.sequences) catch _ { return }
+  waits = waits_in(shop, sequences) catch _ { return }
   :order(order) = order_or_circle(waits) else return
-  proof network.sequences_are_in_line(shop, @mover.plan.sequences, waits, order)
+  proof network.sequences_are_in_line(shop, sequences, waits, order)
   @current = Network.new(shop, waits, order)
   @bans.clear()
   @steps_from_best = 1

@@ -47,10 +47,14 @@ test "the longest work that a shop accepts doesn't overflow" {
   expect improved(Shop.new(jobs, [Changeover { from: "", to: "", time }]), 100).finish == 7 * time
 }
 
-test "a shop without changeovers is searched by swaps alone" {
+test "a shop without changeovers is searched by swaps, and an order in every 100 steps" {
   shop = Shop.new(samples.busy_shop(each(0..3), 10, 5).jobs)
   var search = search_from(Schedule.first(shop))
-  for step in 0..1_000 { expect search.advance(step) }
+  for step in 0..1_000 {
+    expect search.advance(step)
+    if step % 100 == 99 { search.try_order() }
+  }
+
   expect improved(shop, 1_000).sequences == search.best.sequences()
 }
 
@@ -202,6 +206,24 @@ test "swaps that have just found a new best aren't interrupted by a worse plan" 
     search.try_batch()
     expect search.current.sequences() == sequences
   }
+}
+
+test "the search carries on from an order only if it beats the best" {
+  shop = samples.busy_shop(each(0..5), 8, 5)
+  listed = Schedule.new(shop, Schedule.first(shop).sequences.map(ids => ids.sorted()))
+  var search = search_from(listed)
+  for _ in 0..50 {
+    before = copy search
+    search.try_order()
+    if search.best.finish < before.best.finish {
+      expect search.current.sequences() == search.best.sequences()
+      expect search.mover.plan.sequences == search.best.sequences()
+    } else {
+      expect search.current.sequences() == before.current.sequences()
+    }
+  }
+
+  expect search.best.finish < listed.finish
 }
 
 // A sign is painted red and then white, which takes a changeover, and another job uses `machine`.

@@ -273,7 +273,7 @@ test "with drying, it finds the best finish of a few short jobs" {
   expect jobshop.solve(shop).finish == best_finish(shop)
 }
 
-test "with drying and no changeovers, swaps alone find the best finish of four jobs" {
+test "with drying and no changeovers, it finds the best finish of four jobs" {
   seed = each(0..20)
   shop = with_drying(Shop.new(shop_with_changeovers(seed, 4, 3, 1).jobs), seed)
   expect jobshop.solve(shop, Options { max_steps: 3_000 }).finish == best_finish(shop)
