@@ -1,7 +1,7 @@
 // Long lines that a planner can put in order by hand. Each limit is 5% over the planner's finish.
-import jobshop { Job, Schedule, Shop, Step }
+import jobshop { Changeover, Job, Schedule, Shop, Step }
 
-import ./lines { as_listed }
+import ./lines { as_listed, paint_line }
 
 // The first half of the jobs are slow to saw, and the second half are slow to sand.
 fn two_products(job_count: Size) -> Shop {
@@ -33,4 +33,24 @@ test "solving what's left of that line keeps a good order" {
 
   rest = by_hand.rest(1)
   expect jobshop.solve(Shop.new(rest.jobs, rest.changeovers, rest.states)).finish <= 1_107
+}
+
+test "a line with changeovers on the saw and in the booth goes by color, and by wood within that" {
+  set_time_limit(120s)
+  colors = ["white", "yellow", "red", "blue", "black"]
+  jobs = List.filled_by(200, i => Job {
+    name: "job",
+    route: [
+      Step { machine: "saw", duration: 10, kind: if i % 2 == 0 { "oak" } else { "pine" } },
+      Step { machine: "sander", duration: 8 },
+      Step { machine: "booth", duration: 10, kind: colors[i % 5] },
+    ],
+  })
+
+  woods: List<Changeover> = [
+    Changeover { from: "oak", to: "pine", time: 10 },
+    Changeover { from: "pine", to: "oak", time: 10 },
+  ]
+
+  expect jobshop.solve(Shop.new(jobs, paint_line(0).changeovers + woods)).finish <= 2_192
 }
