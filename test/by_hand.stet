@@ -2,9 +2,12 @@
 // are drawn, and their jobs are listed in any order.
 import random
 
-import jobshop { Job, Schedule, Shop, Step }
+import jobshop { Changeover, Job, Schedule, Shop, Step }
 
-type Line = two_products
+const colors: List<Text> = ["white", "yellow", "red", "blue", "black"]
+const woods: List<Text> = ["oak", "pine"]
+
+type Line = two_products | woods_and_colors
 
 // The planner takes the pieces by rank, and otherwise as they're listed.
 data Piece { route: List<Step>, rank: List<Int> }
@@ -24,6 +27,8 @@ fn Mix.near(self, time: Int, edit rng: random.Rng) -> Int {
 fn Line.draw_piece(self, mix: Mix, edit rng: random.Rng) -> Piece {
   goes_first = rng.chance(mix.share)
   turn = if goes_first { 0 } else { 1 }
+  color = rng.below(colors.size)
+  wood = rng.below(woods.size)
   usual = match self {
     :two_products => Piece {
       route: [
@@ -32,10 +37,37 @@ fn Line.draw_piece(self, mix: Mix, edit rng: random.Rng) -> Piece {
       ],
       rank: [turn],
     }
+    // Each color starts with the wood that the last one ended with.
+    :woods_and_colors => Piece {
+      route: [
+        Step { machine: "saw", duration: 10, kind: woods[wood] },
+        Step { machine: "sander", duration: 8 },
+        Step { machine: "booth", duration: 10, kind: colors[color] },
+      ],
+      rank: [color, (color + wood) % 2],
+    }
   }
 
   route = usual.route.map(step => Step { ..step, duration: mix.near(step.duration, edit rng) })
   Piece { ..usual, route }
+}
+
+// These only affect the steps that have a kind.
+fn changeovers() -> List<Changeover> {
+  var listed: List<Changeover> = [
+    Changeover { from: "oak", to: "pine", time: 10 },
+    Changeover { from: "pine", to: "oak", time: 10 },
+  ]
+
+  for a, from in colors {
+    for b, to in colors {
+      if a != b {
+        listed.push(Changeover { from, to, time: if a < b { 15 } else { 60 } })
+      }
+    }
+  }
+
+  listed
 }
 
 fn by_hand(shop: Shop, pieces: [Piece]) -> Schedule {
@@ -56,7 +88,7 @@ fn keeps_up(line: Line, job_count: Size, seed: Int) -> Bool {
   var rng = random.stream(seed, job_count)
   mix = Mix.draw(edit rng)
   pieces = List.filled_by(job_count, _ => line.draw_piece(mix, edit rng))
-  shop = Shop.new(pieces.map(piece => Job { name: "piece", route: piece.route }))
+  shop = Shop.new(pieces.map(piece => Job { name: "piece", route: piece.route }), changeovers())
   planned = by_hand(shop, pieces)
 
   var own = Schedule.new(shop, planned.sequences.map(ids => ids.reversed()))
