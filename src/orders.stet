@@ -4,13 +4,22 @@
 import random
 
 import ./replan { Plan }
-import ./shop { Shop, Step, max_total_time }
+import ./shop { OperationId, Shop, Step, max_total_time }
+
+// Jobs are put in batches for at most this many machines, each within the batches of the last.
+const most_levels = 3
+
+// A batch is tried in at most this many places, so that thousands of kinds don't take long.
+const most_places = 50
 
 // How to order jobs by their work up to one machine, and after it.
 type Rule = as_listed | quick_start
 
 // Jobs, by their numbers, that stay together in the order.
 type Group = List<Size>
+
+// Jobs that have one kind on a machine, which is that of the operation `sample`.
+data Batch { sample: OperationId, jobs: Group }
 
 // Returns none if the plan would finish after `latest`.
 pub fn draw_plan(shop: Shop, latest: Int, edit rng: random.Rng) -> Plan? {
@@ -19,7 +28,12 @@ pub fn draw_plan(shop: Shop, latest: Int, edit rng: random.Rng) -> Plan? {
 
   machine = shop.machines[try rng.choice(shop.operations)?.machine]
   jobs = by_rule(shop, try rng.choice(Rule.all), machine)
-  replan.in_order(shop, jobs, latest)
+  var groups: List<Group> = [jobs]
+
+  levels = rng.between(0, min(most_levels, shop.batch_machines.size))
+  strict = rng.sample(shop.batch_machines, levels)
+  for each in strict { groups = in_batches(shop, groups, each, edit rng) }
+  replan.in_order(shop, groups.flat_map(group => group), strict, latest)
 }
 
 // Jobs with no steps are left out, since a shop that's often replanned can have very many.
@@ -42,4 +56,77 @@ fn Rule.key(self, route: [Step], machine: Str) -> (Bool, i128) {
     // This is Johnson's rule, which is the best there is for a line of two machines.
     :quick_start => if before < after { (false, before) } else { (true, -after) }
   }
+}
+
+// Splits each group by its kinds on the machine, going on from the kind that the last group ended
+// with. Jobs that don't visit the machine go first.
+fn in_batches(shop: Shop, groups: [Group], machine: Size, edit rng: random.Rng) -> List<Group> {
+  claim never panics
+
+  var visits = Map<Size, OperationId>()
+  for id, operation in reverse shop.operations {
+    invariant every _, visit in visits { visit < shop.operations.size }
+
+    if operation.machine == machine { visits[operation.job] = id }
+  }
+
+  var split = List<Group>(), last: OperationId? = none
+  for group in groups {
+    invariant if last is some(id) { id < shop.operations.size }
+
+    split.push(group.filter(job => not visits.has(job)))
+    var by_kind = Map<Size, Batch>()
+    for job in group {
+      invariant every _, batch in by_kind { batch.sample < shop.operations.size }
+
+      id = visits.get(job) else continue
+      by_kind.get_or_insert(shop.operations[id].kind, Batch { sample: id, jobs: [] }).jobs.push(job)
+    }
+
+    var batches = by_kind.values()
+    rng.shuffle(edit batches)
+    for batch in with_few_changeovers(shop, last, batches) {
+      split.push(batch.jobs)
+      last = batch.sample
+    }
+  }
+
+  split
+}
+
+// Puts each batch in turn where it adds the least changeover time. They follow `last`, or else the
+// machine's setup.
+fn with_few_changeovers(shop: Shop, last: OperationId?, take batches: List<Batch>) -> List<Batch> {
+  proved require are_in_range(shop, batches) and if last is some(id) { id < shop.operations.size }
+  claim are_in_range(shop, result)
+  claim never panics
+
+  var placed = List<Batch>()
+  for batch in take batches {
+    invariant are_in_range(shop, placed)
+
+    var best = placed.size, least = Int.max_value()
+    for at in max(placed.size - most_places, 0)..=placed.size {
+      before = if at > 0 { placed[at - 1].sample } else { last }
+      var added = changeover(shop, before, batch.sample)
+      if placed.get(at) is some(after) {
+        added += shop.changeover(batch.sample, after.sample)
+          - changeover(shop, before, after.sample)
+      }
+
+      if added <= least { (best, least) = (at, added) }
+    }
+
+    placed.insert(best, batch)
+  }
+
+  placed
+}
+
+fn changeover(shop: Shop, from: OperationId?, to: OperationId) -> Int {
+  if from is some(id) { shop.changeover(id, to) } else { shop.first_changeover(to) }
+}
+
+spec fn are_in_range(shop: Shop, batches: [Batch]) -> Bool {
+  every batch in batches { batch.sample < shop.operations.size }
 }

@@ -1,6 +1,6 @@
 import ./samples { SmallShop }
 import ./schedule { Schedule }
-import ./shop { Job }
+import ./shop { Changeover, Job, MachineState }
 
 test "a quick start puts first what's quick before the machine, and last what's quick after it" {
   shop = Shop.new([(9, 1), (4, 8), (7, 6), (2, 3)].map(((saw, sander)) => Job {
@@ -10,6 +10,43 @@ test "a quick start puts first what's quick before the machine, and last what's 
 
   expect by_rule(shop, :quick_start, "saw") == [3, 1, 2, 0]
   expect by_rule(shop, :as_listed, "saw") == [0, 1, 2, 3]
+}
+
+// Each job is painted in its shade, or only sawn if it has none. Changing to a higher shade takes
+// 5, and to a lower one 60.
+fn shaded(shades: [Int?], states: [MachineState] = []) -> Shop {
+  jobs = shades.map(shade => {
+    step = if shade is some(number) {
+      Step { machine: "booth", duration: 1, kind: "{number}" }
+    } else {
+      Step { machine: "saw", duration: 1 }
+    }
+
+    Job { name: "job", route: [step] }
+  })
+
+  changeovers = List.filled_by(16, at => {
+    (from, to) = (at / 4, at % 4)
+    time = if from == to { 0 } else if from < to { 5 } else { 60 }
+    Changeover { from: "{from}", to: "{to}", time }
+  })
+
+  Shop.new(jobs, changeovers, states)
+}
+
+fn batched(shop: Shop, groups: [Group], seed: Int) -> Group {
+  var rng = random.new(seed)
+  in_batches(shop, groups, 0, edit rng).flat_map(group => group)
+}
+
+test "batches take the cheapest order, after the jobs that are past the machine" (seed: Int) {
+  shop = shaded([2, 0, 3, none, 0, 1])
+  expect batched(shop, [[4, 0, 1, 2, 3, 5]], seed) == [3, 4, 1, 5, 0, 2]
+}
+
+test "they go on from the machine's setup, and then from the last group" (seed: Int) {
+  shop = shaded([0, 3, 1, 0], [MachineState { machine: "booth", set_up_for: "3" }])
+  expect batched(shop, [[0, 1], [2, 3]], seed) == [1, 0, 3, 2]
 }
 
 fn check_draws(shop: Shop, seed: Int) {

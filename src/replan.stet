@@ -40,9 +40,9 @@ pub fn around(shop: Shop, kept: [Sequence?], latest: Int) -> Plan? {
   play(shop, kept.map(sequence => sequence is not none), keys, latest)
 }
 
-// Plans the jobs in one order. Each machine takes the first of those that have arrived. Returns
-// none if the plan would finish after `latest`.
-pub fn in_order(shop: Shop, jobs: [Size], latest: Int) -> Plan? {
+// Plans the jobs in one order. The `strict` machines wait for each job in turn, and the others take
+// the first of those that have arrived. Returns none if the plan would finish after `latest`.
+pub fn in_order(shop: Shop, jobs: [Size], strict: [Size], latest: Int) -> Plan? {
   proved require latest <= max_total_time
   claim if result is some(plan) { plan.is_in_range(shop) }
   claim never panics
@@ -61,7 +61,7 @@ pub fn in_order(shop: Shop, jobs: [Size], latest: Int) -> Plan? {
     }
   }
 
-  play(shop, List.filled(shop.machines.size, false), keys, latest)
+  play(shop, List.filled_by(shop.machines.size, machine => strict.has(machine)), keys, latest)
 }
 
 // Each machine takes the waiting operation with the lowest key.

@@ -59,12 +59,13 @@ test "sequences with a circular wait have no plan" {
   expect around(samples.crossing_jobs(), [[3, 0], [1, 2]], 100) is none
 }
 
-test "in one order, a machine takes the first of the jobs that have arrived" {
+test "in one order, a machine takes the first of the jobs that have arrived, unless it's strict" {
   var jobs = copy saw_then_booth([(1, 2), (1, 9), (1, 5)]).jobs
-  expect in_order(Shop.new(jobs), [2, 0, 1], 100)?.sequences == [[4, 0, 2], [5, 1, 3]]
+  expect in_order(Shop.new(jobs), [2, 0, 1], [], 100)?.sequences == [[4, 0, 2], [5, 1, 3]]
 
   jobs[2].route[0].drying = 20
-  expect in_order(Shop.new(jobs), [2, 0, 1], 100)?.sequences == [[4, 0, 2], [1, 3, 5]]
+  expect in_order(Shop.new(jobs), [2, 0, 1], [], 100)?.sequences == [[4, 0, 2], [1, 3, 5]]
+  expect in_order(Shop.new(jobs), [2, 0, 1], [1], 100)?.sequences == [[4, 0, 2], [5, 1, 3]]
 }
 
 // Keeps some of the sequences of a schedule that has been jumbled by swaps.
