@@ -54,3 +54,40 @@ test "a line with changeovers on the saw and in the booth goes by color, and by 
 
   expect jobshop.solve(Shop.new(jobs, paint_line(0).changeovers + woods)).finish <= 2_192
 }
+
+// After the booth, job i dries for `drying(i)` and is then packed.
+fn packed(line: Shop, drying: fn(Size) -> Int) -> List<Job> {
+  var jobs = copy line.jobs
+  for i in 0..jobs.size {
+    jobs[i].route[2].drying = drying(i)
+    jobs[i].route.push(Step { machine: "packing", duration: 5 })
+  }
+
+  jobs
+}
+
+test "a line in which every tenth piece dries for a day paints those first" {
+  set_time_limit(120s)
+  var jobs = packed(paint_line(100), i => if i % 10 == 9 { 1_440 } else { 30 })
+  for edit job in jobs { job.route[2].kind = "" }
+  expect jobshop.solve(Shop.new(jobs)).finish <= 1_740
+}
+
+test "so does a booth and a sander, where every other piece is slow to dry" {
+  set_time_limit(120s)
+  jobs = List.filled_by(100, i => Job {
+    name: "job",
+    route: [
+      Step { machine: "booth", duration: 10, drying: i % 2 * 500 },
+      Step { machine: "sander", duration: 1 },
+    ],
+  })
+
+  expect jobshop.solve(Shop.new(jobs)).finish <= 1_052
+}
+
+test "with colors, a line goes through them for the slow-drying pieces and again for the others" {
+  set_time_limit(120s)
+  line = paint_line(200)
+  expect jobshop.solve(Shop.new(packed(line, i => i % 2 * 1_400), line.changeovers)).finish <= 3_597
+}
