@@ -7,17 +7,21 @@ import jobshop { Changeover, Job, Schedule, Shop, Step }
 const colors: List<Text> = ["white", "yellow", "red", "blue", "black"]
 const woods: List<Text> = ["oak", "pine"]
 
-type Line = two_products | woods_and_colors
+type Line = two_products | woods_and_colors | booth_and_sander | drying | drying_and_colors
 
 // The planner takes the pieces by rank, and otherwise as they're listed.
 data Piece { route: List<Step>, rank: List<Int> }
 
 // What the pieces of one line have in common. Their times vary by up to `spread` percent, and about
-// `share` of them are of the sort that should go first.
-data Mix { spread: Int, share: F64 }
+// `share` of them are of the sort that should go first. A slow piece dries for about `drying`.
+data Mix { spread: Int, share: F64, drying: Int }
 
-fn Mix.draw(edit rng: random.Rng) -> Mix {
-  Mix { spread: rng.below(50), share: 0.3 + 0.3 * rng.float() }
+fn Mix.draw(job_count: Size, edit rng: random.Rng) -> Mix {
+  Mix {
+    spread: rng.below(50),
+    share: 0.3 + 0.3 * rng.float(),
+    drying: job_count * rng.between(5, 10),
+  }
 }
 
 fn Mix.near(self, time: Int, edit rng: random.Rng) -> Int {
@@ -29,6 +33,7 @@ fn Line.draw_piece(self, mix: Mix, edit rng: random.Rng) -> Piece {
   turn = if goes_first { 0 } else { 1 }
   color = rng.below(colors.size)
   wood = rng.below(woods.size)
+  drying = if goes_first { mix.near(mix.drying, edit rng) } else { 30 }
   usual = match self {
     :two_products => Piece {
       route: [
@@ -46,10 +51,28 @@ fn Line.draw_piece(self, mix: Mix, edit rng: random.Rng) -> Piece {
       ],
       rank: [color, (color + wood) % 2],
     }
+    :booth_and_sander => Piece {
+      route: [
+        Step { machine: "booth", duration: 10, drying },
+        Step { machine: "sander", duration: 2 },
+      ],
+      rank: [turn],
+    }
+    :drying => Piece { route: paint_route("", drying), rank: [turn] }
+    :drying_and_colors => Piece { route: paint_route(colors[color], drying), rank: [turn, color] }
   }
 
   route = usual.route.map(step => Step { ..step, duration: mix.near(step.duration, edit rng) })
   Piece { ..usual, route }
+}
+
+fn paint_route(kind: Str, drying: Int) -> List<Step> {
+  [
+    Step { machine: "saw", duration: 15 },
+    Step { machine: "sander", duration: 14 },
+    Step { machine: "booth", duration: 16, kind, drying },
+    Step { machine: "packing", duration: 5 },
+  ]
 }
 
 // These only affect the steps that have a kind.
@@ -70,11 +93,16 @@ fn changeovers() -> List<Changeover> {
   listed
 }
 
+// A machine that comes after drying takes the pieces as they become dry.
 fn by_hand(shop: Shop, pieces: [Piece]) -> Schedule {
   sequences = Schedule.first(shop).sequences
     .map(ids => ids.sorted().sorted_by(id => pieces[shop.operations[id].job].rank[..]))
 
-  Schedule.new(shop, sequences)
+  ranked = Schedule.new(shop, sequences)
+  Schedule.new(shop, sequences.map(ids => ids.sorted_by(id => {
+    is_after_drying = shop.operations[id].step > 0 and shop.step_of(id - 1).drying > 0
+    if is_after_drying { ranked.end(id - 1) + shop.step_of(id - 1).drying } else { 0 }
+  })))
 }
 
 fn left_of(schedule: Schedule, time: Int) -> Shop {
@@ -86,7 +114,7 @@ fn left_of(schedule: Schedule, time: Int) -> Shop {
 // planner's schedule all finish at most 5% later than by hand.
 fn keeps_up(line: Line, job_count: Size, seed: Int) -> Bool {
   var rng = random.stream(seed, job_count)
-  mix = Mix.draw(edit rng)
+  mix = Mix.draw(job_count, edit rng)
   pieces = List.filled_by(job_count, _ => line.draw_piece(mix, edit rng))
   shop = Shop.new(pieces.map(piece => Job { name: "piece", route: piece.route }), changeovers())
   planned = by_hand(shop, pieces)
