@@ -13,7 +13,7 @@ const most_levels = 3
 const most_places = 50
 
 // How to order jobs by their work up to one machine, and after it.
-type Rule = as_listed | quick_start
+type Rule = as_listed | quick_start | longest_after
 
 // Jobs, by their numbers, that stay together in the order.
 type Group = List<Size>
@@ -28,7 +28,7 @@ pub fn draw_plan(shop: Shop, latest: Int, edit rng: random.Rng) -> Plan? {
 
   machine = shop.machines[try rng.choice(shop.operations)?.machine]
   jobs = by_rule(shop, try rng.choice(Rule.all), machine)
-  var groups: List<Group> = [jobs]
+  var groups = slow_drying_first(shop, jobs, edit rng)
 
   levels = rng.between(0, min(most_levels, shop.batch_machines.size))
   strict = rng.sample(shop.batch_machines, levels)
@@ -55,7 +55,27 @@ fn Rule.key(self, route: [Step], machine: Str) -> (Bool, i128) {
     :as_listed => (false, 0)
     // This is Johnson's rule, which is the best there is for a line of two machines.
     :quick_start => if before < after { (false, before) } else { (true, -after) }
+    :longest_after => (false, -after - drying_in(route[max(cut - 1, 0)..]))
   }
+}
+
+// Drying after the last step delays nothing.
+fn drying_in(route: [Step]) -> i128 {
+  route[..max(route.size - 1, 0)].sum(step => i128(step.drying))
+}
+
+// Splits the jobs at up to two drying times. Those are drawn evenly, so they're likeliest to fall
+// in the widest gaps between the jobs' own.
+fn slow_drying_first(shop: Shop, jobs: Group, edit rng: random.Rng) -> List<Group> {
+  proved require every job in jobs { job < shop.jobs.size }
+  claim never panics
+
+  dryings = jobs.map(job => F64(drying_in(shop.jobs[job].route)))
+  longest = dryings.max() else 0.0
+  limits = List.filled_by(rng.below(3), _ => rng.float() * longest)
+  var groups = List<Group>.filled(limits.size + 1, [])
+  for at, job in jobs { groups[limits.count(limit => dryings[at] < limit)].push(job) }
+  groups
 }
 
 // Splits each group by its kinds on the machine, going on from the kind that the last group ended

@@ -12,6 +12,32 @@ test "a quick start puts first what's quick before the machine, and last what's 
   expect by_rule(shop, :as_listed, "saw") == [0, 1, 2, 3]
 }
 
+// Each job dries for the first of its times after the booth, and for the second after its last
+// step.
+fn wet(dryings: [(Int, Int)]) -> Shop {
+  Shop.new(dryings.map(((between, after)) => Job {
+    name: "job",
+    route: [
+      Step { machine: "booth", duration: 1, drying: between },
+      Step { machine: "sander", duration: 1, drying: after },
+    ],
+  }))
+}
+
+test "the time after a machine includes the drying between steps" {
+  expect by_rule(wet([(5, 90), (40, 0), (20, 0)]), :longest_after, "booth") == [1, 2, 0]
+}
+
+test "slow-drying jobs are often put first, and otherwise the order is kept" {
+  shop = wet([(0, 900), (500, 0), (0, 0), (500, 0)])
+  var rng = random.new(each(0..5))
+  orders = List.filled_by(30, _ => {
+    slow_drying_first(shop, [3, 2, 1, 0], edit rng).flat_map(group => group)
+  })
+
+  expect Set.of(orders).keys().sorted() == [[3, 1, 2, 0], [3, 2, 1, 0]]
+}
+
 // Each job is painted in its shade, or only sawn if it has none. Changing to a higher shade takes
 // 5, and to a lower one 60.
 fn shaded(shades: [Int?], states: [MachineState] = []) -> Shop {
