@@ -27,7 +27,7 @@ pub type Schedule {
   // The critical chain, from time 0 to the finish. It's empty only if there's no work.
   pub readonly chain: List<Link>,
   waits: List<Waits>,
-  order: Order,
+  internal readonly order: Order,
 }
   claim is_complete(@shop, @sequences)
   claim is_feasible(@shop, @sequences, @starts)

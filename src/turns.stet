@@ -1,0 +1,34 @@
+// A plan in a form that's easy to cut up, join and carry over to another shop with the same jobs.
+import ./schedule { Schedule }
+import ./sequences { Sequence, SequenceError }
+import ./shop { Shop }
+
+// A job's number for each of its steps, in an order that they can be done in. However the turns are
+// shuffled, every job keeps its route order and nothing waits in a circle.
+pub type Turns = List<Size>
+
+pub fn turns_in(schedule: Schedule) -> Turns {
+  claim are_jobs(schedule.shop, result)
+  claim never panics
+
+  schedule.order.ids.map(id => schedule.shop.operations[id].job)
+}
+
+// A turn does nothing if its job has no step left.
+pub fn timed(shop: Shop, turns: Turns) -> Schedule fails SequenceError {
+  claim if succeeds { identical(result.shop, Frozen.of(shop)) }
+  claim never panics
+
+  var sequences = List<Sequence>.filled(shop.machines.size, []), next_steps = Map<Size, Int>()
+  for job in turns {
+    id = shop.operation_id(job, next_steps.get(job) else 0) else continue
+    sequences[shop.operations[id].machine].push(id)
+    next_steps[job] = shop.operations[id].step + 1
+  }
+
+  Schedule.new(copy shop, sequences)
+}
+
+pub spec fn are_jobs(shop: Shop, jobs: [Size]) -> Bool {
+  every job in jobs { job < shop.jobs.size }
+}
