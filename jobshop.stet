@@ -7,6 +7,7 @@ import ./src/schedule as schedules
 import ./src/search
 import ./src/sequences
 import ./src/shop as shops
+import ./src/waves { plan, waves_in }
 
 pub type Step = shops.Step
 pub type Job = shops.Job
@@ -26,7 +27,8 @@ pub type Rest = schedules.Rest
 pub type TimeOutOfRange = schedules.TimeOutOfRange
 pub type Options = search.Options
 
-// Builds a first schedule and improves it.
+// Builds a first schedule and improves it. If some jobs are only released once that has done all
+// the others, it gets those others done early too, so far as the finish allows.
 pub fn solve(shop: Shop, options: Options = Options {}) -> Schedule {
   claim identical(result.shop, Frozen.of(shop))
   claim result.finish <= Schedule.first(shop).finish
@@ -34,6 +36,13 @@ pub fn solve(shop: Shop, options: Options = Options {}) -> Schedule {
   claim terminates
 
   var schedule = Schedule.first(shop)
+  waves = waves_in(schedule)
+  if waves.size > 1 and options.max_steps > 0 {
+    // Planning by waves isn't proved to succeed or to be as early, so its answer is checked.
+    planned: Schedule? = plan(schedule, waves, options) catch _ { none }
+    if planned is some(found) and found.finish <= schedule.finish { return found }
+  }
+
   schedule.improve(options)
   schedule
 }

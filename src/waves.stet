@@ -1,0 +1,117 @@
+// Plans a shop one wave at a time. A wave is jobs that are released only once the first schedule
+// has done all the earlier ones, such as tomorrow's. The last wave decides the finish, so a search
+// of the whole shop would leave the others in any order.
+import ./schedule { Schedule }
+import ./search { Options }
+import ./sequences { SequenceError }
+import ./shop { MachineState, Shop, ShopError }
+import ./turns { Turns, are_jobs, timed, turns_in }
+
+// `release` is the earliest of its jobs'.
+pub data Wave { release: Int, jobs: List<Size> }
+
+// After the first wave, a search gets at most this many steps for each operation, so that hundreds
+// of small waves don't take long.
+const steps_alone = 1_000
+const steps_together = 200
+
+// A search of several waves only has to mend the places where they meet.
+const most_steps_together = 10_000
+
+// The schedule of some of a shop's jobs. In its own shop, a job's number is its place in `jobs`.
+type Part { jobs: List<Size>, schedule: Schedule }
+  claim @schedule.shop.jobs.size == @jobs.size
+
+// Jobs with no steps are in no wave.
+pub fn waves_in(first: Schedule) -> List<Wave> {
+  claim every wave in result { are_jobs(first.shop, wave.jobs) }
+  claim never panics
+
+  shop = first.shop
+  var ends = List<Int?>.filled(shop.jobs.size, none)
+  for id, operation in shop.operations { ends[operation.job] = first.end(id) }
+
+  var waves = List<Wave>(), done = 0, last_release = -1
+  releases = List.filled_by(ends.size, job => (shop.jobs[job].release, Size(job)))
+  for (release, job) in releases.sorted() {
+    invariant every wave in waves { are_jobs(shop, wave.jobs) }
+
+    end = ends[job] else continue
+    if (release < done or release == last_release) and edit waves.last() is some(wave) {
+      wave.jobs.push(job)
+    } else {
+      waves.push(Wave { release, jobs: [job] })
+    }
+
+    done = max(done, end)
+    last_release = release
+  }
+
+  waves.map(wave => Wave { ..wave, jobs: wave.jobs.sorted() })
+}
+
+// Plans each wave as if no later one were coming, and then searches them all for an earlier finish.
+// Only a bug can make it fail.
+pub fn plan(first: Schedule, waves: [Wave], options: Options) -> Schedule
+    fails ShopError | SequenceError {
+  proved require every wave in waves { are_jobs(first.shop, wave.jobs) }
+  claim if succeeds { identical(result.shop, first.shop) }
+  claim never panics
+  claim terminates
+
+  shop = first.shop
+  var turns = Turns(), states = copy shop.states
+  for at, wave in waves {
+    var alone = Schedule.first(shop_of(shop, wave.jobs, states))
+    alone.improve(if at == 0 { options } else { limited(options, alone, steps_alone) })
+    states = states_after(alone)
+    turns += Part { jobs: wave.jobs, schedule: alone }.turns()
+  }
+
+  var planned = timed(shop, turns)
+  planned.improve(brief(options, first))
+  planned
+}
+
+fn limited(options: Options, schedule: Schedule, steps_each: Size) -> Options {
+  steps = min(i128(options.max_steps), i128(steps_each) * schedule.starts.size)
+  Options { ..options, max_steps: Size(steps) }
+}
+
+fn brief(options: Options, schedule: Schedule) -> Options {
+  max_steps = min(options.max_steps, most_steps_together)
+  limited(Options { ..options, max_steps }, schedule, steps_together)
+}
+
+// These have the jobs' numbers in the whole shop.
+fn Part.turns(self) -> Turns {
+  claim never panics
+
+  turns_in(@schedule).map(at => @jobs[at])
+}
+
+fn shop_of(shop: Shop, jobs: [Size], states: [MachineState]) -> Shop fails ShopError {
+  proved require are_jobs(shop, jobs)
+  claim if succeeds { result.jobs.size == jobs.size }
+  claim never panics
+
+  Shop.new(jobs.map(job => shop.jobs[job]), shop.changeovers, states)
+}
+
+// Unlike a rest's, these let a machine change over as soon as its own work has ended.
+fn states_after(schedule: Schedule) -> List<MachineState> {
+  claim never panics
+
+  var states = Map.of(schedule.shop.states, state => (state.machine, state))
+  for sequence in schedule.sequences {
+    last = sequence.last() else continue
+    step = schedule.shop.step_of(last)
+    states[step.machine] = MachineState {
+      machine: step.machine,
+      free_at: schedule.end(last),
+      set_up_for: step.kind,
+    }
+  }
+
+  states.values()
+}
