@@ -1,6 +1,7 @@
 // Plans a shop one wave at a time. A wave is jobs that are released only once the first schedule
 // has done all the earlier ones, such as tomorrow's. The last wave decides the finish, so a search
 // of the whole shop would leave the others in any order.
+import ./deadlines { Deadline, finish_first }
 import ./schedule { Schedule }
 import ./search { Options }
 import ./sequences { SequenceError }
@@ -50,8 +51,8 @@ pub fn waves_in(first: Schedule) -> List<Wave> {
   waves.map(wave => Wave { ..wave, jobs: wave.jobs.sorted() })
 }
 
-// Plans each wave as if no later one were coming, and then searches them all for an earlier finish.
-// Only a bug can make it fail.
+// Plans each wave as if no later one were coming, and then gives up as little of that as it can for
+// an earlier finish. Only a bug can make it fail.
 pub fn plan(first: Schedule, waves: [Wave], options: Options) -> Schedule
     fails ShopError | SequenceError {
   proved require every wave in waves { are_jobs(first.shop, wave.jobs) }
@@ -60,17 +61,22 @@ pub fn plan(first: Schedule, waves: [Wave], options: Options) -> Schedule
   claim terminates
 
   shop = first.shop
-  var turns = Turns(), states = copy shop.states
+  opening = first.starts.min() else 0
+  var turns = Turns(), states = copy shop.states, deadlines = List<Deadline>()
   for at, wave in waves {
     var alone = Schedule.first(shop_of(shop, wave.jobs, states))
     alone.improve(if at == 0 { options } else { limited(options, alone, steps_alone) })
     states = states_after(alone)
     turns += Part { jobs: wave.jobs, schedule: alone }.turns()
+
+    // The 5% is of the time since work began, so that it doesn't depend on when the clock started.
+    done = alone.finish
+    if waves.get(at + 1) is some(next) {
+      deadlines.push(Deadline { cut: next.release, due: done + (done - opening) / 20 })
+    }
   }
 
-  var planned = timed(shop, turns)
-  planned.improve(brief(options, first))
-  planned
+  finish_first(timed(shop, turns), first, deadlines, brief(options, first))
 }
 
 fn limited(options: Options, schedule: Schedule, steps_each: Size) -> Options {

@@ -1,7 +1,7 @@
 // Shops in which some jobs are released only after the first schedule has done all the others.
 import random
 
-import jobshop { Job, MachineState, Options, Schedule, Shop, Step }
+import jobshop { Changeover, Job, MachineState, Options, Schedule, Shop, Step }
 
 import ./lines { paint_line }
 
@@ -77,4 +77,116 @@ test "a search of 0 steps changes nothing, and improving only counts the finish"
   var improved = copy first
   improved.improve(Options { max_steps: 500 })
   expect improved.finish < first.finish or improved.sequences == first.sequences
+}
+
+fn painting(kind: Str, release: Int = 0) -> Job {
+  Job { name: kind, route: [Step { machine: "booth", duration: 10, kind }], release }
+}
+
+const red_and_white: List<Changeover> = [
+  Changeover { from: "red", to: "white", time: 60 },
+  Changeover { from: "white", to: "red", time: 60 },
+  Changeover { from: "clear", to: "clear", time: 0 },
+]
+
+test "the finish comes first, so a job is held over if it saves a changeover tomorrow" {
+  jobs = [painting("clear"), painting("red", 100), painting("white", 100)]
+  schedule = jobshop.solve(Shop.new(jobs, red_and_white))
+  expect schedule.finish == 130 and schedule.starts[0] == 110
+}
+
+test "a day ends on the color that a job soon after needs, and is otherwise still in order" {
+  set_time_limit(120s)
+  line = paint_line(30)
+  colors = ["white", "yellow", "red", "blue", "black"]
+  to_gold =
+    colors.map(from => Changeover { from, to: "gold", time: if from == "red" { 0 } else { 900 } })
+  shop = Shop.new(line.jobs + [painting("gold", 1_000)], line.changeovers + to_gold)
+  schedule = jobshop.solve(shop)
+
+  // Ending on red takes a changeover of 60 in place of one of 15, so 599 becomes 644.
+  expect schedule.finish == 1_010 and done_before(schedule, 1_000) <= 676
+}
+
+// A few short jobs for each day, with changeovers that are often longer than the gaps between days.
+fn crowded_days(seed: Int, day_count: Size, most_jobs: Size) -> (Shop, List<Int>) {
+  var rng = random.new(seed), jobs = List<Job>(), cuts = List<Int>(), release = 0
+  changeovers = List.filled_by(9, at => Changeover {
+    from: "k{at / 3}",
+    to: "k{at % 3}",
+    time: if at / 3 == at % 3 { 0 } else if rng.chance(0.4) { 60 } else { rng.below(15) },
+  })
+
+  for day in 0..day_count {
+    if day > 0 { cuts.push(release) }
+    for _ in 0..rng.between(1, most_jobs) {
+      route = List.filled_by(rng.between(1, 2), _ => {
+        machine = rng.below(3)
+        kind: Text = if machine < 2 { "k{rng.below(3)}" } else { "" }
+        Step { machine: "m{machine}", duration: rng.between(1, 20), kind }
+      })
+
+      jobs.push(Job { name: "job", route, release })
+    }
+
+    release = Schedule.first(Shop.new(jobs, changeovers)).finish + 1 + rng.below(2) * rng.below(60)
+  }
+
+  (Shop.new(jobs, changeovers), cuts)
+}
+
+// Whether the operations with no end yet can start from `now` on, and end by their jobs' limits. It
+// tries every order of starting them.
+fn can_meet(shop: Shop, limits: [Int], ends: [Int?], lasts: [Size?], now: Int) -> Bool {
+  waiting = List.filled_by(ends.size, id => id).filter(id => ends[id] is none)
+  if waiting.any(id => now > limits[shop.operations[id].job]) { return false }
+
+  for id in waiting {
+    operation = shop.operations[id]
+    var start = if operation.step == 0 {
+      shop.job_of(id).release
+    } else {
+      ends[id - 1] else continue
+    }
+
+    if lasts[operation.machine] is some(last) {
+      start = max(start, (ends[last] else panic("it has run")) + shop.changeover(last, id))
+    }
+
+    if start < now or start + operation.duration > limits[operation.job] { continue }
+    var next_ends = copy ends, next_lasts = copy lasts
+    next_ends[id] = start + operation.duration
+    next_lasts[operation.machine] = id
+    if can_meet(shop, limits, next_ends, next_lasts, start) { return true }
+  }
+
+  waiting.is_empty()
+}
+
+fn has_schedule(shop: Shop, limits: [Int]) -> Bool {
+  ends = List<Int?>.filled(shop.operations.size, none)
+  can_meet(shop, limits, ends, List<Size?>.filled(shop.machines.size, none), 0)
+}
+
+test "in small shops, a day is over 5% late only if no schedule with that finish avoids it" {
+  set_time_limit(120s)
+  (day_count, most_jobs) = (2, 3)
+  options = Options { max_steps: 3_000 }
+  var clashes = 0
+  for seed in 0..400 {
+    (shop, cuts) = crowded_days(seed, day_count, most_jobs)
+    schedule = jobshop.solve(shop, options)
+    var limits = shop.jobs.map(_ => schedule.finish), is_late = false
+    for cut in cuts {
+      early = shop.jobs.filter(job => job.release < cut)
+      limit = jobshop.solve(Shop.new(early, shop.changeovers), options).finish * 105 / 100
+      for job in 0..early.size { limits[job] = min(limits[job], limit) }
+      if done_before(schedule, cut) > limit { is_late = true }
+    }
+
+    expect has_schedule(shop, limits) == not is_late
+    if is_late { clashes += 1 }
+  }
+
+  expect clashes > 0
 }
