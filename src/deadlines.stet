@@ -13,6 +13,16 @@ pub data Deadline { cut: Int, due: Int } where due >= -max_total_time
 // Two plans are blended at this many of the latest cuts.
 const most_cuts = 3
 
+// Looks for an earlier finish that misses the deadlines by no more than `planned` does.
+pub fn deadlines_first(planned: Schedule, deadlines: [Deadline], options: Options) -> Schedule
+    fails SequenceError {
+  claim if succeeds { identical(result.shop, planned.shop) }
+  claim never panics
+
+  plans = choices(planned, planned, deadlines, options)
+  plans.min_by(plan => (lateness(plan, deadlines), plan.finish)) else panic("there's always one")
+}
+
 // Looks for a finish that's earlier than both plans', and misses the deadlines as little as it can.
 pub fn finish_first(
   planned: Schedule,

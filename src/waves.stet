@@ -1,7 +1,7 @@
 // Plans a shop one wave at a time. A wave is jobs that are released only once the first schedule
 // has done all the earlier ones, such as tomorrow's. The last wave decides the finish, so a search
 // of the whole shop would leave the others in any order.
-import ./deadlines { Deadline, finish_first }
+import ./deadlines { Deadline, deadlines_first, finish_first }
 import ./schedule { Schedule }
 import ./search { Options }
 import ./sequences { SequenceError }
@@ -10,6 +10,10 @@ import ./turns { Turns, are_jobs, timed, turns_in }
 
 // `release` is the earliest of its jobs'.
 pub data Wave { release: Int, jobs: List<Size> }
+
+// How a wave leaves the machines set up can hold up the next. So a new wave may change the plans of
+// this many before it, within their deadlines.
+const open_waves = 3
 
 // After the first wave, a search gets at most this many steps for each operation, so that hundreds
 // of small waves don't take long.
@@ -62,21 +66,30 @@ pub fn plan(first: Schedule, waves: [Wave], options: Options) -> Schedule
 
   shop = first.shop
   opening = first.starts.min() else 0
-  var turns = Turns(), states = copy shop.states, deadlines = List<Deadline>()
+  var settled = Turns(), open = Part.new(shop, [], shop.states, []), deadlines = List<Deadline>()
   for at, wave in waves {
-    var alone = Schedule.first(shop_of(shop, wave.jobs, states))
+    invariant are_jobs(shop, open.jobs)
+
+    if at > open_waves {
+      settled += open.take_first(shop, waves[at - open_waves - 1].jobs.size)
+    }
+
+    var alone = Schedule.first(shop_of(shop, wave.jobs, states_after(open.schedule)))
     alone.improve(if at == 0 { options } else { limited(options, alone, steps_alone) })
-    states = states_after(alone)
-    turns += Part { jobs: wave.jobs, schedule: alone }.turns()
+    turns = open.turns() + Part { jobs: wave.jobs, schedule: alone }.turns()
+    open = Part.new(shop, open.jobs + wave.jobs, open.schedule.shop.states, turns)
+    if at > 0 {
+      open.schedule = deadlines_first(open.schedule, deadlines, brief(options, open.schedule))
+    }
 
     // The 5% is of the time since work began, so that it doesn't depend on when the clock started.
-    done = alone.finish
+    done = open.schedule.finish
     if waves.get(at + 1) is some(next) {
       deadlines.push(Deadline { cut: next.release, due: done + (done - opening) / 20 })
     }
   }
 
-  finish_first(timed(shop, turns), first, deadlines, brief(options, first))
+  finish_first(timed(shop, settled + open.turns()), first, deadlines, brief(options, first))
 }
 
 fn limited(options: Options, schedule: Schedule, steps_each: Size) -> Options {
@@ -89,11 +102,36 @@ fn brief(options: Options, schedule: Schedule) -> Options {
   limited(Options { ..options, max_steps }, schedule, steps_together)
 }
 
+// Times those of the whole shop's turns that belong to `jobs`, on machines that start from
+// `states`.
+fn Part.new(shop: Shop, jobs: [Size], states: [MachineState], turns: Turns) -> Part
+    fails ShopError | SequenceError {
+  proved require are_jobs(shop, jobs)
+  claim if succeeds { result.jobs == jobs }
+  claim never panics
+
+  var places = Map<Size, Size>()
+  for at, job in jobs { places[job] = at }
+  schedule = timed(shop_of(shop, jobs, states), turns.filter_map(job => places.get(job)))
+  Part { jobs: copy jobs, schedule }
+}
+
 // These have the jobs' numbers in the whole shop.
 fn Part.turns(self) -> Turns {
   claim never panics
 
   turns_in(@schedule).map(at => @jobs[at])
+}
+
+// Takes out the first `count` jobs, to be done before all the others, and returns their turns.
+fn Part.take_first(edit self, shop: Shop, count: Size) -> Turns fails ShopError | SequenceError {
+  proved require are_jobs(shop, @jobs)
+  claim are_jobs(shop, @jobs)
+  claim never panics
+
+  taken = Part.new(shop, @jobs.first_items(count), @schedule.shop.states, @turns())
+  self = Part.new(shop, @jobs[taken.jobs.size..], states_after(taken.schedule), @turns())
+  taken.turns()
 }
 
 fn shop_of(shop: Shop, jobs: [Size], states: [MachineState]) -> Shop fails ShopError {

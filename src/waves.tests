@@ -1,4 +1,7 @@
-import ./shop { Job, Step }
+import random
+
+import ./samples { SmallShop }
+import ./shop { Changeover, Job, Step, max_total_time }
 
 fn sawing(duration: Int, release: Int) -> Job {
   Job { name: "job", route: [Step { machine: "saw", duration }], release }
@@ -19,4 +22,41 @@ test "a wave begins with a job that's released once all the earlier ones are don
 test "jobs that are released together are one wave, even if they take no time" {
   expect waves_of([sawing(0, 7), sawing(0, 7)]) == [Wave { release: 7, jobs: [0, 1] }]
   expect waves_of([]) == []
+}
+
+// `solve` would hide either fault, by searching the shop as one wave.
+fn check_plan(shop: Shop, seed: Int) {
+  first = Schedule.first(shop)
+  expect plan(first, waves_in(first), Options { max_steps: 200, seed }).finish <= first.finish
+}
+
+test "planning by waves never fails, or finishes later than the first schedule" (
+  small: SmallShop,
+  seed: Int,
+) {
+  var rng = random.new(seed)
+  for shop in [small.shop(), samples.wet_shop(seed, 12, 2)] {
+    jobs = shop.jobs.map(job => Job { ..job, release: rng.below(10) * 40 })
+    check_plan(Shop.new(jobs, shop.changeovers, shop.states), seed)
+  }
+}
+
+test "nor does it when the steps for the deadlines would make the shop too long" {
+  time = max_total_time / 20
+  jobs = [("clear", 0), ("clear", 0), ("red", 10 * time), ("white", 10 * time)].map(
+    ((kind, release)) => Job {
+      name: kind,
+      route: [Step { machine: "booth", duration: 1, kind }],
+      release,
+    }
+  )
+
+  changeovers: List<Changeover> = [
+    Changeover { from: "red", to: "white", time },
+    Changeover { from: "white", to: "red", time },
+    Changeover { from: "clear", to: "clear", time: 0 },
+  ]
+
+  first = Schedule.first(Shop.new(jobs, changeovers))
+  expect plan(first, waves_in(first), Options {}).finish == 10 * time + 3
 }

@@ -95,6 +95,12 @@ test "the finish comes first, so a job is held over if it saves a changeover tom
   expect schedule.finish == 130 and schedule.starts[0] == 110
 }
 
+test "a day ends on the color that the next one needs, even if that's not the last" {
+  [first, second] = each(["red", "white"], ["white", "red"])
+  jobs = [painting("red"), painting("white"), painting(second, 81), painting(first, 1_000)]
+  expect done_before(jobshop.solve(Shop.new(jobs, red_and_white)), 1_000) == 91
+}
+
 test "a day ends on the color that a job soon after needs, and is otherwise still in order" {
   set_time_limit(120s)
   line = paint_line(30)
@@ -170,7 +176,7 @@ fn has_schedule(shop: Shop, limits: [Int]) -> Bool {
 
 test "in small shops, a day is over 5% late only if no schedule with that finish avoids it" {
   set_time_limit(120s)
-  (day_count, most_jobs) = (2, 3)
+  (day_count, most_jobs) = each((2, 3), (3, 2), (6, 1))
   options = Options { max_steps: 3_000 }
   var clashes = 0
   for seed in 0..400 {
