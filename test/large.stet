@@ -60,6 +60,29 @@ fn replan(job_count: Size, machine_count: Size, drying: Int = 0) {
   Console.print("{job_count} by {machine_count}: {left.size} left, replanned in {took}")
 }
 
+// Spreads the jobs over days that are far apart, and checks that the first day gains on its own.
+fn solve_days(job_count: Size, machine_count: Size, day_count: Size, max_steps: Size) {
+  day = 1_000_000
+  given = random_shop(job_count, machine_count, 0)
+  jobs = List.filled_by(job_count, job => Job { ..given.jobs[job], release: job % day_count * day })
+  shop = Shop.new(jobs, given.changeovers)
+
+  began = Clock.monotonic()
+  solved = jobshop.solve(shop, Options { max_steps })
+  Console.print(
+    "{job_count} by {machine_count} over {day_count} days, in {Clock.monotonic() - began}"
+  )
+
+  if first_day_end(solved, day) >= first_day_end(Schedule.first(shop), day) {
+    panic("the first day wasn't improved")
+  }
+}
+
+fn first_day_end(schedule: Schedule, day: Int) -> Int {
+  ends = List.filled_by(schedule.starts.size, id => schedule.end(id))
+  ends.filter(end => end < day).max() else panic("the first day has work")
+}
+
 fn main() {
   if solve(100, 20, 10_000) <= 0 { panic("2,000 operations weren't improved") }
   if solve(1_000, 100, 500) <= 0 { panic("100,000 operations weren't improved") }
@@ -75,4 +98,7 @@ fn main() {
   if solve(1_000, 100, 500, drying: 300) <= 0 { panic("100,000 wet operations weren't improved") }
   replan(1_000, 100, drying: 300)
   replan(1, 200_000, drying: 300)
+
+  solve_days(1_000, 100, 5, 500)
+  solve_days(10_000, 3, 2_000, 500)
 }

@@ -70,6 +70,13 @@ pub fn wet_work(seed: Int) -> Work {
   work
 }
 
+// Wet work whose jobs come over several days.
+fn work_for_days(seed: Int) -> Work {
+  var rng = random.stream(seed, 3), work = wet_work(seed)
+  for edit job in work.jobs { job.release += 80 * rng.below(6) }
+  work
+}
+
 pub fn check_rules(work: Work, schedule: Schedule) {
   steps = work.jobs.flat_map(job => job.route)
   jobs = List
@@ -141,7 +148,7 @@ pub fn check_rules(work: Work, schedule: Schedule) {
 }
 
 test "first and improved schedules keep every rule" (seed: Int) {
-  work = each(random_work(seed), work_in_progress(seed), wet_work(seed))
+  work = each(random_work(seed), work_in_progress(seed), wet_work(seed), work_for_days(seed))
   shop = Shop.new(work.jobs, work.changeovers, work.states)
   first = Schedule.first(shop)
 
