@@ -110,7 +110,8 @@ ShopError is Shown {
       :negative_duration(job, step) => "step {step} of job {job} has a negative duration"
       :negative_changeover(from, to) => "the changeover from {from} to {to} has a negative time"
       :conflicting_changeovers(from, to) => "the changeover from {from} to {to} has two times"
-      :too_long => "the durations and changeovers could add up to more than {max_total_time}"
+      :too_long => "the durations, drying times, changeovers, and the latest release or free time "
+        + "could add up to more than {max_total_time}"
       :unlisted_kind(job, step, machine, kind) =>
         "step {step} of job {job} has the kind \"{kind}\", which no changeover lists, "
           + "but other kinds on {machine} are listed"

@@ -98,7 +98,10 @@ test "each error says what's wrong" {
       :unlisted_setup("booth", "Red"),
       "booth is set up for the kind \"Red\", which no changeover lists, but other kinds on it are listed",
     ),
-    (:too_long, "the durations and changeovers could add up to more than 1000000000000000000"),
+    (
+      :too_long,
+      "the durations, drying times, changeovers, and the latest release or free time could add up to more than 1000000000000000000",
+    ),
   )
 
   expect "{error}" == text
