@@ -1,7 +1,11 @@
 # Notes
 
 ## Open questions
-None.
+- When jobs are released only after the first schedule has done the others, which should give way if
+  the earliest finish needs those others to be done over 5% later? "The finish still comes first", so
+  for now the 5% does, even for a small gain. In drawn paint lines with more jobs released just after
+  the first schedule's end, that happened in 22 of 100 lines of 3 jobs, 4 of 100 lines of 6, and none
+  of 12 or more.
 
 ## Rules that must always hold
 1. Every step that I give is scheduled exactly once, on its machine, for its full duration.
@@ -54,6 +58,10 @@ None.
   left, since I may add one. The new chain shows what remains of that drying as a wait for the release.
 - What's left has one state for each machine: first those that had steps, in the old shop's order,
   and then the others as they were given.
+- Jobs that are released just as the first schedule has done all the others count as released after
+  it. Jobs with no steps count as neither early nor late.
+- The refusal for too much time gives the limit and names all that counts toward it, whichever part is
+  too large.
 - `improve` leaves a schedule exactly as it was unless it finds an earlier finish.
 - Looking up an id that isn't in the shop panics, as a bad index does. `swap` and `Schedule.new` fail
   with an error instead. A negative number isn't an `OperationId` at all, so passing one to any call

@@ -2,10 +2,10 @@
 
 A Stet package that orders operations on several machines when each job follows its own route. You
 give it the routes, the durations and the changeover times between kinds of work. It builds a first
-schedule, improves it by reversing neighbors on the critical chain and by moving batches of one kind,
-and returns each machine's sequence, the start times and the chain that explains the finishing time.
-A step may need time to dry. It can plan from the shop as it stands, and tell you what's left of a
-schedule to plan again.
+schedule, and improves it by reversing neighbors on the critical chain, by moving batches of one kind
+and by trying the orders that a planner would. It returns each machine's sequence, the start times and
+the chain that explains the finishing time. A step may need time to dry. It can plan from the shop as
+it stands, and tell you what's left of a schedule to plan again.
 
 ## Using it
 In your project, run `stet add PATH/TO/THIS/FOLDER local/jobshop`. It needs no grants.
@@ -85,7 +85,7 @@ jobs' steps in order. demo/main.stet is a larger program that draws a chart. Bui
 | Call | What it does |
 |-|-|
 | `Shop.new(jobs, changeovers, states)` | Checks and numbers the work. It refuses a negative time, two different times for one changeover, two different states for one machine, listed and unlisted kinds on one machine, and work so long that it could overflow. |
-| `jobshop.solve(shop, options)` | Builds a first schedule and improves it. |
+| `jobshop.solve(shop, options)` | Builds a first schedule and improves it. Jobs that are released much later don't hold up the others, as "Tomorrow's jobs" says below. |
 | `Schedule.first(shop)` | Builds a schedule in one pass, with no search. |
 | `Schedule.new(shop, sequences)` | Times sequences of your own, one for each of `shop.machines`. |
 | `schedule.improve(options)` | Searches for an earlier finish, starting from this schedule. |
@@ -99,6 +99,9 @@ The options can be left out, and are `Options { max_steps: 100_000, seed: 0 }` b
 options always give the same schedule, and a `max_steps` of 0 changes nothing. The search finds a good
 schedule, which may not be the best:
 - Each step swaps neighbors on the chain, as a tabu search.
+- In the first 20,000 steps, one in every 100 also draws an order for all the jobs, as a planner would:
+  slow-drying pieces first, kind by kind on up to three machines, or starting with the jobs that are
+  quick on the early machines. That's what puts a long line in order, so give one a few thousand steps.
 - If there are changeovers, one step in every 50 to 150 also tries to move a batch to another place on
   its machine, and replans the other machines to suit. So a search of a few hundred steps moves few
   batches. It gains most where the changeovers are on a few machines, as in a paint line, and little
@@ -204,6 +207,21 @@ left is on the same clock, and is yours to edit:
 Give a job that you add a release, and give a state to any machine that only it uses. Otherwise
 they're taken to be ready at 0, which is in the past.
 
+## Tomorrow's jobs
+The finish comes first. But suppose that some jobs are released only after the first schedule has done
+all the others. `solve` then gets those others done at most 5% later than it would with the late jobs
+left out. That goes for each day of several. Otherwise only the finish counts, so a job that doesn't
+decide it may be done late. `improve` only ever counts the finish, and may reorder today's jobs for it.
+
+The 5% gives way where keeping it would make the finish later, which takes changeovers. Today may have
+to end on the color that tomorrow starts with, or a piece may be held over until tomorrow to save a
+changeover, however little that gains. The search then keeps the others as early as it can. If two
+days that aren't the last can't both be within 5%, the earlier one is.
+
+`solve` searches each such day as a shop of its own, and then makes a short search across them. So
+five days take about five times as long as one. After the first, a day gets at most 1,000 steps for
+each of its operations, however high `max_steps` is. 1,000 days of two jobs took 4 s.
+
 ## What's proved
 These hold for every schedule, whichever call made it:
 - Its shop has exactly the steps, drying times, releases, changeover times and machine states that
@@ -261,25 +279,31 @@ a schedule is, so a search that never found anything would meet them all.
 - That drawn paint lines of 12 to 200 jobs finish no later on average than running whole colors by
   hand, and never more than 3% later, whether the search starts from the first schedule or from the
   jobs as listed. One shop with two routes, and one with two booths, are tested too.
+- That drawn lines of 15 to 200 jobs, listed in any order, finish at most 5% later than by hand, whether
+  you solve them, improve your own sequences or solve what's left. The lines have two products,
+  slow-drying pieces with or without colors, or changeovers on both the saw and the booth.
+- The rule for tomorrow's jobs, in drawn shops of two to six days. In small ones with long changeovers,
+  an exact search confirms that a day is over 5% late only if no schedule with that finish avoids it.
 - That small shops get their best finish even if every swap on the first chain is a circular wait.
 - That the search makes good use of releases and states. It finds the exact best in shops of two to
   four jobs, and comes within 5% of the best known in one paint line of 30.
 - That the search makes good use of drying. It finds the exact best in 220 drawn shops of two to four
   jobs, and finishes one paint line of 30 by 725, where the best known is 669. Drying after a job's
-  last step doesn't change which schedule it finds. In lines of 100 jobs or more with long drying
-  times, it can finish far later than painting the slow-drying pieces first. REVIEWS.md has examples.
+  last step doesn't change which schedule it finds.
 - That a state for a machine with no steps affects no schedule, and the order of a rest's `kept` and
   `states`.
 - The search's own rules: which swap it takes, its estimates, its bans, going back to the best
-  schedule, which batches it moves, when it gives up, the default options, and that a seed repeats
-  its search.
-- That moving a batch gives valid sequences. The search checks them before it uses them, and would
-  pass over any that weren't, so the proved rules don't depend on this.
+  schedule, which batches it moves, which orders it draws, when it gives up, the default options, and
+  that a seed repeats its search.
+- That moving a batch or drawing an order gives valid sequences, and that planning day by day gives a
+  schedule that's no later than the first. Those are checked on every call, and any that failed would be
+  passed over, so the proved rules don't depend on this.
 - Which operation goes next in the first schedule, and which chain is returned when several are
   critical.
 - Which error sequences get for a missing, repeated or misplaced operation, the ids in
   `:not_neighbors`, and the wording of every error.
 - That large shops run: one job of 200,000 steps, 1,000 jobs on 100 machines, and 5,000 jobs on one.
-  Each is replanned from its rest too, and the first two also with drying.
+  Each is replanned from its rest too, and the first two also with drying. So do 1,000 jobs over five
+  days, and 10,000 over 2,000 days.
 - That a search step's time grows in line with the operations, in 100 shapes of shop. The times above
   were measured by hand.
