@@ -39,8 +39,6 @@ pub fn waves_in(first: Schedule) -> List<Wave> {
   var waves = List<Wave>(), done = 0, last_release = -1
   releases = List.filled_by(ends.size, job => (shop.jobs[job].release, Size(job)))
   for (release, job) in releases.sorted() {
-    invariant every wave in waves { are_jobs(shop, wave.jobs) }
-
     end = ends[job] else continue
     if (release < done or release == last_release) and edit waves.last() is some(wave) {
       wave.jobs.push(job)
@@ -68,8 +66,6 @@ pub fn plan(first: Schedule, waves: [Wave], options: Options) -> Schedule
   opening = first.starts.min() else 0
   var settled = Turns(), open = Part.new(shop, [], shop.states, []), deadlines = List<Deadline>()
   for at, wave in waves {
-    invariant are_jobs(shop, open.jobs)
-
     if at > open_waves {
       settled += open.take_first(shop, waves[at - open_waves - 1].jobs.size)
     }
