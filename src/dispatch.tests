@@ -1,9 +1,6 @@
 import ./samples { SmallShop }
-import ./shop { Changeover, Job, Step }
-
-fn painting(duration: Int, kind: Str) -> Job {
-  Job { name: kind, route: [Step { machine: "booth", duration, kind }] }
-}
+import ./shop { Changeover }
+import /tests/helpers { painting }
 
 test "the job with the most work left goes first" {
   shop = Shop.new([painting(1, "red"), painting(3, "red"), painting(2, "red")])

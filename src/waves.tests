@@ -1,11 +1,8 @@
 import random
 
 import ./samples { SmallShop }
-import ./shop { Changeover, Job, Step, max_total_time }
-
-fn sawing(duration: Int, release: Int) -> Job {
-  Job { name: "job", route: [Step { machine: "saw", duration }], release }
-}
+import ./shop { Changeover, Job, max_total_time }
+import /tests/helpers { clear, painting, sawing }
 
 fn waves_of(jobs: [Job]) -> List<Wave> { waves_in(Schedule.first(Shop.new(jobs))) }
 
@@ -44,17 +41,13 @@ test "planning by waves never fails, or finishes later than the first schedule" 
 test "nor does it when the steps for the deadlines would make the shop too long" {
   time = max_total_time / 20
   jobs = [("clear", 0), ("clear", 0), ("red", 10 * time), ("white", 10 * time)].map(
-    ((kind, release)) => Job {
-      name: kind,
-      route: [Step { machine: "booth", duration: 1, kind }],
-      release,
-    }
+    ((kind, release)) => painting(1, kind, release)
   )
 
   changeovers: List<Changeover> = [
     Changeover { from: "red", to: "white", time },
     Changeover { from: "white", to: "red", time },
-    Changeover { from: "clear", to: "clear", time: 0 },
+    clear,
   ]
 
   first = Schedule.first(Shop.new(jobs, changeovers))

@@ -1,6 +1,7 @@
 // Long lines that a planner can put in order by hand. Each limit is 5% over the planner's finish.
 import jobshop { Changeover, Job, Schedule, Shop, Step }
 
+import ./helpers { shop_left }
 import ./lines { as_listed, paint_line }
 
 // The first half of the jobs are slow to saw, and the second half are slow to sand.
@@ -30,9 +31,7 @@ test "solving what's left of that line keeps a good order" {
   shop = two_products(60)
   by_hand = Schedule.new(shop, as_listed(shop).sequences.map(ids => ids[30..] + ids[..30]))
   expect by_hand.finish == 1_055
-
-  rest = by_hand.rest(1)
-  expect jobshop.solve(Shop.new(rest.jobs, rest.changeovers, rest.states)).finish <= 1_107
+  expect jobshop.solve(shop_left(by_hand.rest(1))).finish <= 1_107
 }
 
 test "a line with changeovers on the saw and in the booth goes by color, and by wood within that" {

@@ -3,6 +3,7 @@ import random
 
 import jobshop { Changeover, Job, MachineState, Options, Schedule, Shop, Step }
 
+import ./helpers { clear, painting, red_and_white }
 import ./lines { paint_line }
 
 // When the jobs that are released before `cut` are all done.
@@ -79,26 +80,21 @@ test "a search of 0 steps changes nothing, and improving only counts the finish"
   expect improved.finish < first.finish or improved.sequences == first.sequences
 }
 
-fn painting(kind: Str, release: Int = 0) -> Job {
-  Job { name: kind, route: [Step { machine: "booth", duration: 10, kind }], release }
-}
-
-const red_and_white: List<Changeover> = [
-  Changeover { from: "red", to: "white", time: 60 },
-  Changeover { from: "white", to: "red", time: 60 },
-  Changeover { from: "clear", to: "clear", time: 0 },
-]
-
 test "the finish comes first, so a job is held over if it saves a changeover tomorrow" {
-  jobs = [painting("clear"), painting("red", 100), painting("white", 100)]
-  schedule = jobshop.solve(Shop.new(jobs, red_and_white))
+  jobs = [painting(10, "clear"), painting(10, "red", 100), painting(10, "white", 100)]
+  schedule = jobshop.solve(Shop.new(jobs, red_and_white(back: 60) + [clear]))
   expect schedule.finish == 130 and schedule.starts[0] == 110
 }
 
 test "a day ends on the color that the next one needs, even if that's not the last" {
   [first, second] = each(["red", "white"], ["white", "red"])
-  jobs = [painting("red"), painting("white"), painting(second, 81), painting(first, 1_000)]
-  expect done_before(jobshop.solve(Shop.new(jobs, red_and_white)), 1_000) == 91
+  jobs = [
+    painting(10, "red"),
+    painting(10, "white"),
+    painting(10, second, 81),
+    painting(10, first, 1_000),
+  ]
+  expect done_before(jobshop.solve(Shop.new(jobs, red_and_white(back: 60) + [clear])), 1_000) == 91
 }
 
 test "a day ends on the color that a job soon after needs, and is otherwise still in order" {
@@ -107,7 +103,7 @@ test "a day ends on the color that a job soon after needs, and is otherwise stil
   colors = ["white", "yellow", "red", "blue", "black"]
   to_gold =
     colors.map(from => Changeover { from, to: "gold", time: if from == "red" { 0 } else { 900 } })
-  shop = Shop.new(line.jobs + [painting("gold", 1_000)], line.changeovers + to_gold)
+  shop = Shop.new(line.jobs + [painting(10, "gold", 1_000)], line.changeovers + to_gold)
   schedule = jobshop.solve(shop)
 
   // Ending on red takes a changeover of 60 in place of one of 15, so 599 becomes 644.

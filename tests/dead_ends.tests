@@ -1,37 +1,23 @@
 // Shops in which every swap on the chain is a circular wait, though a better schedule exists.
-import jobshop { Changeover, Job, MachineState, Options, Schedule, Shop, Step }
+import jobshop { Job, Options, Schedule, Shop }
 
-fn paint(kind: Str) -> Step { Step { machine: "booth", duration: 1, kind } }
-
-const oven = Step { machine: "oven", duration: 1 }
+import ./helpers { booth, clear, oven, painting, red_and_white, red_to_white, saw, state }
 
 test "two jobs change places on the booth and in the oven at once" {
   jobs: List<Job> = [
-    Job { name: "a", route: [paint("red"), oven] },
-    Job { name: "b", route: [Step { machine: "saw", duration: 2 }, oven, paint("white")] },
+    Job { name: "a", route: [booth(1, "red"), oven(1)] },
+    Job { name: "b", route: [saw(2), oven(1), booth(1, "white")] },
   ]
 
-  changeovers = [
-    Changeover { from: "red", to: "white", time: 60 },
-    Changeover { from: "white", to: "red", time: 1 },
-  ]
-
-  shop = Shop.new(jobs, changeovers)
+  shop = Shop.new(jobs, red_and_white(back: 1))
   expect jobshop.solve(shop).finish == 7
   expect jobshop.solve(shop, Options { max_steps: 0 }).finish == 62
 }
 
-const sign = Job { name: "sign", route: [paint("red"), oven, paint("white")] }
+const sign = Job { name: "sign", route: [booth(1, "red"), oven(1), booth(1, "white")] }
 
 test "another job is put between two steps of one, to save their changeover" {
-  shop = Shop.new(
-    [sign, Job { name: "tray", route: [paint("clear")] }],
-    [
-      Changeover { from: "red", to: "white", time: 60 },
-      Changeover { from: "clear", to: "clear", time: 0 },
-    ],
-  )
-
+  shop = Shop.new([sign, painting(1, "clear")], [red_to_white, clear])
   var schedule = Schedule.new(shop, [[3, 0, 2], [1]])
   expect schedule.finish == 63
   schedule.improve()
@@ -39,27 +25,15 @@ test "another job is put between two steps of one, to save their changeover" {
 }
 
 test "the search ends by itself if it finds no way out" {
-  shop = Shop.new(
-    [sign, Job { name: "tray", route: [Step { ..paint("red"), duration: 0 }] }],
-    [Changeover { from: "red", to: "white", time: 60 }],
-  )
-
+  shop = Shop.new([sign, painting(0, "red")], [red_to_white])
   var schedule = Schedule.new(shop, [[3, 0, 2], [1]])
   schedule.improve(Options { max_steps: 1 << 50 })
   expect schedule.finish == 62
 }
 
 test "another job goes first, to save a first changeover that's on a chain with no swaps" {
-  door = Job { name: "door", route: [paint("white"), Step { ..oven, duration: 10 }] }
-  shop = Shop.new(
-    [door, Job { name: "tray", route: [paint("clear")] }],
-    [
-      Changeover { from: "red", to: "white", time: 60 },
-      Changeover { from: "clear", to: "clear", time: 0 },
-    ],
-    [MachineState { machine: "booth", set_up_for: "red" }],
-  )
-
+  door = Job { name: "door", route: [booth(1, "white"), oven(10)] }
+  shop = Shop.new([door, painting(1, "clear")], [red_to_white, clear], [state("booth", 0, "red")])
   var schedule = Schedule.new(shop, [[0, 2], [1]])
   expect schedule.finish == 71 and schedule.chain.map(link => link.operation) == [0, 1]
   schedule.improve()

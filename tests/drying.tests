@@ -1,14 +1,7 @@
 // Pieces that have to dry before their next step, while their machine gets on with other work.
-import jobshop { Changeover, Job, Link, MachineState, Schedule, Shop, Step }
+import jobshop { Job, Link, Schedule, Shop }
 
-const limit = 1_000_000_000_000_000_000
-
-fn booth(duration: Int, drying: Int = 0, kind: Str = "") -> Step {
-  Step { machine: "booth", duration, kind, drying }
-}
-
-fn sander(duration: Int) -> Step { Step { machine: "sander", duration } }
-fn job(take route: List<Step>) -> Job { Job { name: "job", route } }
+import ./helpers { booth, job, limit, red_and_white, sander, state }
 
 fn door() -> Job { job([booth(5, drying: 30), sander(4)]) }
 
@@ -33,11 +26,6 @@ test "any number of pieces may dry at once" {
 }
 
 test "a changeover runs while a piece dries, and the chain follows the job on a tie" {
-  changeovers = [
-    Changeover { from: "red", to: "white", time: 60 },
-    Changeover { from: "white", to: "red", time: 5 },
-  ]
-
   (first, drying, second, start, link): (Str, Int, Str, Int, Link) = each(
     (
       "white",
@@ -62,8 +50,8 @@ test "a changeover runs while a piece dries, and the chain follows the job on a 
     ),
   )
 
-  coats = job([booth(5, drying, first), booth(5, kind: second)])
-  schedule = jobshop.solve(Shop.new([coats], changeovers))
+  coats = job([booth(5, first, drying), booth(5, second)])
+  schedule = jobshop.solve(Shop.new([coats], red_and_white(back: 5)))
   expect schedule.starts == [0, start] and schedule.finish == start + 5
   expect schedule.chain
     == [Link { operation: 0, waited_for: :nothing, changeover: 0, duration: 5 }, link]
@@ -76,8 +64,7 @@ test "drying after a job's last step delays nothing" {
 }
 
 fn late_door(sander_free_at: Int) -> Schedule {
-  state = MachineState { machine: "sander", free_at: sander_free_at }
-  jobshop.solve(Shop.new([Job { ..door(), release: 10 }], [], [state]))
+  jobshop.solve(Shop.new([Job { ..door(), release: 10 }], [], [state("sander", sander_free_at)]))
 }
 
 test "a piece that's dry before its machine is free has no drying on the chain" {
@@ -121,7 +108,7 @@ test "a drying time counts toward the limit" {
   expect jobshop.solve(Shop.new([job([booth(1, drying: limit - 2), sander(1)])])).finish == limit
 
   drying = each(limit - 1, Int.max_value())
-  expect Shop.new([job([booth(1, drying), sander(1)])]) fails :too_long
+  expect Shop.new([job([booth(1, drying: drying), sander(1)])]) fails :too_long
 }
 
 test "so do those after a last step, and those that could run at once" {

@@ -1,14 +1,7 @@
 // Jobs that can't start at time 0.
-import jobshop { Job, Link, Schedule, Shop, Step }
+import jobshop { Job, Link, Schedule, Shop }
 
-const limit = 1_000_000_000_000_000_000
-
-fn saw(duration: Int) -> Step { Step { machine: "saw", duration } }
-fn booth(duration: Int) -> Step { Step { machine: "booth", duration } }
-
-fn sawing(duration: Int, release: Int) -> Job {
-  Job { name: "job", route: [saw(duration)], release }
-}
+import ./helpers { booth, limit, saw, sawing }
 
 test "other work goes ahead of a late job, whose release opens the chain" {
   late = Job { name: "late", route: [saw(3), booth(2)], release: 10 }

@@ -1,40 +1,24 @@
 // Replanning during the day, from what's left of a schedule.
-import jobshop { Changeover, Job, MachineState, Rest, Schedule, Shop, Step, TimeOutOfRange }
+import jobshop { Job, Rest, Schedule, Shop, TimeOutOfRange }
 
+import ./helpers { booth, limit, painting, red_and_white, saw, shop_left, state }
 import ./lines { paint_line_in_progress }
-
-const limit = 1_000_000_000_000_000_000
-
-const red_and_white: List<Changeover> = [
-  Changeover { from: "red", to: "white", time: 60 },
-  Changeover { from: "white", to: "red", time: 5 },
-]
-
-fn saw(duration: Int) -> Step { Step { machine: "saw", duration } }
-fn paint(duration: Int, kind: Str) -> Step { Step { machine: "booth", duration, kind } }
-
-fn state(machine: Str, free_at: Int, take set_up_for: Text?) -> MachineState {
-  MachineState { machine, free_at, set_up_for }
-}
 
 // The door is sawn at 30 and painted at 70, after a changeover that begins at 10.
 fn morning() -> Schedule {
   jobs: List<Job> = [
-    Job { name: "sign", route: [paint(10, "red")] },
+    Job { name: "sign", route: [booth(10, "red")] },
     Job { name: "plank", route: [saw(30)] },
-    Job { name: "door", route: [saw(20), paint(10, "white")] },
+    Job { name: "door", route: [saw(20), booth(10, "white")] },
   ]
 
-  Schedule.new(Shop.new(jobs, red_and_white), [[0, 3], [1, 2]])
+  Schedule.new(Shop.new(jobs, red_and_white(back: 5)), [[0, 3], [1, 2]])
 }
 
-fn resumed(rest: Rest) -> Schedule {
-  Schedule.new(Shop.new(rest.jobs, rest.changeovers, rest.states), rest.sequences)
-}
+fn resumed(rest: Rest) -> Schedule { Schedule.new(shop_left(rest), rest.sequences) }
 
 fn solve_with_rush_job(rest: Rest, release: Int) -> Schedule {
-  rush = Job { name: "rush", route: [paint(5, "red")], release }
-  jobshop.solve(Shop.new(rest.jobs + [rush], rest.changeovers, rest.states))
+  jobshop.solve(shop_left(rest, [painting(5, "red", release)]))
 }
 
 test "work that has begun is kept, and the rest is a shop with its own numbers" {
@@ -46,9 +30,9 @@ test "work that has begun is kept, and the rest is a shop with its own numbers" 
     jobs: [
       Job { name: "sign", route: [], release: 10 },
       Job { name: "plank", route: [], release: 30 },
-      Job { name: "door", route: [saw(20), paint(10, "white")], release: 10 },
+      Job { name: "door", route: [saw(20), booth(10, "white")], release: 10 },
     ],
-    changeovers: red_and_white,
+    changeovers: red_and_white(back: 5),
     states: [state("booth", 10, "red"), state("saw", 30, "")],
     sequences: [[0], [1]],
   }
@@ -75,8 +59,8 @@ test "a machine with no work left keeps its state through another replan" {
 }
 
 test "an operation is kept once its machine's first changeover has begun" {
-  door = Job { name: "door", route: [paint(1, "white")], release: 100 }
-  schedule = Schedule.first(Shop.new([door], red_and_white, [state("booth", 20, "red")]))
+  door = Job { name: "door", route: [booth(1, "white")], release: 100 }
+  schedule = Schedule.first(Shop.new([door], red_and_white(back: 5), [state("booth", 20, "red")]))
   expect schedule.rest(40).kept.is_empty()
     and schedule.rest(40).states == [state("booth", 40, "red")]
   expect schedule.rest(41).kept == [0]
@@ -97,8 +81,9 @@ test "a time below 0 or above the limit is refused" {
 }
 
 test "the rest of a shop that's at the limit is within the limit" {
-  job = Job { name: "door", route: [paint(1, "red"), paint(1, "white")], release: limit - 122 }
-  schedule = Schedule.first(Shop.new([job], red_and_white, [state("booth", limit - 122, "white")]))
+  job = Job { name: "door", route: [booth(1, "red"), booth(1, "white")], release: limit - 122 }
+  schedule =
+    Schedule.first(Shop.new([job], red_and_white(back: 5), [state("booth", limit - 122, "white")]))
   time = each(0, limit - each(0..125))
   rest = schedule.rest(time)
   expect resumed(rest).starts == schedule.starts[rest.kept.size..]
@@ -114,10 +99,8 @@ test "a solved paint line's remaining sequences keep their starts, at any time" 
   }
 }
 
-fn wet(duration: Int, drying: Int) -> Step { Step { machine: "booth", duration, drying } }
-
 test "a piece that's still drying isn't released until it's dry, though its machine is free" {
-  door = Job { name: "door", route: [wet(5, 30), saw(4)] }
+  door = Job { name: "door", route: [booth(5, drying: 30), saw(4)] }
   rest = Schedule.first(Shop.new([door])).rest(10)
   expect rest.jobs == [Job { name: "door", route: [saw(4)], release: 35 }]
   expect rest.states == [state("booth", 10, ""), state("saw", 10, none)]
@@ -125,14 +108,15 @@ test "a piece that's still drying isn't released until it's dry, though its mach
 }
 
 test "a step that's added to a finished job waits for its drying" {
-  var rest = Schedule.first(Shop.new([Job { name: "door", route: [wet(5, 30)] }])).rest(10)
+  door = Job { name: "door", route: [booth(5, drying: 30)] }
+  var rest = Schedule.first(Shop.new([door])).rest(10)
   expect resumed(rest).finish == 0
   rest.jobs[0].route.push(saw(4))
-  expect jobshop.solve(Shop.new(rest.jobs, rest.changeovers, rest.states)).starts == [35]
+  expect jobshop.solve(shop_left(rest)).starts == [35]
 }
 
 test "the rest of a shop whose drying takes it to the limit is within the limit" {
-  route = each([wet(1, limit - 2), saw(1)], [saw(1), wet(1, limit - 2)])
+  route = each([booth(1, drying: limit - 2), saw(1)], [saw(1), booth(1, drying: limit - 2)])
   schedule = Schedule.first(Shop.new([Job { name: "door", route: copy route[..] }]))
   rest = schedule.rest(each(0, 1, 2, limit - 1, limit))
   expect resumed(rest).starts == schedule.starts[rest.kept.size..]

@@ -2,6 +2,7 @@
 // and README.md, and reads the work as the user gave it.
 import jobshop { Job, MachineState, Options, Schedule, Shop }
 
+import ./helpers { shop_left }
 import ./rules { Work, check_rules, wet_work, work_in_progress }
 
 fn plain_kept(work: Work, schedule: Schedule, time: Int) -> List<Size> {
@@ -76,7 +77,7 @@ fn check_rest(work: Work, schedule: Schedule, time: Int) -> (Work, Schedule) {
   expect rest.jobs == List.filled_by(work.jobs.size, job => plain_job(schedule, kept, time, job))
   expect rest.states == machines.map(machine => plain_state(work, schedule, kept, time, machine))
 
-  resumed = Schedule.new(Shop.new(rest.jobs, rest.changeovers, rest.states), rest.sequences)
+  resumed = Schedule.new(shop_left(rest), rest.sequences)
   left = List.filled_by(schedule.starts.size, id => id).filter(id => not kept.has(id))
   expect resumed.starts == left.map(id => schedule.starts[id])
   (Work { jobs: rest.jobs, changeovers: rest.changeovers, states: rest.states }, resumed)

@@ -1,85 +1,63 @@
 // Machines that are busy, or are still set up for earlier work.
-import jobshop { Changeover, Job, Link, MachineState, Schedule, Shop, Step }
+import jobshop { Changeover, Job, Link, Schedule, Shop }
 
-const limit = 1_000_000_000_000_000_000
+import ./helpers { limit, painting, red_and_white, sawing, state }
 
-const red_and_white: List<Changeover> = [
-  Changeover { from: "red", to: "white", time: 60 },
-  Changeover { from: "white", to: "red", time: 5 },
-]
-
-const sawing = Job { name: "plank", route: [Step { machine: "saw", duration: 1 }] }
-
-fn painting(kind: Str, release: Int = 0) -> Job {
-  Job { name: kind, route: [Step { machine: "booth", duration: 1, kind }], release }
-}
-
-fn booth(free_at: Int, take set_up_for: Text?) -> MachineState {
-  MachineState { machine: "booth", free_at, set_up_for }
+fn with_booth(jobs: [Job], free_at: Int, take set_up_for: Text?) -> Shop {
+  Shop.new(jobs, red_and_white(back: 5), [state("booth", free_at, set_up_for)])
 }
 
 test "a state gives its machine a free time and a first changeover" {
-  shop = Shop.new([sawing, painting("white"), painting("red")], red_and_white, [booth(20, "red")])
+  shop = with_booth([sawing(1), painting(1, "white"), painting(1, "red")], 20, "red")
   expect shop.free_at(0) == 0 and shop.free_at(1) == 20
   expect [0, 1, 2].map(id => shop.first_changeover(id)) == [0, 60, 0]
 }
 
 test "being set up for nothing isn't being set up for the empty kind" {
   changeovers = [Changeover { from: "", to: "red", time: 7 }]
-  expect Shop.new([painting("red")], changeovers, [booth(0, none)]).first_changeover(0) == 0
-  expect Shop.new([painting("red")], changeovers, [booth(0, "")]).first_changeover(0) == 7
+  jobs = [painting(1, "red")]
+  expect Shop.new(jobs, changeovers, [state("booth", 0, none)]).first_changeover(0) == 0
+  expect Shop.new(jobs, changeovers, [state("booth", 0, "")]).first_changeover(0) == 7
 }
 
 test "a negative free time is refused, even for a machine with no steps" {
-  jobs = [each(sawing, painting("red"))]
-  expect Shop.new(jobs, [], [booth(-1, none)]) fails :negative_free_time("booth")
+  jobs = [each(sawing(1), painting(1, "red"))]
+  expect Shop.new(jobs, [], [state("booth", -1, none)]) fails :negative_free_time("booth")
 }
 
 test "a state may be repeated, but not contradicted" {
-  jobs = [each(sawing, painting("red"))]
-  _ = Shop.new(jobs, [], [booth(5, ""), booth(5, "")])
+  jobs = [each(sawing(1), painting(1, "red"))]
+  _ = Shop.new(jobs, [], [state("booth", 5, ""), state("booth", 5, "")])
 
-  other = each(booth(6, ""), booth(5, "red"), booth(5, none))
-  states = [booth(5, ""), MachineState { machine: "saw" }, other]
+  other = each(state("booth", 6, ""), state("booth", 5, "red"), state("booth", 5, none))
+  states = [state("booth", 5, ""), state("saw", 0), other]
   expect Shop.new(jobs, [], states) fails :conflicting_states("booth")
 }
 
 test "the kind that a machine is set up for counts as one of its kinds" {
-  expect Shop.new([painting("white")], red_and_white, [booth(0, "Red")]) fails :unlisted_setup(
-    "booth",
-    "Red",
-  )
-  expect Shop.new([painting("white")], red_and_white, [booth(0, "")]) fails :unlisted_setup(
-    "booth",
-    "",
-  )
-  expect Shop.new([painting("White")], red_and_white, [booth(0, "red")]) fails :unlisted_kind(
-    0,
-    0,
-    "booth",
-    "White",
-  )
+  expect with_booth([painting(1, "white")], 0, "Red") fails :unlisted_setup("booth", "Red")
+  expect with_booth([painting(1, "white")], 0, "") fails :unlisted_setup("booth", "")
+  expect with_booth([painting(1, "White")], 0, "red") fails :unlisted_kind(0, 0, "booth", "White")
 
-  _ = Shop.new([painting("White")], red_and_white, [booth(0, "Red")])
-  _ = Shop.new([sawing], red_and_white, [booth(0, "Red")])
+  _ = with_booth([painting(1, "White")], 0, "Red")
+  _ = with_booth([sawing(1)], 0, "Red")
 }
 
 test "a machine with no steps has no number, and doesn't delay the finish" {
-  shop = Shop.new([sawing], [], [MachineState { machine: "oven", free_at: 500 }])
+  shop = Shop.new([sawing(1)], [], [state("oven", 500)])
   expect shop.machines == ["saw"] and jobshop.solve(shop).finish == 1
 }
 
 test "the latest release or free time counts once toward the limit" {
-  shop = Shop.new([painting("red", limit - 1)], [], [booth(limit - 1, none)])
+  shop = Shop.new([painting(1, "red", limit - 1)], [], [state("booth", limit - 1, none)])
   expect jobshop.solve(shop).finish == limit
 
-  jobs = [each(sawing, painting("red"))]
-  expect Shop.new(jobs, [], [booth(each(limit, Int.max_value()), none)]) fails :too_long
+  jobs = [each(sawing(1), painting(1, "red"))]
+  expect Shop.new(jobs, [], [state("booth", each(limit, Int.max_value()), none)]) fails :too_long
 }
 
 test "a machine starts on the kind that it's set up for, once it's free" {
-  schedule =
-    jobshop.solve(Shop.new([painting("white"), painting("red")], red_and_white, [booth(20, "red")]))
+  schedule = jobshop.solve(with_booth([painting(1, "white"), painting(1, "red")], 20, "red"))
   expect schedule.starts == [81, 20] and schedule.finish == 82
   expect schedule.chain == [
     Link { operation: 1, waited_for: :free_time, wait: 20, changeover: 0, duration: 1 },
@@ -88,34 +66,32 @@ test "a machine starts on the kind that it's set up for, once it's free" {
 }
 
 test "a machine that's set up for nothing may start on any kind" {
-  schedule =
-    jobshop.solve(Shop.new([painting("white"), painting("red")], red_and_white, [booth(20, none)]))
+  schedule = jobshop.solve(with_booth([painting(1, "white"), painting(1, "red")], 20, none))
   expect schedule.starts == [20, 26] and schedule.finish == 27
 }
 
 test "the first changeover waits for the machine, but not for the job" {
   (free_at, start) = each((20, 80), (0, 60))
-  schedule =
-    jobshop.solve(Shop.new([painting("white", 50)], red_and_white, [booth(free_at, "red")]))
+  schedule = jobshop.solve(with_booth([painting(1, "white", 50)], free_at, "red"))
   expect schedule.starts == [start]
   expect schedule.chain
     == [Link { operation: 0, waited_for: :free_time, wait: free_at, changeover: 60, duration: 1 }]
 }
 
 test "when the first changeover ends just as the job is released, the chain follows the release" {
-  schedule = jobshop.solve(Shop.new([painting("white", 80)], red_and_white, [booth(20, "red")]))
+  schedule = jobshop.solve(with_booth([painting(1, "white", 80)], 20, "red"))
   expect schedule.starts == [80]
   expect schedule.chain
     == [Link { operation: 0, waited_for: :release, wait: 80, changeover: 0, duration: 1 }]
 }
 
 test "a chain that starts at 0 has no opening wait" {
-  chain = jobshop.solve(Shop.new([painting("red")], red_and_white, [booth(0, "red")])).chain
+  chain = jobshop.solve(with_booth([painting(1, "red")], 0, "red")).chain
   expect chain == [Link { operation: 0, waited_for: :nothing, changeover: 0, duration: 1 }]
 }
 
 test "my own sequences and swaps give the first changeover to whichever operation is first" {
-  shop = Shop.new([painting("white"), painting("red")], red_and_white, [booth(20, "red")])
+  shop = with_booth([painting(1, "white"), painting(1, "red")], 20, "red")
   var schedule = Schedule.new(shop, [[0, 1]])
   expect schedule.starts == [80, 86]
   schedule.swap(0, 1)

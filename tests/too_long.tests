@@ -1,24 +1,14 @@
 // What a user is told about a shop whose times could add up to too much.
-import jobshop { Changeover, Job, MachineState, Shop, Step }
+import jobshop { Changeover, Step }
 
-const limit = 1_000_000_000_000_000_000
-
-const saw = Step { machine: "saw", duration: 1 }
-
-fn refusal(job: Job, states: [MachineState] = [], changeovers: [Changeover] = []) -> Text {
-  _ = Shop.new([job], changeovers, states) catch e { return "{e}" }
-  panic("the shop was accepted")
-}
+import ./helpers { booth, job, limit, refusal, sander, saw, sawing, state }
 
 test "the refusal gives the limit, and names all that counts toward it" {
   nanoseconds = 1_800_000_000_000_000_000
-  wet = Step { machine: "booth", duration: 1, drying: limit - 1 }
   text = each(
-    refusal(Job { name: "late", route: [saw], release: nanoseconds }),
-    refusal(Job { name: "job", route: [saw] }, [
-      MachineState { machine: "saw", free_at: nanoseconds },
-    ]),
-    refusal(Job { name: "wet", route: [wet, Step { machine: "sander", duration: 1 }] }),
+    refusal([sawing(1, nanoseconds)]),
+    refusal([sawing(1)], [], [state("saw", nanoseconds)]),
+    refusal([job([booth(1, drying: limit - 1), sander(1)])]),
   )
 
   expect text.contains(each("durations", "drying times", "changeovers", "release", "free time"))
@@ -38,11 +28,11 @@ test "a shop that's refused for one of its times, whether too long or negative, 
   faulty = each(Time.all)
   value = each(limit + 1, Int.max_value(), -1, Int.min_value())
   times = Time.all.map(time => if time == faulty { value } else { 0 })
-  step = Step { ..saw, duration: times[Int(Time.duration)], drying: times[Int(Time.drying)] }
+  step = Step { ..saw(times[Int(Time.duration)]), drying: times[Int(Time.drying)] }
   text = refusal(
-    Job { name: "job", route: [step], release: times[Int(Time.release)] },
-    [MachineState { machine: "saw", free_at: times[Int(Time.free_at)] }],
+    [job([step], times[Int(Time.release)])],
     [Changeover { from: "", to: "", time: times[Int(Time.changeover)] }],
+    [state("saw", times[Int(Time.free_at)])],
   )
 
   expect text.contains(faulty.words)
