@@ -2,6 +2,7 @@ import ./network { network_of }
 import ./samples { SmallShop }
 import ./schedule { Schedule }
 import ./shop { Changeover, Job, Step, max_total_time }
+import /tests/lines { as_listed }
 
 fn improved(shop: Shop, max_steps: Size, seed: Int = 0) -> Schedule {
   var schedule = Schedule.first(shop)
@@ -210,7 +211,7 @@ test "swaps that have just found a new best aren't interrupted by a worse plan" 
 
 test "the search carries on from an order only if it beats the best" {
   shop = samples.busy_shop(each(0..5), 8, 5)
-  listed = Schedule.new(shop, Schedule.first(shop).sequences.map(ids => ids.sorted()))
+  listed = as_listed(shop)
   var search = search_from(listed)
   for _ in 0..50 {
     before = copy search
@@ -234,7 +235,7 @@ fn search_beside_sign(machine: Str) -> Search {
     [other, Job { name: "sign", route }],
     [Changeover { from: "red", to: "white", time: 9 }],
   )
-  search_from(Schedule.new(shop, Schedule.first(shop).sequences.map(ids => ids.sorted())))
+  search_from(as_listed(shop))
 }
 
 test "at a dead end it tries 1,000 batches, unless the chain's order can't be changed" {

@@ -2,10 +2,9 @@
 // are drawn, and their jobs are listed in any order.
 import random
 
-import jobshop { Changeover, Job, Schedule, Shop, Step }
+import jobshop { Job, Schedule, Shop, Step }
 
-const colors: List<Text> = ["white", "yellow", "red", "blue", "black"]
-const woods: List<Text> = ["oak", "pine"]
+import /tests/lines { as_listed, color_changeovers, colors, wood_changeovers, woods }
 
 type Line = two_products | woods_and_colors | booth_and_sander | drying | drying_and_colors
 
@@ -75,28 +74,10 @@ fn paint_route(kind: Str, drying: Int) -> List<Step> {
   ]
 }
 
-// These only affect the steps that have a kind.
-fn changeovers() -> List<Changeover> {
-  var listed: List<Changeover> = [
-    Changeover { from: "oak", to: "pine", time: 10 },
-    Changeover { from: "pine", to: "oak", time: 10 },
-  ]
-
-  for a, from in colors {
-    for b, to in colors {
-      if a != b {
-        listed.push(Changeover { from, to, time: if a < b { 15 } else { 60 } })
-      }
-    }
-  }
-
-  listed
-}
-
 // A machine that comes after drying takes the pieces as they become dry.
 fn by_hand(shop: Shop, pieces: [Piece]) -> Schedule {
-  sequences = Schedule.first(shop).sequences
-    .map(ids => ids.sorted().sorted_by(id => pieces[shop.operations[id].job].rank[..]))
+  sequences = as_listed(shop).sequences
+    .map(ids => ids.sorted_by(id => pieces[shop.operations[id].job].rank[..]))
 
   ranked = Schedule.new(shop, sequences)
   Schedule.new(shop, sequences.map(ids => ids.sorted_by(id => {
@@ -116,7 +97,8 @@ fn keeps_up(line: Line, job_count: Size, seed: Int) -> Bool {
   var rng = random.stream(seed, job_count)
   mix = Mix.draw(job_count, edit rng)
   pieces = List.filled_by(job_count, _ => line.draw_piece(mix, edit rng))
-  shop = Shop.new(pieces.map(piece => Job { name: "piece", route: piece.route }), changeovers())
+  jobs = pieces.map(piece => Job { name: "piece", route: piece.route })
+  shop = Shop.new(jobs, wood_changeovers + color_changeovers())
   planned = by_hand(shop, pieces)
 
   var own = Schedule.new(shop, planned.sequences.map(ids => ids.reversed()))

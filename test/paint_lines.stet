@@ -2,20 +2,17 @@
 // by hand. The planner's times are worked out here, without the package.
 import random
 
-import jobshop { Changeover, Job, Schedule, Shop, Step }
+import jobshop { Job, Schedule, Shop, Step }
+
+import /tests/lines { as_listed, color_change, color_changeovers, colors }
 
 const machines: List<Text> = ["saw", "sander", "booth"]
-const colors: List<Text> = ["white", "yellow", "red", "blue", "black"]
 
 // A piece goes to each of the machines in turn.
 data Piece { durations: List<Int>, color: Size }
 
 fn Piece.draw(edit rng: random.Rng) -> Piece {
   Piece { durations: machines.map(_ => rng.between(5, 25)), color: rng.below(colors.size) }
-}
-
-fn changeover(from: Size, to: Size) -> Int {
-  if from == to { 0 } else if from < to { 15 } else { 60 }
 }
 
 fn shop_for(pieces: [Piece]) -> Shop {
@@ -28,14 +25,7 @@ fn shop_for(pieces: [Piece]) -> Shop {
     }),
   })
 
-  var changeovers = List<Changeover>()
-  for a, from in colors {
-    for b, to in colors {
-      changeovers.push(Changeover { from, to, time: changeover(a, b) })
-    }
-  }
-
-  Shop.new(jobs, changeovers)
+  Shop.new(jobs, color_changeovers())
 }
 
 // Every machine takes the pieces color by color, and as listed within a color.
@@ -44,7 +34,7 @@ fn finish_in_order(pieces: [Piece], order: [Size]) -> Int {
   for piece in pieces.sorted_by(
     each => order.find(each.color) else panic("every color has a turn")
   ) {
-    if last_color is some(last) { booth += changeover(last, piece.color) }
+    if last_color is some(last) { booth += color_change(last, piece.color) }
     saw += piece.durations[0]
     sander = max(sander, saw) + piece.durations[1]
     booth = max(booth, sander) + piece.durations[2]
@@ -71,11 +61,7 @@ fn keeps_up(job_count: Size, line_count: Size, starts_as_listed: Bool) -> Bool {
   for _ in 0..line_count {
     pieces = List.filled_by(job_count, _ => Piece.draw(edit rng))
     shop = shop_for(pieces)
-    var schedule = Schedule.first(shop)
-    if starts_as_listed {
-      schedule = Schedule.new(shop, schedule.sequences.map(ids => ids.sorted()))
-    }
-
+    var schedule = if starts_as_listed { as_listed(shop) } else { Schedule.first(shop) }
     schedule.improve()
 
     planned = by_hand(pieces)

@@ -1,7 +1,7 @@
 // Shops that only finish in good time if whole batches of one kind are moved.
 import jobshop { Changeover, Job, Shop, Step }
 
-import ./lines { as_listed, paint_line, paint_line_in_progress, paint_line_with_drying }
+import ./lines { as_listed, packed, paint_line, paint_line_in_progress }
 
 // Each booth gets ten one-minute jobs of red, then ten of pink, then ten of white.
 fn three_batches(booths: [Str]) -> Shop {
@@ -61,5 +61,5 @@ test "a paint line that's left black, with late timber, finishes close to the be
 
 test "a paint line whose pieces dry before packing finishes close to the best known 669" {
   set_time_limit(120s)
-  expect jobshop.solve(paint_line_with_drying()).finish <= 725
+  expect jobshop.solve(packed(paint_line(30), i => 30 + 60 * (i % 4))).finish <= 725
 }

@@ -1,8 +1,8 @@
 // Long lines that a planner can put in order by hand. Each limit is 5% over the planner's finish.
-import jobshop { Changeover, Job, Schedule, Shop, Step }
+import jobshop { Job, Schedule, Shop, Step }
 
 import ./helpers { shop_left }
-import ./lines { as_listed, paint_line }
+import ./lines { as_listed, color_changeovers, colors, packed, paint_line, wood_changeovers, woods }
 
 // The first half of the jobs are slow to saw, and the second half are slow to sand.
 fn two_products(job_count: Size) -> Shop {
@@ -36,38 +36,21 @@ test "solving what's left of that line keeps a good order" {
 
 test "a line with changeovers on the saw and in the booth goes by color, and by wood within that" {
   set_time_limit(120s)
-  colors = ["white", "yellow", "red", "blue", "black"]
   jobs = List.filled_by(200, i => Job {
     name: "job",
     route: [
-      Step { machine: "saw", duration: 10, kind: if i % 2 == 0 { "oak" } else { "pine" } },
+      Step { machine: "saw", duration: 10, kind: woods[i % 2] },
       Step { machine: "sander", duration: 8 },
       Step { machine: "booth", duration: 10, kind: colors[i % 5] },
     ],
   })
 
-  woods: List<Changeover> = [
-    Changeover { from: "oak", to: "pine", time: 10 },
-    Changeover { from: "pine", to: "oak", time: 10 },
-  ]
-
-  expect jobshop.solve(Shop.new(jobs, paint_line(0).changeovers + woods)).finish <= 2_192
-}
-
-// After the booth, job i dries for `drying(i)` and is then packed.
-fn packed(line: Shop, drying: fn(Size) -> Int) -> List<Job> {
-  var jobs = copy line.jobs
-  for i in 0..jobs.size {
-    jobs[i].route[2].drying = drying(i)
-    jobs[i].route.push(Step { machine: "packing", duration: 5 })
-  }
-
-  jobs
+  expect jobshop.solve(Shop.new(jobs, color_changeovers() + wood_changeovers)).finish <= 2_192
 }
 
 test "a line in which every tenth piece dries for a day paints those first" {
   set_time_limit(120s)
-  var jobs = packed(paint_line(100), i => if i % 10 == 9 { 1_440 } else { 30 })
+  var jobs = copy packed(paint_line(100), i => if i % 10 == 9 { 1_440 } else { 30 }).jobs
   for edit job in jobs { job.route[2].kind = "" }
   expect jobshop.solve(Shop.new(jobs)).finish <= 1_740
 }
@@ -87,6 +70,5 @@ test "so does a booth and a sander, where every other piece is slow to dry" {
 
 test "with colors, a line goes through them for the slow-drying pieces and again for the others" {
   set_time_limit(120s)
-  line = paint_line(200)
-  expect jobshop.solve(Shop.new(packed(line, i => i % 2 * 1_400), line.changeovers)).finish <= 3_597
+  expect jobshop.solve(packed(paint_line(200), i => i % 2 * 1_400)).finish <= 3_597
 }

@@ -4,7 +4,7 @@ import random
 import jobshop { Changeover, Job, MachineState, Options, Schedule, Shop, Step }
 
 import ./helpers { clear, painting, red_and_white }
-import ./lines { paint_line }
+import ./lines { colors, paint_line }
 
 // When the jobs that are released before `cut` are all done.
 fn done_before(schedule: Schedule, cut: Int) -> Int {
@@ -100,7 +100,6 @@ test "a day ends on the color that the next one needs, even if that's not the la
 test "a day ends on the color that a job soon after needs, and is otherwise still in order" {
   set_time_limit(120s)
   line = paint_line(30)
-  colors = ["white", "yellow", "red", "blue", "black"]
   to_gold =
     colors.map(from => Changeover { from, to: "gold", time: if from == "red" { 0 } else { 900 } })
   shop = Shop.new(line.jobs + [painting(10, "gold", 1_000)], line.changeovers + to_gold)

@@ -1,10 +1,36 @@
-// Paint lines for the other tests to use.
+// Paint lines for the tests. This isn't a .tests file, so that the scripts in test/ can use it too.
 import jobshop { Changeover, Job, MachineState, Schedule, Shop, Step }
 
+pub const colors: List<Text> = ["white", "yellow", "red", "blue", "black"]
+
+// The changeover between two of `colors`, by their positions.
+pub fn color_change(from: Size, to: Size) -> Int {
+  if from == to { 0 } else if from < to { 15 } else { 60 }
+}
+
+pub fn color_changeovers() -> List<Changeover> {
+  var changeovers = List<Changeover>()
+  for a, from in colors {
+    for b, to in colors {
+      if a != b {
+        changeovers.push(Changeover { from, to, time: color_change(a, b) })
+      }
+    }
+  }
+
+  changeovers
+}
+
+pub const woods: List<Text> = ["oak", "pine"]
+
+pub const wood_changeovers: List<Changeover> = [
+  Changeover { from: "oak", to: "pine", time: 10 },
+  Changeover { from: "pine", to: "oak", time: 10 },
+]
+
 // Jobs go to the saw, the sander and the booth, but with `has_two_routes` each odd one is sawn
-// last. Changing to a later color takes 15, and to an earlier one 60.
+// last.
 pub fn paint_line(job_count: Size, has_two_routes: Bool = false) -> Shop {
-  colors = ["white", "yellow", "red", "blue", "black"]
   jobs = List.filled_by(job_count, i => {
     saw = Step { machine: "saw", duration: 5 + 8 * i % 21 }
     sander = Step { machine: "sander", duration: 5 + 13 * i % 19 }
@@ -16,16 +42,7 @@ pub fn paint_line(job_count: Size, has_two_routes: Bool = false) -> Shop {
     }
   })
 
-  var changeovers = List<Changeover>()
-  for a, from in colors {
-    for b, to in colors {
-      if a != b {
-        changeovers.push(Changeover { from, to, time: if a < b { 15 } else { 60 } })
-      }
-    }
-  }
-
-  Shop.new(jobs, changeovers)
+  Shop.new(jobs, color_changeovers())
 }
 
 // The booth was left black, the sander is busy, and every fourth job comes late.
@@ -38,12 +55,11 @@ pub fn paint_line_in_progress() -> Shop {
   ])
 }
 
-// Each piece dries for 30, 90, 150 or 210 after the booth, and is then packed.
-pub fn paint_line_with_drying() -> Shop {
-  line = paint_line(30)
+// After the booth, job i dries for `drying(i)` and is then packed.
+pub fn packed(line: Shop, drying: fn(Size) -> Int) -> Shop {
   var jobs = copy line.jobs
   for i in 0..jobs.size {
-    jobs[i].route[2].drying = 30 + 60 * (i % 4)
+    jobs[i].route[2].drying = drying(i)
     jobs[i].route.push(Step { machine: "packing", duration: 5 })
   }
 
