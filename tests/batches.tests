@@ -1,7 +1,7 @@
 // Shops that only finish in good time if whole batches of one kind are moved.
 import jobshop { Changeover, Job, Shop, Step }
 
-import ./lines { as_listed, packed, paint_line, paint_line_in_progress }
+import ./lines { as_listed, paint_line }
 
 // Each booth gets ten one-minute jobs of red, then ten of pink, then ten of white.
 fn three_batches(booths: [Str]) -> Shop {
@@ -38,12 +38,6 @@ test "so are those of two booths, though reordering just one gains nothing" {
   expect jobshop.solve(three_batches(["left", "right"])).finish == 40
 }
 
-test "a paint line finishes no later than running whole colors by hand" {
-  set_time_limit(120s)
-  (job_count, by_hand) = each((30, 602), (200, 3_333))
-  expect jobshop.solve(paint_line(job_count)).finish <= by_hand
-}
-
 test "jobs with differing routes gain too, even from sequences of my own" {
   set_time_limit(120s)
   shop = paint_line(60, has_two_routes: true)
@@ -52,14 +46,4 @@ test "jobs with differing routes gain too, even from sequences of my own" {
   var schedule = as_listed(shop)
   schedule.improve()
   expect schedule.finish <= 1_090
-}
-
-test "a paint line that's left black, with late timber, finishes close to the best known 668" {
-  set_time_limit(120s)
-  expect jobshop.solve(paint_line_in_progress()).finish <= 700
-}
-
-test "a paint line whose pieces dry before packing finishes close to the best known 669" {
-  set_time_limit(120s)
-  expect jobshop.solve(packed(paint_line(30), i => 30 + 60 * (i % 4))).finish <= 725
 }

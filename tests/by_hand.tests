@@ -1,8 +1,17 @@
-// Long lines that a planner can put in order by hand. Each limit is 5% over the planner's finish.
+// Compares the search with a planner who puts a long line in order by hand. These lines are fixed.
+// Drawn ones take too long for a test, so they're in the script test/by_hand.stet.
 import jobshop { Job, Schedule, Shop, Step }
 
 import ./helpers { shop_left }
 import ./lines { as_listed, color_changeovers, colors, packed, paint_line, wood_changeovers, woods }
+
+test "a paint line finishes no later than running whole colors by hand" {
+  set_time_limit(120s)
+  (job_count, by_hand) = each((30, 602), (200, 3_333))
+  expect jobshop.solve(paint_line(job_count)).finish <= by_hand
+}
+
+// From here on, each limit is 5% over the planner's finish.
 
 // The first half of the jobs are slow to saw, and the second half are slow to sand.
 fn two_products(job_count: Size) -> Shop {

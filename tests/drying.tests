@@ -2,6 +2,7 @@
 import jobshop { Job, Link, Schedule, Shop }
 
 import ./helpers { booth, job, limit, red_and_white, sander, state }
+import ./lines { packed, paint_line }
 
 fn door() -> Job { job([booth(5, drying: 30), sander(4)]) }
 
@@ -95,6 +96,11 @@ test "the search paints first what's slow to dry" {
   expect own.finish == 66
   own.improve()
   expect own.finish == 56
+}
+
+test "a paint line whose pieces dry before packing finishes close to the best known 669" {
+  set_time_limit(120s)
+  expect jobshop.solve(packed(paint_line(30), i => 30 + 60 * (i % 4))).finish <= 725
 }
 
 test "a negative drying time is refused, with its job and step" {

@@ -2,6 +2,7 @@
 import jobshop { Job, Link, Schedule, Shop }
 
 import ./helpers { booth, limit, saw, sawing }
+import ./lines { paint_line_in_progress }
 
 test "other work goes ahead of a late job, whose release opens the chain" {
   late = Job { name: "late", route: [saw(3), booth(2)], release: 10 }
@@ -45,4 +46,9 @@ test "the latest release counts once toward the limit" {
   expect jobshop.solve(Shop.new([sawing(1, limit - 1)])).finish == limit
   expect Shop.new([sawing(1, each(limit, Int.max_value()))]) fails :too_long
   expect Schedule.first(Shop.new([sawing(1, limit - 2), sawing(1, limit - 2)])).finish == limit
+}
+
+test "a paint line that's left black, with late timber, finishes close to the best known 668" {
+  set_time_limit(120s)
+  expect jobshop.solve(paint_line_in_progress()).finish <= 700
 }
