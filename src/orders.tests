@@ -1,6 +1,7 @@
 import ./samples { SmallShop }
 import ./schedule { Schedule }
-import ./shop { Changeover, Job, MachineState }
+import ./shop { Job, MachineState }
+import /tests/helpers { painting, sawing, shade_changeovers }
 
 test "a quick start puts first what's quick before the machine, and last what's quick after it" {
   shop = Shop.new([(9, 1), (4, 8), (7, 6), (2, 3)].map(((saw, sander)) => Job {
@@ -38,26 +39,11 @@ test "slow-drying jobs are often put first, and otherwise the order is kept" {
   expect Set.of(orders).keys().sorted() == [[3, 1, 2, 0], [3, 2, 1, 0]]
 }
 
-// Each job is painted in its shade, or only sawn if it has none. Changing to a higher shade takes
-// 5, and to a lower one 60.
+// Each job is painted in one of four shades, or only sawn if it has none.
 fn shaded(shades: [Int?], states: [MachineState] = []) -> Shop {
-  jobs = shades.map(shade => {
-    step = if shade is some(number) {
-      Step { machine: "booth", duration: 1, kind: "{number}" }
-    } else {
-      Step { machine: "saw", duration: 1 }
-    }
-
-    Job { name: "job", route: [step] }
-  })
-
-  changeovers = List.filled_by(16, at => {
-    (from, to) = (at / 4, at % 4)
-    time = if from == to { 0 } else if from < to { 5 } else { 60 }
-    Changeover { from: "{from}", to: "{to}", time }
-  })
-
-  Shop.new(jobs, changeovers, states)
+  jobs =
+    shades.map(shade => if shade is some(number) { painting(1, "{number}") } else { sawing(1) })
+  Shop.new(jobs, shade_changeovers(4), states)
 }
 
 fn batched(shop: Shop, groups: [Group], seed: Int) -> Group {

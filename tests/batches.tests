@@ -1,6 +1,7 @@
 // Shops that only finish in good time if whole batches of one kind are moved.
 import jobshop { Changeover, Job, Shop, Step }
 
+import ./helpers { painting, shade_changeovers }
 import ./lines { as_listed, paint_line }
 
 // Each booth gets ten one-minute jobs of red, then ten of pink, then ten of white.
@@ -36,6 +37,12 @@ test "three batches are put in their best order" {
 
 test "so are those of two booths, though reordering just one gains nothing" {
   expect jobshop.solve(three_batches(["left", "right"])).finish == 40
+}
+
+test "forty shades are painted from the lowest to the highest, which is the best order" {
+  set_time_limit(120s)
+  jobs = List.filled_by(40, i => painting(10, "{7 * i % 40}"))
+  expect jobshop.solve(Shop.new(jobs, shade_changeovers(40))).finish == 595
 }
 
 test "jobs with differing routes gain too, even from sequences of my own" {

@@ -3,7 +3,7 @@ import random
 
 import jobshop { Changeover, Job, MachineState, Options, Schedule, Shop, Step }
 
-import ./helpers { clear, painting, red_and_white }
+import ./helpers { booth, clear, job, painting, red_and_white, sander, saw }
 import ./lines { colors, paint_line }
 
 // When the jobs that are released before `cut` are all done.
@@ -15,21 +15,63 @@ fn done_before(schedule: Schedule, cut: Int) -> Int {
   ends.max() else 0
 }
 
+// The paint line of 30 jobs, and one small job that's released later.
+fn line_and_small_job(release: Int) -> Shop {
+  today = paint_line(30)
+  small = job([saw(5), sander(5), booth(5, "white")], release)
+  Shop.new(today.jobs + [small], today.changeovers)
+}
+
+// The paint line of 30 jobs, and the same again a day later.
+fn two_days(first_release: Int) -> Shop {
+  line = paint_line(30)
+  jobs = [first_release, first_release + 1_440].flat_map(release => line.jobs.map(each => Job {
+    ..each,
+    release,
+  }))
+
+  Shop.new(jobs, line.changeovers)
+}
+
 test "one small job tomorrow doesn't spoil today's plan" {
   set_time_limit(120s)
-  today = paint_line(30)
-  route = today.jobs[0].route.map(step => Step { ..step, duration: 5 })
-  small = Job { name: "small", route, release: 1_440 }
-  schedule = jobshop.solve(Shop.new(today.jobs + [small], today.changeovers))
+  schedule = jobshop.solve(line_and_small_job(1_440))
   expect schedule.finish == 1_455 and done_before(schedule, 1_440) <= 628
 }
 
 test "nor does a second day's work" {
   set_time_limit(120s)
-  today = paint_line(30)
-  tomorrow = today.jobs.map(job => Job { ..job, release: 1_440 })
-  schedule = jobshop.solve(Shop.new(today.jobs + tomorrow, today.changeovers))
+  schedule = jobshop.solve(two_days(0))
   expect schedule.finish <= 2_085 and done_before(schedule, 1_440) <= 628
+}
+
+test "improving leaves today's jobs as they are, if a small job tomorrow decides the finish" {
+  first = Schedule.first(line_and_small_job(1_440))
+  expect first.finish == 1_455 and done_before(first, 1_440) == 938
+
+  var improved = copy first
+  improved.improve()
+  expect improved.sequences == first.sequences and improved.starts == first.starts
+}
+
+test "a job is late if it's released just as the first schedule has done the others" {
+  set_time_limit(120s)
+  schedule = jobshop.solve(line_and_small_job(938))
+  expect schedule.finish == 953 and done_before(schedule, 938) <= 628
+}
+
+test "if it's released any sooner, only the finish counts" {
+  set_time_limit(120s)
+  expect done_before(jobshop.solve(line_and_small_job(937)), 937) == 938
+}
+
+test "two days get the same schedule whenever the clock started" {
+  set_time_limit(120s)
+  shift = 1_800_000_000
+  from_zero = jobshop.solve(two_days(0))
+  shifted = jobshop.solve(two_days(shift))
+  expect shifted.sequences == from_zero.sequences
+  expect shifted.starts == from_zero.starts.map(start => start + shift)
 }
 
 // Up to six days of the paint line's jobs, listed in any order. Some have other routes, or dry. A

@@ -33,6 +33,15 @@ pub fn red_and_white(back: Int) -> List<Changeover> {
 // This lists a kind that needs no changeover.
 pub const clear = Changeover { from: "clear", to: "clear", time: 0 }
 
+// Changing to a higher shade takes 5, and to a lower one 60. A shade's kind is its number.
+pub fn shade_changeovers(count: Size) -> List<Changeover> {
+  List.filled_by(count * count, at => {
+    (from, to) = (at / count, at % count)
+    time = if from == to { 0 } else if from < to { 5 } else { 60 }
+    Changeover { from: "{from}", to: "{to}", time }
+  })
+}
+
 // The shop of what's left, with any jobs that have come since.
 pub fn shop_left(rest: Rest, added: [Job] = []) -> Shop {
   Shop.new(rest.jobs + added, rest.changeovers, rest.states)

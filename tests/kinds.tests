@@ -1,7 +1,7 @@
 // A kind that's misspelled or left out mustn't let a machine skip its changeovers.
 import jobshop { Changeover, Job, Shop }
 
-import ./helpers { booth, painting, red_and_white, refusal, saw }
+import ./helpers { booth, painting, red_and_white, red_to_white, refusal, saw }
 
 fn booth_jobs(kinds: [Str]) -> List<Job> { kinds.map(kind => painting(1, kind)) }
 
@@ -39,4 +39,16 @@ test "a kind that's listed with a time of 0 needs no changeover" {
 
 test "with no changeovers, any kinds may share a machine" {
   expect jobshop.solve(Shop.new(booth_jobs(["red", "Red", ""]))).finish == 3
+}
+
+test "a changeover that's listed in only one direction costs nothing in the other" {
+  jobs = [painting(10, "red"), painting(10, "white")]
+  expect jobshop.solve(Shop.new(jobs, red_and_white(back: 60))).finish == 80
+  expect jobshop.solve(Shop.new(jobs, [red_to_white])).finish == 20
+}
+
+test "once the empty kind is listed, a step with no kind can stand in for a changeover" {
+  jobs = [painting(10, "red"), painting(10, "white"), painting(10, "")]
+  changeovers = red_and_white(back: 60) + [Changeover { from: "", to: "", time: 0 }]
+  expect jobshop.solve(Shop.new(jobs, changeovers)).finish == 30
 }

@@ -1,7 +1,7 @@
 // Replanning during the day, from what's left of a schedule.
-import jobshop { Job, Rest, Schedule, Shop, TimeOutOfRange }
+import jobshop { Job, Rest, Schedule, Shop, Step, TimeOutOfRange }
 
-import ./helpers { booth, limit, painting, red_and_white, saw, shop_left, state }
+import ./helpers { booth, job, limit, oven, painting, red_and_white, saw, sawing, shop_left, state }
 import ./lines { paint_line_in_progress }
 
 // The door is sawn at 30 and painted at 70, after a changeover that begins at 10.
@@ -74,6 +74,24 @@ test "each machine gets one state, and stays set up for nothing until it has wor
   expect schedule.rest(6).states == [state("saw", 6, ""), state("oven", 6, none)]
 }
 
+// The oven runs until 500, and the sawing is released at 20.
+fn rest_while_baking() -> Rest {
+  schedule = jobshop.solve(Shop.new([job([oven(500)]), sawing(5, 20)]))
+  expect schedule.finish == 500
+  schedule.rest(10)
+}
+
+test "the finish of what's left doesn't count the kept work" {
+  rest = rest_while_baking()
+  expect rest.kept == [0] and jobshop.solve(shop_left(rest)).finish == 25
+}
+
+test "a job that's added on a new machine starts in the past, unless it has a release" {
+  release = each(0, 10)
+  drilling = job([Step { machine: "drill", duration: 5 }], release)
+  expect jobshop.solve(shop_left(rest_while_baking(), [drilling])).starts == [20, release]
+}
+
 test "a time below 0 or above the limit is refused" {
   time = each(-1, limit + 1, Int.min_value(), Int.max_value())
   expect morning().rest(time) fails TimeOutOfRange { time }
@@ -81,9 +99,9 @@ test "a time below 0 or above the limit is refused" {
 }
 
 test "the rest of a shop that's at the limit is within the limit" {
-  job = Job { name: "door", route: [booth(1, "red"), booth(1, "white")], release: limit - 122 }
+  door = job([booth(1, "red"), booth(1, "white")], limit - 122)
   schedule =
-    Schedule.first(Shop.new([job], red_and_white(back: 5), [state("booth", limit - 122, "white")]))
+    Schedule.first(Shop.new([door], red_and_white(back: 5), [state("booth", limit - 122, "white")]))
   time = each(0, limit - each(0..125))
   rest = schedule.rest(time)
   expect resumed(rest).starts == schedule.starts[rest.kept.size..]

@@ -1,7 +1,7 @@
 // Machines that are busy, or are still set up for earlier work.
-import jobshop { Changeover, Job, Link, Schedule, Shop }
+import jobshop { Changeover, Job, Link, Schedule, Shop, Step }
 
-import ./helpers { limit, painting, red_and_white, sawing, state }
+import ./helpers { job, limit, painting, red_and_white, sawing, state }
 
 fn with_booth(jobs: [Job], free_at: Int, take set_up_for: Text?) -> Shop {
   Shop.new(jobs, red_and_white(back: 5), [state("booth", free_at, set_up_for)])
@@ -46,6 +46,16 @@ test "the kind that a machine is set up for counts as one of its kinds" {
 test "a machine with no steps has no number, and doesn't delay the finish" {
   shop = Shop.new([sawing(1)], [], [state("oven", 500)])
   expect shop.machines == ["saw"] and jobshop.solve(shop).finish == 1
+}
+
+test "a misspelled machine is another machine, in a state or in a step" {
+  white = painting(10, "white")
+  changeovers = red_and_white(back: 60)
+  expect jobshop.solve(Shop.new([white], changeovers, [state("booth", 100, "red")])).starts == [160]
+  expect jobshop.solve(Shop.new([white], changeovers, [state("Booth", 100, "red")])).starts == [0]
+
+  red = job([Step { machine: "Booth", duration: 10, kind: "red" }])
+  expect jobshop.solve(Shop.new([white, red], changeovers)).starts == [0, 0]
 }
 
 test "the latest release or free time counts once toward the limit" {
