@@ -129,21 +129,17 @@ fn Move.saving(self, shop: Shop, sequence: [OperationId]) -> Int {
   proved require @fits(sequence) and are_ids(shop, sequence)
   claim never panics
 
-  broken = changeover(shop, sequence, @from - 1, @from)
-    + changeover(shop, sequence, @middle - 1, @middle)
-    + changeover(shop, sequence, @to - 1, @to)
-  joined = changeover(shop, sequence, @from - 1, @middle)
-    + changeover(shop, sequence, @to - 1, @from)
-    + changeover(shop, sequence, @middle - 1, @to)
-  broken - joined
-}
+  before = sequence[..@from].last()
+  (left_first, left_last) = (sequence[@from], sequence[@middle - 1])
+  (right_first, right_last) = (sequence[@middle], sequence[@to - 1])
+  var broken = shop.changeover_after(before, left_first) + shop.changeover(left_last, right_first)
+  var joined = shop.changeover_after(before, right_first) + shop.changeover(right_last, left_first)
+  if sequence.get(@to) is some(after) {
+    broken += shop.changeover(right_last, after)
+    joined += shop.changeover(left_last, after)
+  }
 
-// The changeover between two positions. Before the start is the machine's setup, and there's none
-// after the end.
-fn changeover(shop: Shop, sequence: [OperationId], from: Int, to: Size) -> Int {
-  if to == sequence.size { return 0 }
-  if from < 0 { return shop.first_changeover(sequence[to]) }
-  shop.changeover(sequence[from], sequence[to])
+  broken - joined
 }
 
 spec fn Move.fits(self, sequence: [OperationId]) -> Bool { @from < @middle < @to <= sequence.size }

@@ -140,13 +140,7 @@ fn Machine.run(edit self, shop: Shop, id: OperationId, end: Int, edit offers: He
 
 // Returns the arrival's offer if it has become the machine's best.
 fn Machine.consider(edit self, shop: Shop, arrival: Arrival) -> Offer? {
-  changeover = if @sequence.last() is some(last) {
-    shop.changeover(last, arrival.id)
-  } else {
-    shop.first_changeover(arrival.id)
-  }
-
-  start = max(arrival.ready, @free_at + changeover)
+  start = max(arrival.ready, @free_at + shop.changeover_after(@sequence.last(), arrival.id))
   offer = Offer { id: arrival.id, start, work_left: arrival.work_left }
   if @best is some(best) and not goes_before(offer, best) { return none }
   @best = offer

@@ -128,10 +128,10 @@ fn with_few_changeovers(shop: Shop, last: OperationId?, take batches: List<Batch
     var best = placed.size, least = Int.max_value()
     for at in max(placed.size - most_places, 0)..=placed.size {
       before = if at > 0 { placed[at - 1].sample } else { last }
-      var added = changeover(shop, before, batch.sample)
+      var added = shop.changeover_after(before, batch.sample)
       if placed.get(at) is some(after) {
         added += shop.changeover(batch.sample, after.sample)
-          - changeover(shop, before, after.sample)
+          - shop.changeover_after(before, after.sample)
       }
 
       if added <= least { (best, least) = (at, added) }
@@ -141,10 +141,6 @@ fn with_few_changeovers(shop: Shop, last: OperationId?, take batches: List<Batch
   }
 
   placed
-}
-
-fn changeover(shop: Shop, from: OperationId?, to: OperationId) -> Int {
-  if from is some(id) { shop.changeover(id, to) } else { shop.first_changeover(to) }
 }
 
 spec fn are_in_range(shop: Shop, batches: [Batch]) -> Bool {

@@ -225,12 +225,7 @@ fn Machine.start_next(edit self, shop: Shop, now: Time, edit running: Heap<Entry
   if free_since > now { return }
   if @is_kept and @queue.peek()?.key != @sequence.size { return }
   id = @queue.pop(goes_before)?.id else return
-  @last_changeover = if @sequence.last() is some(last) {
-    shop.changeover(last, id)
-  } else {
-    shop.first_changeover(id)
-  }
-
+  @last_changeover = shop.changeover_after(@sequence.last(), id)
   end = max(now, free_since + @last_changeover) + shop.operations[id].duration
   @free_since = none
   @sequence.push(id)

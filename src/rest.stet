@@ -94,8 +94,7 @@ fn Schedule.kept_at(self, time: Int) -> List<Bool> {
 
 // When an operation's changeover starts, if it runs just before the operation.
 fn Schedule.begins_at(self, id: OperationId) -> Int {
-  first = @waits[id].machine else return @starts[id] - @shop.first_changeover(id)
-  @starts[id] - @shop.changeover(first, id)
+  @starts[id] - @shop.changeover_after(@waits[id].machine, id)
 }
 
 fn Schedule.jobs_left(self, is_kept: [Bool], time: Int) -> List<Job> {

@@ -509,6 +509,11 @@ pub fn Shop.first_changeover(self, id: OperationId) -> Int {
   @times.get((from, operation.kind)) else 0
 }
 
+// The changeover that an operation needs after `last`, or else after its machine's setup.
+internal fn Shop.changeover_after(self, last: OperationId?, id: OperationId) -> Int {
+  if last is some(from) { @changeover(from, id) } else { @first_changeover(id) }
+}
+
 // When one of `machines` is free.
 pub fn Shop.free_at(self, machine: Size) -> Int {
   require machine < @machines.size
