@@ -3,7 +3,7 @@
 // changeovers.
 import random
 
-import ./replan { Plan, are_ids }
+import ./plans { Plan, are_ids }
 import ./sequences { Sequence, is_complete }
 import ./shop { OperationId, Shop, max_total_time }
 
@@ -64,17 +64,17 @@ pub fn Mover.try_move(edit self) {
 
   // Another machine with changeovers may have good batches of its own to keep, or may do better to
   // follow this one, so both are tried.
-  var kept = List<Sequence?>.filled(@plan.sequences.size, none)
-  kept[machine] = move.applied_to(sequence)
+  var fixed = List<Sequence?>.filled(@plan.sequences.size, none)
+  fixed[machine] = move.applied_to(sequence)
   if @rng.chance(0.5) {
     for other in @shop.batch_machines {
-      invariant replan.are_in_range(@shop, kept)
+      invariant plans.are_in_range(@shop, fixed)
 
-      if other != machine { kept[other] = @plan.sequences[other] }
+      if other != machine { fixed[other] = @plan.sequences[other] }
     }
   }
 
-  plan = replan.around(@shop, kept, @plan.finish) else return
+  plan = plans.around(@shop, fixed, @plan.finish) else return
   if cost(plan) < cost(@plan) { @tries_left = patience }
   if cost(plan) <= cost(@plan) { @plan = plan }
 }

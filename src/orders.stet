@@ -3,7 +3,7 @@
 // and moves of one batch seldom get there.
 import random
 
-import ./replan { Plan }
+import ./plans { Plan }
 import ./shop { OperationId, Shop, Step, max_total_time }
 
 // Jobs are put in batches for at most this many machines, each within the batches of the last.
@@ -31,9 +31,9 @@ pub fn draw_plan(shop: Shop, latest: Int, edit rng: random.Rng) -> Plan? {
   var groups = slow_drying_first(shop, jobs, edit rng)
 
   levels = rng.between(0, min(most_levels, shop.batch_machines.size))
-  strict = rng.sample(shop.batch_machines, levels)
-  for each in strict { groups = in_batches(shop, groups, each, edit rng) }
-  replan.in_order(shop, groups.flat_map(group => group), strict, latest)
+  fixed_machines = rng.sample(shop.batch_machines, levels)
+  for each in fixed_machines { groups = in_batches(shop, groups, each, edit rng) }
+  plans.in_order(shop, groups.flat_map(group => group), fixed_machines, latest)
 }
 
 // Jobs with no steps are left out, since a shop that's often replanned can have very many.

@@ -1,13 +1,14 @@
-// Plans a shop around the sequences of some of its machines, by playing it forward in time. Each
-// other machine, whenever it's free, takes the waiting operation with the most work left. It can
-// also plan a shop around one order of its jobs.
+// Makes plans for the search to try, by playing a shop forward in time. The batch moves ask for one
+// around the fixed sequences of some machines, and the drawn orders for one that follows an order
+// of the jobs.
 //
 // Unlike dispatch.stet, it doesn't look at changeovers when it chooses, so a long queue costs it
 // little, and the search can call it thousands of times.
 import ./sequences { Sequence }
 import ./shop { OperationId, Shop, max_total_time }
 
-// `changeover_time` is the total for all the machines.
+// Sequences that haven't been checked as a `Schedule`'s are. `changeover_time` is the total for all
+// the machines.
 pub data Plan { sequences: List<Sequence>, finish: Int, changeover_time: i128 }
 
 // The heaps give the entry with the lowest key first.
@@ -15,13 +16,13 @@ data Entry { key: Int, id: OperationId }
 
 type Time = Int where 0 <= it <= max_total_time
 
-// A time at which a job that has just been released or has dried comes to a machine, or, with no
-// arrival, at which the machine is first free. The key is the arrival's place in the queue.
-data Opening { time: Time, machine: Size, arrival: OperationId?, key: Int }
+// A job that has just been released or has dried comes to a machine, or, with no arrival, the
+// machine is first free. The key is the arrival's place in the queue.
+data Event { time: Time, machine: Size, arrival: OperationId?, key: Int }
 
 type Machine {
-  is_kept: Bool,
-  // The operations whose jobs have arrived. If the sequence is kept, a key is a position in it.
+  is_fixed: Bool,
+  // The operations whose jobs have arrived. If the sequence is fixed, a key is a position in it.
   queue: Heap<Entry> = Heap(),
   sequence: Sequence = [],
   // This is none while it's running an operation.
@@ -29,20 +30,21 @@ type Machine {
   last_changeover: Time = 0,
 }
 
-// `kept` has each machine's sequence, or none for a machine that may choose. Returns none if those
-// sequences make a circular wait, or if the plan would finish after `latest`.
-pub fn around(shop: Shop, kept: [Sequence?], latest: Int) -> Plan? {
-  proved require are_in_range(shop, kept) and latest <= max_total_time
+// `fixed` has each machine's sequence, or none for a machine that takes the waiting operation with
+// the most work left, whenever it's free. Returns none if those sequences make a circular wait, or
+// if the plan would finish after `latest`.
+pub fn around(shop: Shop, fixed: [Sequence?], latest: Int) -> Plan? {
+  proved require are_in_range(shop, fixed) and latest <= max_total_time
   claim if result is some(plan) { plan.is_in_range(shop) }
   claim never panics
 
-  keys = try queue_keys(shop, kept, latest)
-  play(shop, kept.map(sequence => sequence is not none), keys, latest)
+  keys = try queue_keys(shop, fixed, latest)
+  play(shop, fixed.map(sequence => sequence is not none), keys, latest)
 }
 
-// Plans the jobs in one order. The `strict` machines wait for each job in turn, and the others take
+// Plans the jobs in one order. The `fixed_machines` wait for each job in turn, and the others take
 // the first of those that have arrived. Returns none if the plan would finish after `latest`.
-pub fn in_order(shop: Shop, jobs: [Size], strict: [Size], latest: Int) -> Plan? {
+pub fn in_order(shop: Shop, jobs: [Size], fixed_machines: [Size], latest: Int) -> Plan? {
   proved require latest <= max_total_time
   claim if result is some(plan) { plan.is_in_range(shop) }
   claim never panics
@@ -61,19 +63,24 @@ pub fn in_order(shop: Shop, jobs: [Size], strict: [Size], latest: Int) -> Plan? 
     }
   }
 
-  play(shop, List.filled_by(shop.machines.size, machine => strict.has(machine)), keys, latest)
+  play(
+    shop,
+    List.filled_by(shop.machines.size, machine => fixed_machines.has(machine)),
+    keys,
+    latest,
+  )
 }
 
 // Each machine takes the waiting operation with the lowest key.
-fn play(shop: Shop, is_kept: [Bool], keys: [Int], latest: Int) -> Plan? {
-  proved require is_kept.size == shop.machines.size and keys.size == shop.operations.size
+fn play(shop: Shop, is_fixed: [Bool], keys: [Int], latest: Int) -> Plan? {
+  proved require is_fixed.size == shop.machines.size and keys.size == shop.operations.size
   proved require latest <= max_total_time
   claim if result is some(plan) { plan.is_in_range(shop) }
   claim never panics
 
   var machines = List<Machine>()
-  for number in 0..is_kept.size {
-    machines.push(Machine { is_kept: is_kept[number], free_since: shop.free_at(number) })
+  for number in 0..is_fixed.size {
+    machines.push(Machine { is_fixed: is_fixed[number], free_since: shop.free_at(number) })
   }
 
   for id, operation in shop.operations {
@@ -82,30 +89,30 @@ fn play(shop: Shop, is_kept: [Bool], keys: [Int], latest: Int) -> Plan? {
     }
   }
 
-  var openings = Heap.of(later_openings(shop, keys), opens_before)
+  var events = Heap.of(later_events(shop, keys), happens_before)
 
   // These are keyed by when they end.
   var running = Heap<Entry>(), now: Time = 0, changeover_time: i128 = 0
   for edit machine in machines { machine.start_next(shop, now, edit running) }
 
   for count in 0..shop.operations.size {
-    invariant machines.size == is_kept.size
+    invariant machines.size == is_fixed.size
       and every machine in machines { machine.is_in_range(shop) }
     invariant are_ends(shop, running.items())
-    invariant are_openings(shop, openings.items())
+    invariant are_events(shop, events.items())
     invariant 0 <= changeover_time <= count * max_total_time
 
-    while openings.peek() is some(opening) and not ends_before(running, opening.time) {
-      decreases openings.size
-      invariant machines.size == is_kept.size
+    while events.peek() is some(event) and not ends_before(running, event.time) {
+      decreases events.size
+      invariant machines.size == is_fixed.size
         and every machine in machines { machine.is_in_range(shop) }
       invariant are_ends(shop, running.items())
-      invariant are_openings(shop, openings.items())
+      invariant are_events(shop, events.items())
 
-      _ = openings.pop(opens_before)
-      edit machine = machines[opening.machine]
-      if opening.arrival is some(id) { machine.admit(id, opening.key) }
-      machine.start_next(shop, opening.time, edit running)
+      _ = events.pop(happens_before)
+      edit machine = machines[event.machine]
+      if event.arrival is some(id) { machine.admit(id, event.key) }
+      machine.start_next(shop, event.time, edit running)
     }
 
     done = try running.pop(goes_before)
@@ -120,7 +127,7 @@ fn play(shop: Shop, is_kept: [Bool], keys: [Int], latest: Int) -> Plan? {
       time = now + shop.operations[done.id].drying
       if time > latest { return none }
       if time > now {
-        openings.push(Opening { time, machine, arrival: id, key: keys[id] }, opens_before)
+        events.push(Event { time, machine, arrival: id, key: keys[id] }, happens_before)
       } else {
         machines[machine].admit(id, keys[id])
         machines[machine].start_next(shop, now, edit running)
@@ -135,15 +142,15 @@ fn play(shop: Shop, is_kept: [Bool], keys: [Int], latest: Int) -> Plan? {
 
 // Returns each operation's key in its machine's queue, or none if some operation has more work left
 // than `latest` allows. That work is the rest of its job with the drying between its steps, or the
-// rest of a kept sequence that the job comes to, so the other machines supply a kept one in about
+// rest of a fixed sequence that the job comes to, so the other machines supply a fixed one in about
 // the order that it needs.
-fn queue_keys(shop: Shop, kept: [Sequence?], latest: Int) -> List<Int>? {
-  proved require are_in_range(shop, kept) and latest <= max_total_time
+fn queue_keys(shop: Shop, fixed: [Sequence?], latest: Int) -> List<Int>? {
+  proved require are_in_range(shop, fixed) and latest <= max_total_time
   claim if result is some(keys) { keys.size == shop.operations.size }
   claim never panics
 
   var work_left = List<Time>.filled(shop.operations.size, 0)
-  for each in kept {
+  for each in fixed {
     sequence = each else continue
     var work = 0
     for at, id in reverse sequence {
@@ -163,7 +170,7 @@ fn queue_keys(shop: Shop, kept: [Sequence?], latest: Int) -> List<Int>? {
   }
 
   var keys: List<Int> = work_left.map(work => -work)
-  for each in kept {
+  for each in fixed {
     sequence = each else continue
     for at, id in sequence { keys[id] = at }
   }
@@ -172,32 +179,32 @@ fn queue_keys(shop: Shop, kept: [Sequence?], latest: Int) -> List<Int>? {
 }
 
 // Returns the releases and free times that are after time 0.
-fn later_openings(shop: Shop, keys: [Int]) -> List<Opening> {
+fn later_events(shop: Shop, keys: [Int]) -> List<Event> {
   proved require keys.size == shop.operations.size
-  claim are_openings(shop, result)
+  claim are_events(shop, result)
   claim never panics
 
-  var openings = List<Opening>()
+  var events = List<Event>()
   for id, operation in shop.operations {
     if operation.step == 0 and shop.release_of(id) > 0 {
       time = shop.release_of(id)
-      openings.push(Opening { time, machine: operation.machine, arrival: id, key: keys[id] })
+      events.push(Event { time, machine: operation.machine, arrival: id, key: keys[id] })
     }
   }
 
   for machine in 0..shop.machines.size {
     time = shop.free_at(machine)
     if time > 0 {
-      openings.push(Opening { time, machine, arrival: none, key: Int.max_value() })
+      events.push(Event { time, machine, arrival: none, key: Int.max_value() })
     }
   }
 
-  openings
+  events
 }
 
-// A free machine starts work at any of its openings, so those at one time begin with the arrival
+// A free machine starts work at any of its events, so those at one time begin with the arrival
 // that's first in its queue.
-fn opens_before(a: Opening, b: Opening) -> Bool {
+fn happens_before(a: Event, b: Event) -> Bool {
   (a.time, a.key, a.arrival else 0) < (b.time, b.key, b.arrival else 0)
 }
 
@@ -223,7 +230,7 @@ fn Machine.start_next(edit self, shop: Shop, now: Time, edit running: Heap<Entry
 
   free_since = @free_since else return
   if free_since > now { return }
-  if @is_kept and @queue.peek()?.key != @sequence.size { return }
+  if @is_fixed and @queue.peek()?.key != @sequence.size { return }
   id = @queue.pop(goes_before)?.id else return
   @last_changeover = shop.changeover_after(@sequence.last(), id)
   end = max(now, free_since + @last_changeover) + shop.operations[id].duration
@@ -241,8 +248,8 @@ pub spec fn Plan.is_in_range(self, shop: Shop) -> Bool {
     and @finish <= max_total_time
 }
 
-pub spec fn are_in_range(shop: Shop, kept: [Sequence?]) -> Bool {
-  kept.size == shop.machines.size and every each in kept {
+pub spec fn are_in_range(shop: Shop, fixed: [Sequence?]) -> Bool {
+  fixed.size == shop.machines.size and every each in fixed {
     if each is some(sequence) { are_ids(shop, sequence) }
   }
 }
@@ -259,9 +266,9 @@ spec fn are_ends(shop: Shop, entries: [Entry]) -> Bool {
   every entry in entries { entry.id < shop.operations.size and entry.key >= 0 }
 }
 
-spec fn are_openings(shop: Shop, openings: [Opening]) -> Bool {
-  every opening in openings {
-    opening.machine < shop.machines.size
-      and if opening.arrival is some(id) { id < shop.operations.size }
+spec fn are_events(shop: Shop, events: [Event]) -> Bool {
+  every event in events {
+    event.machine < shop.machines.size
+      and if event.arrival is some(id) { id < shop.operations.size }
   }
 }

@@ -13,12 +13,12 @@ fn saw_then_booth(durations: [(Int, Int)]) -> Shop {
   }))
 }
 
-test "the other machines supply a kept one in the order that it needs" {
+test "the other machines supply a fixed one in the order that it needs" {
   shop = saw_then_booth([(1, 5), (1, 5), (1, 5)])
   expect around(shop, [none, [3, 5, 1]], 100)?.sequences == [[2, 4, 0], [3, 5, 1]]
 }
 
-test "with nothing kept, the waiting job with the most work left goes first" {
+test "with nothing fixed, the waiting job with the most work left goes first" {
   shop = saw_then_booth([(1, 2), (1, 9), (1, 5)])
   expect around(shop, [none, none], 100)?.sequences == [[2, 4, 0], [3, 5, 1]]
 }
@@ -50,7 +50,7 @@ test "a machine chooses among the pieces that are dry" {
     == Plan { sequences: [[0, 2, 4], [3, 5, 1]], finish: 30, changeover_time: 0 }
 }
 
-test "a kept machine waits for its next operation, though another has arrived" {
+test "a fixed machine waits for its next operation, though another has arrived" {
   expect around(samples.crossing_jobs(), [none, [1, 2]], 100)
     == Plan { sequences: [[0, 3], [1, 2]], finish: 15, changeover_time: 5 }
 }
@@ -59,7 +59,7 @@ test "sequences with a circular wait have no plan" {
   expect around(samples.crossing_jobs(), [[3, 0], [1, 2]], 100) is none
 }
 
-test "in one order, a machine takes the first of the jobs that have arrived, unless it's strict" {
+test "in one order, a machine takes the first of the jobs that have arrived, unless it's fixed" {
   var jobs = copy saw_then_booth([(1, 2), (1, 9), (1, 5)]).jobs
   expect in_order(Shop.new(jobs), [2, 0, 1], [], 100)?.sequences == [[4, 0, 2], [5, 1, 3]]
 
@@ -78,23 +78,23 @@ fn check_plan(shop: Shop, seed: Int) {
     start.swap(sequence[at], sequence[at + 1]) catch :circular_wait(_) {}
   }
 
-  kept: List<Sequence?> = start.sequences.map(ids => if rng.chance(0.5) { ids } else { none })
-  plan = around(shop, kept, max_total_time) else panic("a schedule's sequences have a plan")
+  fixed: List<Sequence?> = start.sequences.map(ids => if rng.chance(0.5) { ids } else { none })
+  plan = around(shop, fixed, max_total_time) else panic("a schedule's sequences have a plan")
   expect Schedule.new(shop, plan.sequences).finish == plan.finish
 
   var changeover_time = 0
   for machine, ids in plan.sequences {
-    expect kept[machine] is none or kept[machine] == ids
+    expect fixed[machine] is none or fixed[machine] == ids
     changeover_time += shop.first_changeover(ids[0])
     for at in 1..ids.size { changeover_time += shop.changeover(ids[at - 1], ids[at]) }
   }
 
   expect plan.changeover_time == changeover_time
-  expect around(shop, kept, plan.finish) == plan
-  if plan.finish > 0 { expect around(shop, kept, plan.finish - 1) is none }
+  expect around(shop, fixed, plan.finish) == plan
+  if plan.finish > 0 { expect around(shop, fixed, plan.finish - 1) is none }
 }
 
-test "a plan is a schedule with the kept sequences, and is dropped only if it's too late" (
+test "a plan is a schedule with the fixed sequences, and is dropped only if it's too late" (
   small: SmallShop,
   seed: Int,
 ) {
