@@ -4,7 +4,7 @@ import ./schedule { Schedule }
 import ./search { Options }
 import ./sequences { SequenceError }
 import ./shop { Job, Shop, Step, max_total_time }
-import ./turns { timed, turns_in }
+import ./turns { schedule_from, turns_in }
 
 // The jobs that are released before `cut` should be done by `due`. A list of these is in time
 // order.
@@ -109,7 +109,7 @@ fn blend(early: Schedule, late: Schedule, is_early: [Bool]) -> Schedule fails Se
   claim never panics
 
   ids = early.order.ids.filter(id => is_early[id]) + late.order.ids.filter(id => not is_early[id])
-  timed(early.shop, ids.map(id => early.shop.operations[id].job))
+  schedule_from(early.shop, ids.map(id => early.shop.operations[id].job))
 }
 
 // Searches for a plan that keeps both the finish and the deadlines. Each job that has a deadline
@@ -131,9 +131,9 @@ fn hurried(start: Schedule, deadlines: [Deadline], options: Options) -> Schedule
   }
 
   shop = Shop.new(jobs, start.shop.changeovers, start.shop.states) catch _ { return none }
-  var schedule = timed(shop, turns)
+  var schedule = schedule_from(shop, turns)
   schedule.improve(options)
-  timed(start.shop, turns_in(schedule))
+  schedule_from(start.shop, turns_in(schedule))
 }
 
 spec fn are_for(shop: Frozen<Shop>, plans: [Schedule]) -> Bool {

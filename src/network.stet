@@ -246,14 +246,14 @@ fn move_back(edit order: Order, marks: [Bool], from: Size) {
   claim never panics
 
   var moved = List<OperationId>(), next = from
-  spec var kept: List<OperationId> = []
+  spec var stayed: List<OperationId> = []
   for at, is_marked in marks {
-    invariant next == from + kept.size and kept.size + moved.size == at
+    invariant next == from + stayed.size and stayed.size + moved.size == at
     invariant every rank, id in order.ids {
-      id == if from <= rank < next { kept[rank - from] } else { (old order).ids[rank] }
+      id == if from <= rank < next { stayed[rank - from] } else { (old order).ids[rank] }
     }
 
-    invariant are_picked(old order, marks, from, at, false, kept)
+    invariant are_picked(old order, marks, from, at, false, stayed)
     invariant are_picked(old order, marks, from, at, true, moved)
 
     id = order.ids[from + at]
@@ -262,7 +262,7 @@ fn move_back(edit order: Order, marks: [Bool], from: Size) {
     } else {
       order.ids[next] = id
       next += 1
-      spec kept = kept + [id]
+      spec stayed = stayed + [id]
     }
   }
 
@@ -279,9 +279,9 @@ fn move_back(edit order: Order, marks: [Bool], from: Size) {
     order.ranks[order.ids[rank]] = rank
   }
 
-  prove every at, id in kept { order.ranks[id] == from + at }
+  prove every at, id in stayed { order.ranks[id] == from + at }
   prove every at, id in moved { order.ranks[id] == next + at }
-  proof partition_moves_back(old order, order, marks, from, kept, moved)
+  proof partition_moves_back(old order, order, marks, from, stayed, moved)
 }
 
 fn join(shop: Shop, edit nodes: [Node], first: OperationId, second: OperationId) {

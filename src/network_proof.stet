@@ -441,15 +441,15 @@ proof fn partition_moves_back(
   after: Order,
   marks: [Bool],
   from: Int,
-  kept: [OperationId],
+  stayed: [OperationId],
   moved: [OperationId],
 ) {
   require is_ranked(before, before.ranks.size), is_ranked(after, before.ranks.size)
-  require 0 <= from, from + marks.size <= before.ranks.size, kept.size + moved.size == marks.size
-  require are_picked(before, marks, from, marks.size, false, kept)
+  require 0 <= from, from + marks.size <= before.ranks.size, stayed.size + moved.size == marks.size
+  require are_picked(before, marks, from, marks.size, false, stayed)
   require are_picked(before, marks, from, marks.size, true, moved)
-  require every at, id in kept { after.ranks[id] == from + at }
-  require every at, id in moved { after.ranks[id] == from + kept.size + at }
+  require every at, id in stayed { after.ranks[id] == from + at }
+  require every at, id in moved { after.ranks[id] == from + stayed.size + at }
   require every id, rank in before.ranks {
     is_covered(before, marks, from, id) or after.ranks[id] == rank
   }

@@ -36,12 +36,12 @@ pub data SmallShop {
   routes: SmallRoutes,
   changeovers: [[ShortTime; 3]; 3],
   // This is none for a shop that's empty at time 0.
-  openings: SmallOpenings?,
+  progress: SmallProgress?,
   // These are by job and step, or none for a shop in which nothing has to dry.
   drying: [[ShortTime; 5]; 6]?,
 }
 
-pub data SmallOpenings { releases: [ShortTime; 6], states: [SmallState?; 3] }
+pub data SmallProgress { releases: [ShortTime; 6], states: [SmallState?; 3] }
 pub data SmallState { free_at: ShortTime, kind: Few? }
 
 pub fn SmallShop.shop(self) -> Shop {
@@ -52,7 +52,7 @@ pub fn SmallShop.shop(self) -> Shop {
       drying = if @drying is some(times) { times[job][at] } else { 0 }
       Step { machine: "m{step.machine}", duration: step.duration, kind: "k{step.kind}", drying }
     }),
-    release: if @openings is some(openings) { openings.releases[job] } else { 0 },
+    release: if @progress is some(progress) { progress.releases[job] } else { 0 },
   })
 
   var changeovers = List<Changeover>()
@@ -63,8 +63,8 @@ pub fn SmallShop.shop(self) -> Shop {
   }
 
   var states = List<MachineState>()
-  if @openings is some(openings) {
-    for machine, each in openings.states {
+  if @progress is some(progress) {
+    for machine, each in progress.states {
       state = each else continue
       set_up_for: Text? = state.kind.map(kind => "k{kind}")
       states.push(MachineState { machine: "m{machine}", free_at: state.free_at, set_up_for })

@@ -153,8 +153,8 @@ fn with_pair_reversed(
   changed
 }
 
-// Searches for an earlier finish by reversing neighbors on the critical chain and by moving
-// batches, and keeps the best schedule that it sees.
+// Searches for an earlier finish by reversing neighbors on the critical chain, by moving batches
+// and by drawing orders for all the jobs. It keeps the best schedule that it sees.
 pub fn Schedule.improve(edit self, options: Options = Options {}) {
   claim identical(@shop, old @shop)
   claim @finish < old @finish or identical(self, old self)

@@ -38,6 +38,7 @@ type Search {
   rng: random.Rng,
   // The step at which each pair may be reversed again.
   bans: Map<Pair, Int> = Map(),
+  // This is 0 only while `current` is the best.
   steps_from_best: Int = 0,
   // How many of the next steps are random.
   random_left: Int = 0,
@@ -163,6 +164,9 @@ fn Search.take_plan(edit self, sequences: [Sequence]) {
   proof network.sequences_are_in_line(shop, sequences, waits, order)
   @current = Network.new(shop, waits, order)
   @bans.clear()
+
+  // The plan may be worse than the best, and 0 would say that it is the best. If it had no swap,
+  // `advance` would then report a dead end, when it should go back to the best.
   @steps_from_best = 1
   @random_left = 0
   if @current.finish < @best.finish { @keep_as_best() }

@@ -56,7 +56,7 @@ pub type Shop {
   times: Map<(Size, Size), Int>,
   longest_changeover: Int,
   // The latest release or free time.
-  last_opening: Int,
+  all_available_at: Int,
 }
   // Every operation is a step of a job, on the machine and with the kind and times given there.
   claim every operation in @operations { is_as_given(operation, @jobs, @machines, @kinds) }
@@ -77,14 +77,14 @@ pub type Shop {
     every b in 0..a { @machines[a] != @machines[b] }
   }
 
-  // After the last opening, there's time for every operation in turn, each after the longest
-  // changeover and followed by its drying.
-  claim @longest_changeover >= 0 and @last_opening >= 0
-  claim every job in @jobs { 0 <= job.release <= @last_opening }
-  claim every state in @states { state.free_at <= @last_opening }
-  claim every setup in @setups { 0 <= setup.free_at <= @last_opening }
+  // Once every job and machine is available, there's time for every operation in turn, each after
+  // the longest changeover and followed by its drying.
+  claim @longest_changeover >= 0 and @all_available_at >= 0
+  claim every job in @jobs { 0 <= job.release <= @all_available_at }
+  claim every state in @states { state.free_at <= @all_available_at }
+  claim every setup in @setups { 0 <= setup.free_at <= @all_available_at }
   claim every _, time in @times { 0 <= time <= @longest_changeover }
-  claim @last_opening + @operations.sum(operation => operation.time() + @longest_changeover)
+  claim @all_available_at + @operations.sum(operation => operation.time() + @longest_changeover)
     <= max_total_time
   claim has_no_negative_step(@jobs)
   claim every job in @jobs { job.route.sum(step => step.duration) <= max_total_time }
@@ -146,9 +146,10 @@ pub fn Shop.new(jobs: [Job], changeovers: [Changeover] = [], states: [MachineSta
   longest_changeover = changeovers.map(changeover => changeover.time).max() else 0
   prove longest_changeover == longest_time(changeovers)
   if jobs.find_where(job => job.release < 0) is some(job) { fail :negative_release(job) }
-  last_opening = (jobs.map(job => job.release) + states.map(state => state.free_at)).max() else 0
-  prove last_opening == max(latest_release(jobs), latest_free_time(states))
-  if not is_short_enough(operations, longest_changeover, last_opening) { fail :too_long }
+  all_available_at =
+    (jobs.map(job => job.release) + states.map(state => state.free_at)).max() else 0
+  prove all_available_at == max(latest_release(jobs), latest_free_time(states))
+  if not is_short_enough(operations, longest_changeover, all_available_at) { fail :too_long }
   check_kinds(jobs, changeovers, states)
   proof each_job_is_within_the_total(jobs)
   prove total_time(jobs) <= max_total_time
@@ -165,7 +166,7 @@ pub fn Shop.new(jobs: [Job], changeovers: [Changeover] = [], states: [MachineSta
     setups,
     times,
     longest_changeover,
-    last_opening,
+    all_available_at,
   }
 }
 
@@ -423,18 +424,23 @@ fn find_batch_machines(operations: [Operation], times: Map<(Size, Size), Int>) -
   slow.keys().filter(machine => shared.has(machine))
 }
 
-// The longest that a schedule could be is a wait for the last opening, and then every operation in
-// turn, each after the longest changeover and followed by its drying.
-fn is_short_enough(operations: [Operation], longest_changeover: Int, last_opening: Int) -> Bool {
+// The longest that a schedule could be is a wait until everything is available, and then every
+// operation in turn, each after the longest changeover and followed by its drying.
+fn is_short_enough(
+  operations: [Operation],
+  longest_changeover: Int,
+  all_available_at: Int,
+) -> Bool {
   spec times = operations.sum(operation => operation.time())
-  claim result == (last_opening + times + operations.size * longest_changeover <= max_total_time)
   claim result
-    == (last_opening + operations.sum(operation => operation.time() + longest_changeover)
+    == (all_available_at + times + operations.size * longest_changeover <= max_total_time)
+  claim result
+    == (all_available_at + operations.sum(operation => operation.time() + longest_changeover)
       <= max_total_time)
 
   work =
     operations.sum(operation => i128(operation.duration) + operation.drying + longest_changeover)
-  work + last_opening <= max_total_time
+  work + all_available_at <= max_total_time
 }
 
 // Returns the operation for a step of a job, or none if there's no such step.
@@ -577,7 +583,7 @@ pub spec fn Shop.allowance(self, id: Int) -> Int {
 pub spec fn Shop.allowance_for(self, ids: [OperationId]) -> Int {
   claim result >= 0
 
-  @last_opening + ids.sum(id => @allowance(id))
+  @all_available_at + ids.sum(id => @allowance(id))
 }
 
 proof fn each_job_is_within_the_total(jobs: [Job]) {

@@ -17,7 +17,7 @@ pub spec fn Shop.allowance_for_jobs(self, jobs: [Job]) -> Int {
 }
 
 // Other jobs and states are valid with a shop's changeovers, if they bring no new kind to a machine
-// and open early enough.
+// and are available early enough.
 pub proof fn remainder_is_valid(shop: Shop, jobs: [Job], states: [MachineState]) {
   spec latest = max_total_time - shop.allowance_for_jobs(jobs)
 

@@ -15,7 +15,7 @@ pub fn turns_in(schedule: Schedule) -> Turns {
 }
 
 // A turn does nothing if its job has no step left.
-pub fn timed(shop: Shop, turns: Turns) -> Schedule fails SequenceError {
+pub fn schedule_from(shop: Shop, turns: Turns) -> Schedule fails SequenceError {
   claim if succeeds { identical(result.shop, Frozen.of(shop)) }
   claim never panics
 

@@ -6,7 +6,7 @@ import ./schedule { Schedule }
 import ./search { Options }
 import ./sequences { SequenceError }
 import ./shop { MachineState, Shop, ShopError }
-import ./turns { Turns, are_jobs, timed, turns_in }
+import ./turns { Turns, are_jobs, schedule_from, turns_in }
 
 // `release` is the earliest of its jobs'.
 pub data Wave { release: Int, jobs: List<Size> }
@@ -63,7 +63,7 @@ pub fn plan(first: Schedule, waves: [Wave], options: Options) -> Schedule
   claim terminates
 
   shop = first.shop
-  opening = first.starts.min() else 0
+  work_begins = first.starts.min() else 0
   var settled = Turns(), open = Part.new(shop, [], shop.states, []), deadlines = List<Deadline>()
   for at, wave in waves {
     if at > open_waves {
@@ -81,11 +81,11 @@ pub fn plan(first: Schedule, waves: [Wave], options: Options) -> Schedule
     // The 5% is of the time since work began, so that it doesn't depend on when the clock started.
     done = open.schedule.finish
     if waves.get(at + 1) is some(next) {
-      deadlines.push(Deadline { cut: next.release, due: done + (done - opening) / 20 })
+      deadlines.push(Deadline { cut: next.release, due: done + (done - work_begins) / 20 })
     }
   }
 
-  finish_first(timed(shop, settled + open.turns()), first, deadlines, brief(options, first))
+  finish_first(schedule_from(shop, settled + open.turns()), first, deadlines, brief(options, first))
 }
 
 fn limited(options: Options, schedule: Schedule, steps_each: Size) -> Options {
@@ -108,7 +108,7 @@ fn Part.new(shop: Shop, jobs: [Size], states: [MachineState], turns: Turns) -> P
 
   var places = Map<Size, Size>()
   for at, job in jobs { places[job] = at }
-  schedule = timed(shop_of(shop, jobs, states), turns.filter_map(job => places.get(job)))
+  schedule = schedule_from(shop_of(shop, jobs, states), turns.filter_map(job => places.get(job)))
   Part { jobs: copy jobs, schedule }
 }
 

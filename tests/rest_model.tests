@@ -12,7 +12,7 @@ fn plain_kept(work: Work, schedule: Schedule, time: Int) -> List<Size> {
     for at, id in ids {
       step = shop.step_of(id)
       changeover = if at == 0 {
-        work.opening(step).1
+        work.first_use(step).1
       } else {
         work.changeover(shop.step_of(ids[at - 1]).kind, step.kind)
       }

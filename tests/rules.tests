@@ -12,7 +12,7 @@ pub fn Work.changeover(self, from: Str, to: Str) -> Int {
 }
 
 // When the step's machine is free, and the changeover that the step needs if it goes first.
-pub fn Work.opening(self, step: Step) -> (Int, Int) {
+pub fn Work.first_use(self, step: Step) -> (Int, Int) {
   state = @states.first_where(each => each.machine == step.machine) else return (0, 0)
   (state.free_at, if state.set_up_for is some(kind) { @changeover(kind, step.kind) } else { 0 })
 }
@@ -98,7 +98,7 @@ pub fn check_rules(work: Work, schedule: Schedule) {
   expect Set.of(schedule.shop.machines).size == schedule.sequences.size
   for machine, ids in schedule.sequences {
     expect ids.all(id => steps[id].machine == schedule.shop.machines[machine])
-    (free_at, first_changeover) = work.opening(steps[ids[0]])
+    (free_at, first_changeover) = work.first_use(steps[ids[0]])
     expect starts[ids[0]] >= free_at + first_changeover
     for at in 1..ids.size {
       expect starts[ids[at]]
@@ -118,7 +118,7 @@ pub fn check_rules(work: Work, schedule: Schedule) {
     } else if link.waited_for is :free_time {
       expect schedule.sequences.any(ids => ids[0] == id)
         and starts[id] > work.jobs[jobs[id]].release
-      (wait, changeover) = work.opening(steps[id])
+      (wait, changeover) = work.first_use(steps[id])
     } else if at > 0 {
       before = schedule.chain[at - 1].operation
       if link.waited_for is :job {
@@ -159,7 +159,7 @@ test "first and improved schedules keep every rule" (seed: Int) {
   expect solved.finish <= first.finish
 }
 
-test "a shop in which everything opens at one later time gets the same plan, that much later" (
+test "a shop in which everything is available at one later time gets the same schedule, that much later" (
   seed: Int,
 ) {
   (release, free_at) = each((500, 500), (0, 500), (500, 0))
