@@ -4,69 +4,86 @@ import ./schedule { Schedule }
 import ./search { Options }
 import ./sequences { SequenceError }
 import ./shop { Job, Shop, Step, max_total_time }
-import ./turns { schedule_from, turns_in }
+import ./turns { schedule_from, turns_for, turns_in }
 
 // The jobs that are released before `cut` should be done by `due`. A list of these is in time
 // order.
 pub data Deadline { cut: Int, due: Int } where due >= -max_total_time
 
-// Two plans are blended at this many of the latest cuts.
+// Two schedules are blended at this many of the latest cuts.
 const most_cuts = 3
 
-// Looks for an earlier finish that misses the deadlines by no more than `planned` does.
-pub fn deadlines_first(planned: Schedule, deadlines: [Deadline], options: Options) -> Schedule
+// Looks for an earlier finish that misses the deadlines by no more than `current` does.
+pub fn deadlines_first(current: Schedule, deadlines: [Deadline], options: Options) -> Schedule
     fails SequenceError {
-  claim if succeeds { identical(result.shop, planned.shop) }
+  claim if succeeds { identical(result.shop, current.shop) }
   claim never panics
 
-  plans = choices(planned, planned, deadlines, options)
-  plans.min_by(plan => (lateness(plan, deadlines), plan.finish)) else panic("there's always one")
+  rival = rival_from(current, options)
+  least_late(choices(current, rival, deadlines, options), deadlines)
 }
 
-// Looks for a finish that's earlier than both plans', and misses the deadlines as little as it can.
+// Looks for a finish that's earlier than both schedules', and misses the deadlines as little as it
+// can.
 pub fn finish_first(
-  planned: Schedule,
+  current: Schedule,
   other: Schedule,
   deadlines: [Deadline],
   options: Options,
 ) -> Schedule fails SequenceError {
-  proved require identical(planned.shop, other.shop)
-  claim if succeeds { identical(result.shop, planned.shop) }
+  proved require identical(current.shop, other.shop)
+  claim if succeeds { identical(result.shop, current.shop) }
   claim never panics
 
-  start = if other.finish < planned.finish { other } else { planned }
-  earliest(choices(planned, start, deadlines, options), deadlines)
+  rival = rival_from(if other.finish < current.finish { other } else { current }, options)
+  earliest(choices(current, rival, deadlines, options), deadlines)
 }
 
-// Returns `planned`. If a search from `start` finds a rival that finishes earlier, it adds that,
-// and some plans in between.
+// Searches for an earlier finish, with no regard for the deadlines.
+fn rival_from(start: Schedule, options: Options) -> Schedule {
+  claim identical(result.shop, start.shop)
+  claim never panics
+
+  // Without changeovers, one wave has no effect on another, so there's nothing to find.
+  var rival = copy start
+  if not rival.shop.batch_machines.is_empty() { rival.improve(options) }
+  rival
+}
+
+// Returns the schedules to choose from. That's just `current`, unless `rival` finishes earlier.
+// Then there are the two, blends of them, and, if the earliest of those misses a deadline, what
+// comes of hurrying it.
 fn choices(
-  planned: Schedule,
-  start: Schedule,
+  current: Schedule,
+  rival: Schedule,
   deadlines: [Deadline],
   options: Options,
 ) -> List<Schedule> fails SequenceError {
-  proved require identical(planned.shop, start.shop)
-  claim if succeeds { result.size > 0 and are_for(planned.shop, result) }
+  proved require identical(current.shop, rival.shop)
+  claim if succeeds { result.size > 0 and are_for(current.shop, result) }
   claim never panics
 
-  // Without changeovers, one wave has no effect on another.
-  var rival = copy start, plans: List<Schedule> = [copy planned]
-  if not rival.shop.batch_machines.is_empty() { rival.improve(options) }
-  if rival.finish >= planned.finish { return plans }
+  var found: List<Schedule> = [copy current]
+  if rival.finish >= current.finish { return found }
 
-  plans += blends(planned, rival, deadlines) + [rival]
-  best = earliest(plans, deadlines)
-  if lateness(best, deadlines) == 0 { return plans }
+  found += blends(current, rival, deadlines) + [rival]
+  best = earliest(found, deadlines)
+  if lateness(best, deadlines) == 0 { return found }
 
-  plan = hurried(best, deadlines, options) else return plans
-  plans + blends(plan, rival, deadlines) + [plan]
+  sooner = hurried(best, deadlines, options) else return found
+  found + blends(sooner, rival, deadlines) + [sooner]
 }
 
-fn earliest(plans: [Schedule], deadlines: [Deadline]) -> Schedule {
-  proved require plans.size > 0
+fn earliest(schedules: [Schedule], deadlines: [Deadline]) -> Schedule {
+  proved require schedules.size > 0
 
-  plans.min_by(plan => (plan.finish, lateness(plan, deadlines))) else panic("there's always one")
+  schedules.min_by(each => (each.finish, lateness(each, deadlines))) else panic("there's one")
+}
+
+fn least_late(schedules: [Schedule], deadlines: [Deadline]) -> Schedule {
+  proved require schedules.size > 0
+
+  schedules.min_by(each => (lateness(each, deadlines), each.finish)) else panic("there's one")
 }
 
 // How far the operations end past their deadlines, in all.
@@ -85,8 +102,8 @@ fn deadline_for(job: Job, deadlines: [Deadline]) -> Deadline? {
   deadlines.get(deadlines.partition_point(deadline => deadline.cut <= job.release))
 }
 
-// Returns plans that follow `early` up to a cut, and `late` from there. Work that `late` holds over
-// until after the cut may be saving a changeover, so it's tried on both sides.
+// Returns schedules that follow `early` up to a cut, and `late` from there. Work that `late` holds
+// over until after the cut may be saving a changeover, so it's tried on both sides.
 fn blends(early: Schedule, late: Schedule, deadlines: [Deadline]) -> List<Schedule>
     fails SequenceError {
   proved require identical(early.shop, late.shop)
@@ -94,13 +111,13 @@ fn blends(early: Schedule, late: Schedule, deadlines: [Deadline]) -> List<Schedu
   claim never panics
 
   releases = List.filled_by(late.shop.operations.size, id => late.shop.release_of(id))
-  var plans = List<Schedule>()
+  var blended = List<Schedule>()
   for deadline in reverse deadlines.last_items(most_cuts) {
-    plans.push(blend(early, late, releases.map(time => time < deadline.cut)))
-    plans.push(blend(early, late, late.starts.map(time => time < deadline.cut)))
+    blended.push(blend(early, late, releases.map(time => time < deadline.cut)))
+    blended.push(blend(early, late, late.starts.map(time => time < deadline.cut)))
   }
 
-  plans
+  blended
 }
 
 fn blend(early: Schedule, late: Schedule, is_early: [Bool]) -> Schedule fails SequenceError {
@@ -109,21 +126,23 @@ fn blend(early: Schedule, late: Schedule, is_early: [Bool]) -> Schedule fails Se
   claim never panics
 
   ids = early.order.ids.filter(id => is_early[id]) + late.order.ids.filter(id => not is_early[id])
-  schedule_from(early.shop, ids.map(id => early.shop.operations[id].job))
+  schedule_from(early.shop, turns_for(early.shop, ids))
 }
 
-// Searches for a plan that keeps both the finish and the deadlines. Each job that has a deadline
-// gets a last step that lasts from then until the finish, so that missing it makes the finish
-// later. Returns none if those steps would make the shop too long.
+// Searches for a schedule that keeps both the finish and the deadlines. Each job that has a
+// deadline gets a last step that lasts from then until the finish, so that missing it makes the
+// finish later. Returns none if those steps would make the shop too long.
 fn hurried(start: Schedule, deadlines: [Deadline], options: Options) -> Schedule?
     fails SequenceError {
-  claim if succeeds and result is some(plan) { identical(plan.shop, start.shop) }
+  claim if succeeds and result is some(found) { identical(found.shop, start.shop) }
   claim never panics
 
   var jobs = copy start.shop.jobs, turns = turns_in(start)
   for number, edit job in jobs {
     deadline = deadline_for(job, deadlines) else continue
     edit last = job.route.last() else continue
+
+    // A job is done when its last step ends, but that step's drying would hold up the added one.
     last.drying = 0
     duration = max(start.finish - deadline.due, 0)
     job.route.push(Step { machine: "deadline of job {number}", duration })
@@ -136,6 +155,6 @@ fn hurried(start: Schedule, deadlines: [Deadline], options: Options) -> Schedule
   schedule_from(start.shop, turns_in(schedule))
 }
 
-spec fn are_for(shop: Frozen<Shop>, plans: [Schedule]) -> Bool {
-  every plan in plans { identical(plan.shop, shop) }
+spec fn are_for(shop: Frozen<Shop>, schedules: [Schedule]) -> Bool {
+  every schedule in schedules { identical(schedule.shop, shop) }
 }

@@ -1,7 +1,8 @@
-// A plan in a form that's easy to cut up, join and carry over to another shop with the same jobs.
+// A schedule's order of work, in a form that's easy to cut up, join and carry over to another shop
+// with the same jobs.
 import ./schedule { Schedule }
 import ./sequences { Sequence, SequenceError }
-import ./shop { Shop }
+import ./shop { OperationId, Shop }
 
 // A job's number for each of its steps, in an order that they can be done in. However the turns are
 // shuffled, every job keeps its route order and nothing waits in a circle.
@@ -11,7 +12,16 @@ pub fn turns_in(schedule: Schedule) -> Turns {
   claim are_jobs(schedule.shop, result)
   claim never panics
 
-  schedule.order.ids.map(id => schedule.shop.operations[id].job)
+  turns_for(schedule.shop, schedule.order.ids)
+}
+
+// Returns a turn for each of these operations.
+pub fn turns_for(shop: Shop, ids: [OperationId]) -> Turns {
+  proved require every id in ids { id < shop.operations.size }
+  claim are_jobs(shop, result)
+  claim never panics
+
+  ids.map(id => shop.operations[id].job)
 }
 
 // A turn does nothing if its job has no step left.
