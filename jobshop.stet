@@ -7,7 +7,7 @@ import ./src/schedule as schedules
 import ./src/search
 import ./src/sequences
 import ./src/shop as shops
-import ./src/waves { plan, waves_in }
+import ./src/waves { solve_by_waves, waves_in }
 
 pub type Step = shops.Step
 pub type Job = shops.Job
@@ -38,9 +38,9 @@ pub fn solve(shop: Shop, options: Options = Options {}) -> Schedule {
   var schedule = Schedule.first(shop)
   waves = waves_in(schedule)
   if waves.size > 1 and options.max_steps > 0 {
-    // Planning by waves isn't proved to succeed or to be as early, so its answer is checked.
-    planned: Schedule? = plan(schedule, waves, options) catch _ { none }
-    if planned is some(found) and found.finish <= schedule.finish { return found }
+    // Solving by waves isn't proved to succeed or to be as early, so its answer is checked.
+    by_waves: Schedule? = solve_by_waves(schedule, waves, options) catch _ { none }
+    if by_waves is some(found) and found.finish <= schedule.finish { return found }
   }
 
   schedule.improve(options)

@@ -1,4 +1,4 @@
-// Plans a shop one wave at a time. A wave is jobs that are released only once the first schedule
+// Solves a shop one wave at a time. A wave is jobs that are released only once the first schedule
 // has done all the earlier ones, such as tomorrow's. The last wave decides the finish, so a search
 // of the whole shop would leave the others in any order.
 import ./deadlines { Deadline, deadlines_first, finish_first }
@@ -11,16 +11,20 @@ import ./turns { Turns, are_jobs, schedule_from, turns_in }
 // `release` is the earliest of its jobs'.
 pub data Wave { release: Int, jobs: List<Size> }
 
-// How a wave leaves the machines set up can hold up the next. So a new wave may change the plans of
-// this many before it, within their deadlines.
+// For the sake of later waves, a wave may be done this much later than it would be without them.
+const most_delay_percent = 5
+
+// How a wave leaves the machines set up can hold up the next. So a new wave may reorder this many
+// before it, within their deadlines. Those are open, and the earlier ones are settled.
 const open_waves = 3
 
-// After the first wave, a search gets at most this many steps for each operation, so that hundreds
-// of small waves don't take long.
+// A search of one wave after the first gets at most this many steps for each operation, so that
+// hundreds of small waves don't take long.
 const steps_alone = 1_000
-const steps_together = 200
 
-// A search of several waves only has to mend the places where they meet.
+// A search of several waves only has to mend the places where they meet. It gets at most this many
+// steps for each operation, and `most_steps_together` in all.
+const steps_together = 200
 const most_steps_together = 10_000
 
 // The schedule of some of a shop's jobs. In its own shop, a job's number is its place in `jobs`.
@@ -53,9 +57,9 @@ pub fn waves_in(first: Schedule) -> List<Wave> {
   waves.map(wave => Wave { ..wave, jobs: wave.jobs.sorted() })
 }
 
-// Plans each wave as if no later one were coming, and then gives up as little of that as it can for
-// an earlier finish. Only a bug can make it fail.
-pub fn plan(first: Schedule, waves: [Wave], options: Options) -> Schedule
+// Solves each wave as if no later one were coming, and then gives up as little of that as it can
+// for an earlier finish. Only a bug can make it fail.
+pub fn solve_by_waves(first: Schedule, waves: [Wave], options: Options) -> Schedule
     fails ShopError | SequenceError {
   proved require every wave in waves { are_jobs(first.shop, wave.jobs) }
   claim if succeeds { identical(result.shop, first.shop) }
@@ -63,39 +67,66 @@ pub fn plan(first: Schedule, waves: [Wave], options: Options) -> Schedule
   claim terminates
 
   shop = first.shop
+  first_wave = waves.first() else return first
   work_begins = first.starts.min() else 0
-  var settled = Turns(), open = Part.new(shop, [], shop.states, []), deadlines = List<Deadline>()
-  for at, wave in waves {
-    if at > open_waves {
-      settled += open.take_first(shop, waves[at - open_waves - 1].jobs.size)
+  var open = Part.first(shop, first_wave.jobs, shop.states)
+  open.schedule.improve(options)
+
+  var settled = Turns(), deadlines = List<Deadline>()
+  for at in 1..waves.size {
+    due = with_delay(open.schedule.finish, work_begins)
+    deadlines.push(Deadline { cut: waves[at].release, due })
+    if waves.get(at - open_waves - 1) is some(oldest) {
+      settled += open.take_first(shop, oldest.jobs.size)
     }
 
-    var alone = Schedule.first(shop_of(shop, wave.jobs, states_after(open.schedule)))
-    alone.improve(if at == 0 { options } else { limited(options, alone, steps_alone) })
-    turns = open.turns() + Part { jobs: wave.jobs, schedule: alone }.turns()
-    open = Part.new(shop, open.jobs + wave.jobs, open.schedule.shop.states, turns)
-    if at > 0 {
-      open.schedule = deadlines_first(open.schedule, deadlines, brief(options, open.schedule))
-    }
-
-    // The 5% is of the time since work began, so that it doesn't depend on when the clock started.
-    done = open.schedule.finish
-    if waves.get(at + 1) is some(next) {
-      deadlines.push(Deadline { cut: next.release, due: done + (done - work_begins) / 20 })
-    }
+    open.add_wave(shop, waves[at], deadlines, options)
   }
 
-  finish_first(schedule_from(shop, settled + open.turns()), first, deadlines, brief(options, first))
+  whole = schedule_from(shop, settled + open.turns())
+  finish_first(whole, first, deadlines, options_together(options, whole))
 }
 
-fn limited(options: Options, schedule: Schedule, steps_each: Size) -> Options {
-  steps = min(i128(options.max_steps), i128(steps_each) * schedule.starts.size)
-  Options { ..options, max_steps: Size(steps) }
+// The latest that work may be done, if it could be done by `done`. The delay is a share of the time
+// since work began, so that it doesn't depend on when the clock started.
+fn with_delay(done: Int, work_begins: Int) -> Int {
+  done + (done - work_begins) * most_delay_percent / 100
 }
 
-fn brief(options: Options, schedule: Schedule) -> Options {
-  max_steps = min(options.max_steps, most_steps_together)
-  limited(Options { ..options, max_steps }, schedule, steps_together)
+// Solves a wave on the machines as this part leaves them, and puts it at the end. It then searches
+// them together, for an earlier finish within the deadlines.
+fn Part.add_wave(edit self, shop: Shop, wave: Wave, deadlines: [Deadline], options: Options)
+    fails ShopError | SequenceError {
+  proved require are_jobs(shop, @jobs) and are_jobs(shop, wave.jobs)
+  claim are_jobs(shop, @jobs)
+  claim never panics
+
+  var added = Part.first(shop, wave.jobs, states_after(@schedule))
+  added.schedule.improve(options_alone(options, added.schedule))
+
+  self = Part.new(shop, @jobs + added.jobs, @schedule.shop.states, @turns() + added.turns())
+  @schedule = deadlines_first(@schedule, deadlines, options_together(options, @schedule))
+}
+
+fn options_alone(options: Options, schedule: Schedule) -> Options {
+  with_steps_up_to(options, i128(steps_alone) * schedule.starts.size)
+}
+
+fn options_together(options: Options, schedule: Schedule) -> Options {
+  with_steps_up_to(options, min(i128(steps_together) * schedule.starts.size, most_steps_together))
+}
+
+fn with_steps_up_to(options: Options, steps: i128) -> Options {
+  Options { ..options, max_steps: Size(min(i128(options.max_steps), steps)) }
+}
+
+// The first schedule of `jobs`, on machines that start from `states`.
+fn Part.first(shop: Shop, jobs: [Size], states: [MachineState]) -> Part fails ShopError {
+  proved require are_jobs(shop, jobs)
+  claim if succeeds { result.jobs == jobs }
+  claim never panics
+
+  Part { jobs: copy jobs, schedule: Schedule.first(shop_of(shop, jobs, states)) }
 }
 
 // Times those of the whole shop's turns that belong to `jobs`, on machines that start from

@@ -22,19 +22,20 @@ test "jobs that are released together are one wave, even if they take no time" {
 }
 
 // `solve` would hide either fault, by searching the shop as one wave.
-fn check_plan(shop: Shop, seed: Int) {
+fn check_waves(shop: Shop, seed: Int) {
   first = Schedule.first(shop)
-  expect plan(first, waves_in(first), Options { max_steps: 200, seed }).finish <= first.finish
+  options = Options { max_steps: 200, seed }
+  expect solve_by_waves(first, waves_in(first), options).finish <= first.finish
 }
 
-test "planning by waves never fails, or finishes later than the first schedule" (
+test "solving by waves never fails, or finishes later than the first schedule" (
   small: SmallShop,
   seed: Int,
 ) {
   var rng = random.new(seed)
   for shop in [small.shop(), samples.wet_shop(seed, 12, 2)] {
     jobs = shop.jobs.map(job => Job { ..job, release: rng.below(10) * 40 })
-    check_plan(Shop.new(jobs, shop.changeovers, shop.states), seed)
+    check_waves(Shop.new(jobs, shop.changeovers, shop.states), seed)
   }
 }
 
@@ -51,5 +52,5 @@ test "nor does it when the steps for the deadlines would make the shop too long"
   ]
 
   first = Schedule.first(Shop.new(jobs, changeovers))
-  expect plan(first, waves_in(first), Options {}).finish == 10 * time + 3
+  expect solve_by_waves(first, waves_in(first), Options {}).finish == 10 * time + 3
 }

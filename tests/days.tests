@@ -33,7 +33,7 @@ fn two_days(first_release: Int) -> Shop {
   Shop.new(jobs, line.changeovers)
 }
 
-test "one small job tomorrow doesn't spoil today's plan" {
+test "one small job tomorrow doesn't spoil today's schedule" {
   set_time_limit(120s)
   schedule = jobshop.solve(line_and_small_job(1_440))
   expect schedule.finish == 1_455 and done_before(schedule, 1_440) <= 628
