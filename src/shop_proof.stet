@@ -1,72 +1,40 @@
-// Why some of a shop's work makes a valid shop too. Nothing here is compiled.
+// Why a shop's times stay within the limit. Nothing here is compiled.
 part of shop
 
-// Whether the machine has a step of this kind, or is set up for it.
-pub spec fn Shop.has_kind(self, machine: Str, kind: Str) -> Bool {
-  (any job in @jobs {
-    any step in job.route { step.machine == machine and step.kind == kind }
-  }) or any state in @states { state.machine == machine and state.set_up_for == kind }
+proof fn each_job_is_within_the_total(jobs: [Job]) {
+  require has_no_negative_step(jobs)
+  claim every job in jobs { job.route.sum(step => step.duration) <= total_time(jobs) }
 }
 
-pub spec fn Shop.allowance_for_steps(self, steps: [Step]) -> Int {
-  steps.sum(step => step.time() + @longest_changeover)
+// Any operations fit in the limit, if none is counted twice.
+pub proof fn allowances_fit(shop: Shop, ids: [OperationId]) {
+  require every later in 0..ids.size {
+    every earlier in 0..later { ids[earlier] != ids[later] }
+  }
+
+  claim shop.allowance_for(ids) <= max_total_time
+
+  allowances_fit_below(shop, ids, shop.operations.size)
 }
 
-pub spec fn Shop.allowance_for_jobs(self, jobs: [Job]) -> Int {
-  jobs.sum(job => @allowance_for_steps(job.route))
-}
+proof fn allowances_fit_below(shop: Shop, ids: [OperationId], limit: Int) {
+  require every later in 0..ids.size {
+    every earlier in 0..later { ids[earlier] != ids[later] }
+  }
 
-// Other jobs and states are valid with a shop's changeovers, if they bring no new kind to a machine
-// and are available early enough.
-pub proof fn remainder_is_valid(shop: Shop, jobs: [Job], states: [MachineState]) {
-  spec latest = max_total_time - shop.allowance_for_jobs(jobs)
+  require 0 <= limit <= shop.operations.size
+  claim ids.sum(id => if id < limit { shop.allowance(id) } else { 0 })
+    <= shop.operations[..limit].sum(operation => operation.time() + shop.longest_changeover)
 
-  require latest >= 0, every job in jobs { 0 <= job.release <= latest }
-  require every job in jobs {
-    every step in job.route {
-      step.has_no_negative_time() and shop.has_kind(step.machine, step.kind)
+  if limit > 0 {
+    allowances_fit_below(shop, ids, limit - 1)
+    if ids.find(limit - 1) is some(at) {
+      sum_differs_at(
+        ids,
+        at,
+        id => if id < limit { shop.allowance(id) } else { 0 },
+        id => if id < limit - 1 { shop.allowance(id) } else { 0 },
+      )
     }
   }
-
-  require every state in states {
-    0 <= state.free_at <= latest
-      and if state.set_up_for is some(kind) { shop.has_kind(state.machine, kind) }
-  }
-
-  require every later, state in states {
-    every earlier in 0..later { states[earlier].machine != state.machine }
-  }
-
-  claim is_valid(jobs, shop.changeovers, states)
-
-  allowances_add_up(shop, jobs)
-  prove every job in jobs {
-    every step in job.route { not is_stray(step, jobs, shop.changeovers, states) }
-  } by {
-    if not is_listed(step.kind, shop.changeovers) {
-      no_kind_is_listed(shop, step.machine, step.kind)
-    }
-  }
-
-  prove every state in states { not is_stray_setup(state, jobs, shop.changeovers) } by {
-    if state.set_up_for is some(kind) and not is_listed(kind, shop.changeovers) {
-      no_kind_is_listed(shop, state.machine, kind)
-    }
-  }
-}
-
-proof fn allowances_add_up(shop: Shop, jobs: [Job]) {
-  claim shop.allowance_for_jobs(jobs)
-    == total_time(jobs) + step_count(jobs) * shop.longest_changeover
-
-  if jobs.last() is some(last) { allowances_add_up(shop, jobs[..jobs.size - 1]) }
-}
-
-proof fn no_kind_is_listed(shop: Shop, machine: Str, unlisted: Str) {
-  require shop.has_kind(machine, unlisted), not is_listed(unlisted, shop.changeovers)
-  claim every kind: Text {
-    if shop.has_kind(machine, kind) { not is_listed(kind, shop.changeovers) }
-  }
-
-  prove shop.was_accepted()
 }
