@@ -104,7 +104,9 @@ fn Part.add_wave(edit self, shop: Shop, wave: Wave, deadlines: [Deadline], optio
   var added = Part.first(shop, wave.jobs, states_after(@schedule))
   added.schedule.improve(options_alone(options, added.schedule))
 
-  self = Part.new(shop, @jobs + added.jobs, @schedule.shop.states, @turns() + added.turns())
+  jobs = @jobs + added.jobs
+  turns = @turns() + added.turns()
+  self = Part.new(shop, jobs, @schedule.shop.states, turns)
   @schedule = deadlines_first(@schedule, deadlines, options_together(options, @schedule))
 }
 
