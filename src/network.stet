@@ -74,7 +74,6 @@ pub fn Network.new(take shop: Frozen<Shop>, waits: [Waits], take order: Order) -
     }
   }
 
-  proof building_wires(shop, waits, order, nodes)
   var job_ends = List<OperationId>()
   for id in 0..nobody {
     if nodes[id].job_after == nobody { job_ends.push(id) }
@@ -280,7 +279,6 @@ fn move_back(edit order: Order, marks: [Bool], from: Size) {
   }
 
   prove every at, id in stayed { order.ranks[id] == from + at }
-  prove every at, id in moved { order.ranks[id] == next + at }
   proof partition_moves_back(old order, order, marks, from, stayed, moved)
 }
 

@@ -287,20 +287,6 @@ spec fn is_built(shop: Shop, waits: [Waits], node: Node, id: Size, count: Int) -
     }
 }
 
-proof fn building_wires(shop: Shop, waits: [Waits], order: Order, nodes: [Node]) {
-  spec nobody = shop.operations.size
-
-  require are_in_line(shop, waits, order), nodes.size == nobody + 1
-  require nodes[nobody].job_gap == 0, nodes[nobody].gap == 0
-  require nodes[nobody].end == 0, nodes[nobody].tail == 0
-  require every id in 0..nobody { is_built(shop, waits, nodes[id], id, nobody) }
-  require every id in 0..nobody {
-    if waits[id].machine is some(before) { nodes[before].machine_after == id }
-  }
-
-  claim is_wired(shop, nodes, order)
-}
-
 // Any sequences that have an order can be made into a network.
 pub proof fn sequences_are_in_line(
   shop: Shop,

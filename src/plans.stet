@@ -98,7 +98,6 @@ fn play(shop: Shop, is_fixed: [Bool], keys: [Int], latest: Int) -> Plan? {
   for count in 0..shop.operations.size {
     invariant machines.size == is_fixed.size
       and every machine in machines { machine.is_in_range(shop) }
-    invariant are_ends(shop, running.items())
     invariant are_events(shop, events.items())
     invariant 0 <= changeover_time <= count * max_total_time
 

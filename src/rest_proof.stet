@@ -501,10 +501,11 @@ proof fn start_is_the_same(
 
   job_is_ready_alike(schedule, is_kept, time, resumed, id, twin)
   machine_is_ready_alike(schedule, is_kept, time, resumed, id, twin)
-  prove not schedule.has_begun(id, time)
 
-  // Both schedules start it as soon as its job and its machine are ready.
+  // The old schedule starts it as soon as its job and its machine are ready.
   prove schedule.starts[id] == max(schedule.job_ready(id), schedule.machine_ready(id))
+
+  // So does the new one.
   prove resumed.starts[twin] == max(resumed.job_ready(twin), resumed.machine_ready(twin))
 }
 

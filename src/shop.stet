@@ -101,7 +101,6 @@ pub fn Shop.new(jobs: [Job], changeovers: [Changeover] = [], states: [MachineSta
   if not is_short_enough(operations, longest_changeover, all_available_at) { fail :too_long }
   check_kinds(jobs, changeovers, states)
   proof each_job_is_within_the_total(jobs)
-  prove total_time(jobs) <= max_total_time
 
   Shop {
     jobs: copy jobs,

@@ -26,7 +26,6 @@ fn number_steps(
 
   var operations = List<Operation>(), first_operations = List<OperationId>()
   for job in 0..jobs.size {
-    invariant first_operations.size == job
     invariant every operation in operations {
       operation.job < job and is_as_given(operation, jobs, machines.list, kinds.list)
     }
@@ -40,7 +39,6 @@ fn number_steps(
 
     first_operations.push(operations.size)
     for step, given in jobs[job].route {
-      invariant every done in 0..step { jobs[job].route[done].has_no_negative_time() }
       invariant operations.sum(operation => operation.time())
         == total_time(jobs[..job]) + jobs[job].route[..step].sum(each => each.time())
 
