@@ -190,8 +190,9 @@ pub fn Shop.first_changeover(self, id: OperationId) -> Int {
   @times.get((from, operation.kind)) else 0
 }
 
-// The changeover that an operation needs after `last`, or else after its machine's setup.
-internal fn Shop.changeover_after(self, last: OperationId?, id: OperationId) -> Int {
+// The changeover that an operation needs after `last`, or else after its machine's setup. It's
+// inline because the first schedule calls it for a machine's whole queue at every step.
+internal inline fn Shop.changeover_after(self, last: OperationId?, id: OperationId) -> Int {
   if last is some(from) { @changeover(from, id) } else { @first_changeover(id) }
 }
 
