@@ -1,14 +1,13 @@
 # jobshop
 
-A Stet package that orders operations on several machines when each job follows its own route. You
-give it the routes, the durations and the changeover times between kinds of work. It builds a first
-schedule, and improves it by reversing neighbors on the critical chain, by moving batches of one kind
-and by trying the orders that a planner would. It returns each machine's sequence, the start times and
-the chain that explains the finishing time. A step may need time to dry. It can plan from the shop as
-it stands, and tell you what's left of a schedule to plan again.
+This Stet package decides the order of work on several machines, when each job follows its own route
+through them. You give it the routes, the durations and the changeover times between kinds of work,
+and it searches for an early finish. It returns each machine's sequence, the start times and the
+*critical chain*, which is the run of operations with no slack that explains the finishing time.
 
-## Using it
-In your project, run `stet add PATH/TO/THIS/FOLDER local/jobshop`. It needs no grants.
+## Solving a shop
+In your project, run `stet add PATH/TO/THIS/FOLDER local/jobshop`. It needs no grants. Save this as
+src/main.stet, and run it with `stet run src/main.stet`.
 
 ```stet
 import local/jobshop { Changeover, Job, Shop, Step }
@@ -50,118 +49,62 @@ Finished at 7, because of:
   table: changeover 1, work 2
 ```
 
-Times are whole numbers, in any one unit. A changeover has a direction, and a pair of kinds that
-isn't listed needs none.
-
-A kind is *listed* if any changeover names it, on either side, even with a time of 0. A step with no
-kind has the kind "". Changeovers only apply between one step and the next, so a step of an unlisted
-kind could be put between two others to dodge theirs. `Shop.new` therefore refuses a shop in which one
-machine has both listed and unlisted kinds. It fails with `:unlisted_kind(job, step, machine, kind)`
-for the first such unlisted step. The kind that a machine is set up for counts too, and if that's the
-unlisted one, the error is `:unlisted_setup(machine, kind)`. A machine with only unlisted kinds is
-fine.
-
-To allow a kind that needs no changeover, list it with a time of 0, as in
-`Changeover { from: "clear", to: "clear", time: 0 }`. It may then be run between red and white in
-place of their changeover. If it can't stand in for that, list its real times.
-
-These slips aren't caught:
-- A pair that you left out, or listed in only one direction, when both of its kinds are listed. It
-  costs nothing.
-- A kind that's misspelled in a changeover, if the right spelling is listed in another. That too
-  leaves a pair out.
-- A wrong kind that's listed as well, even if only for another machine. Once "" is listed, that
-  includes every step whose kind you forgot.
-- A machine on which no kind is listed, because all of its steps, or all of its changeovers, are
-  misspelled or missing. It gets no changeovers at all.
-- A misspelled machine, which is taken to be another machine.
-- A misspelled machine in a state. That's a state for a machine with no steps, which affects no
-  schedule, so the real machine is planned as free at 0 and set up for nothing.
-
-An operation is one step of one job, and its id is its position in `shop.operations`, which lists the
-jobs' steps in order. demo/main.stet is a larger program that draws a chart. Build it with
-`stet build demo/main.stet -o tmp/demo`, and run `tmp/demo`.
+An *operation* is one step of one job. Its id is its position in `shop.operations`, which lists the
+jobs' steps in order. For a larger program that draws a chart, run `stet run demo/main.stet` in this
+folder.
 
 | Call | What it does |
 |-|-|
-| `Shop.new(jobs, changeovers, states)` | Checks and numbers the work. It refuses a negative time, two different times for one changeover, two different states for one machine, listed and unlisted kinds on one machine, and work so long that it could overflow. |
-| `jobshop.solve(shop, options)` | Builds a first schedule and improves it. Jobs that are released much later don't hold up the others, as "Tomorrow's jobs" says below. |
+| `Shop.new(jobs, changeovers, states)` | Checks and numbers the work. It fails with a `ShopError` that names the fault. |
+| `jobshop.solve(shop, options)` | Builds a first schedule and improves it. |
 | `Schedule.first(shop)` | Builds a schedule in one pass, with no search. |
 | `Schedule.new(shop, sequences)` | Times sequences of your own, one for each of `shop.machines`. |
 | `schedule.improve(options)` | Searches for an earlier finish, starting from this schedule. |
-| `schedule.swap(a, b)` | Exchanges two neighbors on a machine. It fails with `:circular_wait(ids)` if those operations would then wait for each other. |
-| `schedule.sequences`, `.starts`, `.end(id)`, `.finish` | Each machine's operations in order, and their times. |
-| `schedule.chain` | The critical chain. Each link has an `operation`, what it `waited_for` (`:nothing`, `:release` or `:free_time` for the first, and `:job` or `:machine` for the others), a `wait`, a `changeover`, a `drying` time and a `duration`. Those four add up to the finish, over the whole chain. |
-| `schedule.rest(time)` | Says what's kept at a time, and what's left. It fails with `TimeOutOfRange` below 0 or above 10^18. |
+| `schedule.swap(a, b)` | Exchanges two neighbors on a machine. It fails with `:circular_wait(ids)` if operations would then wait for each other. |
+| `schedule.sequences`, `.starts`, `.end(id)`, `.finish` | Give each machine's operations in order, and their times. |
+| `schedule.chain` | Gives the critical chain, as a list of links. |
+| `schedule.rest(time)` | Says what's kept at a time, and what's left to replan. It fails with `TimeOutOfRange` below 0 or above 10^18. |
 | `shop.operation_id(job, step)`, `.job_of(id)`, `.step_of(id)`, `.changeover(from, to)`, `.first_changeover(id)`, `.free_at(machine)` | Go between ids and what you gave. |
 
-The options can be left out, and are `Options { max_steps: 100_000, seed: 0 }` by default. The same
-options always give the same schedule, and a `max_steps` of 0 changes nothing. The search finds a good
-schedule, which may not be the best:
-- Each step swaps neighbors on the chain, as a tabu search.
-- In the first 20,000 steps, one in every 100 also draws an order for all the jobs, as a planner would:
-  slow-drying pieces first, kind by kind on up to three machines, or starting with the jobs that are
-  quick on the early machines. That's what puts a long line in order, so give one a few thousand steps.
-- If there are changeovers, one step in every 50 to 150 also tries to move a batch to another place on
-  its machine, and replans the other machines to suit. So a search of a few hundred steps moves few
-  batches. It gains most where the changeovers are on a few machines, as in a paint line, and little
-  where every machine has them and the routes all differ.
-- If every swap on the chain is a circular wait, each step tries to move a batch instead. The search
-  gives up after 1,000 such tries with no gain, and each costs as much as dozens of swaps.
+## Describing the work
+Times are whole numbers, in any one unit. Names of machines and kinds are compared exactly as written.
 
-Its time grows with the steps times the operations, so lower `max_steps` for large shops. With
-changeovers, and the work spread over 15 to 100 machines, the default steps took 0.2 s for 225
-operations, 2 s for 2,000, 9 s for 10,000 and two minutes for 100,000. A paint line of 200 jobs took
-about a second.
+- **Changeovers** have a direction, and a pair of kinds that isn't listed needs none. A machine may
+  change over before the job arrives. A step with no `kind` has the kind "".
+- **A step's `drying`** holds up only its job's next step, so after a last step it delays nothing. The
+  machine is free as soon as the step ends, and any number of pieces may dry at once.
+- **A job's `release`** is the earliest that any of its steps may start. It's 0 by default.
+- **A `MachineState`** says when a machine is free, and which kind it's set up for. The changeover to
+  its first operation can't begin before it's free. By default a machine is free at 0 and set up for
+  nothing, so it needs no first changeover. That differs from being set up for the kind "".
 
-**It's only quick for up to a few thousand jobs on one machine.** With all the work on one, the default
-steps took 10 to 20 s for 2,000 jobs, and a minute and a half for 10,000. The first schedule's time
-grows with the square of a machine's queue. It was 0.07 s for 1,000 jobs on 100 machines, but on one
-machine it was 7 s for 30,000 jobs and four minutes for 200,000.
+A kind is *listed* if any changeover names it. A step of an unlisted kind could be put between two
+others to dodge their changeover, so `Shop.new` refuses a machine that has both listed and unlisted
+kinds. The error is `:unlisted_kind(job, step, machine, kind)`, or `:unlisted_setup(machine, kind)` if
+the machine is set up for the unlisted one. To allow a kind that needs no changeover, list it with a
+time of 0, as in `Changeover { from: "clear", to: "clear", time: 0 }`. It may then be run between red
+and white in place of their changeover, so list its real times if it can't stand in for that.
 
-## Drying
-A step may have a `drying` time, which is 0 by default. Its job's next step can't start until that
-long after it ends. The machine is free as soon as the step ends, any number of pieces may dry at
-once, and a changeover may run meanwhile. Drying isn't part of an operation, so it doesn't move
-`end(id)`, and drying after a job's last step delays nothing.
+## Reading the chain
+Each link has an `operation` and says what that `waited_for`. The first link waited for `:nothing`, its
+job's `:release` or its machine's `:free_time`, and the others waited for their `:job` or `:machine`.
 
-A link that waited for its `:job` has the `drying` of the step *before* it. Any other link's is 0.
+The links' `wait`, `changeover`, `drying` and `duration` add up to the finish. Only the first link can
+have a `wait`, which is from time 0. After a wait for a machine, even one of 0, the `changeover` is the
+machine's first. A link that waited for its job has the `drying` of the step *before* it.
 
-```stet
-import local/jobshop { Job, Shop, Step }
+## The search
+The search swaps neighbors on the chain, moves batches of one kind, and draws the orders that a planner
+would try, such as slow-drying pieces first. Its options are `Options { max_steps: 100_000, seed: 0 }`
+by default. The same options always give the same schedule, and a `max_steps` of 0 changes nothing.
 
-fn main() {
-  door: List<Step> = [
-    Step { machine: "booth", duration: 5, drying: 30 },
-    Step { machine: "sander", duration: 4 },
-  ]
+The finish comes first. But suppose that some jobs, such as tomorrow's, are released only once the
+first schedule has done all the others. `solve` then gets those others done at most 5% later than it
+would with the late jobs left out. That goes for each day of several.
 
-  fence: List<Step> = [Step { machine: "booth", duration: 20 }]
-  shop = Shop.new([Job { name: "door", route: door }, Job { name: "fence", route: fence }])
-  schedule = jobshop.solve(shop)
-  Console.print("Starts: {schedule.starts}, and the finish is {schedule.finish}")
-  for link in schedule.chain { Console.print("  drying {link.drying}, work {link.duration}") }
-}
-```
-```text
-Starts: [0, 35, 5], and the finish is 39
-  drying 0, work 5
-  drying 30, work 4
-```
-
-`Shop.new` refuses a negative drying time with `:negative_drying(job, step)`. Every drying time counts
-toward the limit of 10^18, as a duration does.
-
-## Planning from the shop as it stands
-A job may have a `release`, and none of its steps starts before then. A `MachineState` says when a
-machine is free, and which kind it's set up for. Its first operation needs the changeover from that
-kind, which can't begin before the machine is free, but may run before the job arrives. By default, a
-job is released at 0, and a machine is free at 0 and set up for nothing, so it needs no first
-changeover. That differs from being set up for the kind "".
-
-The chain may then open with a wait from time 0, which is its first link's `wait`. That link's
-`waited_for` says whether it's for the job's `:release` or for the machine's `:free_time`. After a
-wait for a machine, even one of 0, the link's `changeover` is the machine's first.
+## Replanning during the day
+`schedule.rest(time)` keeps the work that has begun, and gives you what's left, on the same clock, to
+edit and solve again.
 
 ```stet
 import local/jobshop { Changeover, Job, MachineState, Shop, Step }
@@ -192,55 +135,85 @@ Starts: [20, 90], after a wait of 20
 Kept: [0], and the others start at [95, 30]
 ```
 
-For `rest`, a changeover runs just before its operation. An operation is kept if it or its changeover
-starts before the time, and so is everything before a kept one, in its job or on its machine. What's
-left is on the same clock, and is yours to edit:
+An operation is kept if it or its changeover starts before the time, where a changeover is taken to run
+just before its operation. So is everything before a kept one, in its job or on its machine.
 
 | Field | What it holds |
 |-|-|
-| `kept` | The kept operations, by their ids in the old shop. |
-| `jobs` | Every job, with its name and place and only its unkept steps, perhaps none. Its release is the latest of the time, its old release and when its last kept step has ended and dried. |
-| `changeovers` | The same as before. |
-| `states` | One for every machine that had a step or a state. It's free at the latest of the time, its old free time and the end of its last kept operation. It's set up for that operation's kind, or as before if it has none. |
-| `sequences` | The remaining sequences, for `Schedule.new`. They use the ids and machine numbers of the unedited new shop, which aren't those of the old one. |
+| `kept` | These are the kept operations, by their ids in the old shop. |
+| `jobs` | Every job keeps its name and place, and has only its unkept steps, perhaps none. Its release is the latest of the time, its old release and when its last kept step has ended and dried. |
+| `changeovers` | These are the same as before. |
+| `states` | Every machine that had a step or a state has one. It's free at the latest of the time, its old free time and the end of its last kept operation. It's set up for that operation's kind, or as before if it has none. |
+| `sequences` | These are the remaining sequences, for `Schedule.new`. They use the ids and machine numbers of the unedited new shop, which aren't those of the old one. |
 
-Give a job that you add a release, and give a state to any machine that only it uses. Otherwise
-they're taken to be ready at 0, which is in the past.
+## Limits
+### Slips that aren't caught
+- A pair of listed kinds costs nothing if you leave it out, give it in only one direction, or misspell
+  a kind in just that changeover.
+- A wrong kind is accepted if it's listed too, even for another machine. Once "" is listed, that
+  includes every step whose kind you forgot.
+- A machine gets no changeovers at all if none of its kinds is listed, as when they're all misspelled.
+- A misspelled machine is taken to be another machine. If the slip is in a state, that state affects
+  no schedule, and the real machine is free at 0 and set up for nothing.
 
-## Tomorrow's jobs
-The finish comes first. But suppose that some jobs are released only after the first schedule has done
-all the others. `solve` then gets those others done at most 5% later than it would with the late jobs
-left out. That goes for each day of several. Otherwise only the finish counts, so a job that doesn't
-decide it may be done late. `improve` only ever counts the finish, and may reorder today's jobs for it.
+### Replanning
+- A rest may keep work that hasn't started, because a later changeover has. Giving a broken machine a
+  later free time doesn't move that work.
+- The new finish covers only what was left, so kept work may end after it.
+- `solve` starts afresh, so it may finish later than the old schedule, even if you changed nothing.
+- Give a job that you add a release, and give a state to any machine that only it uses. Otherwise
+  they're taken to be ready at 0, which is in the past.
 
-The 5% gives way where keeping it would make the finish later, which takes changeovers. Today may have
-to end on the color that tomorrow starts with, or a piece may be held over until tomorrow to save a
-changeover, however little that gains. The search then keeps the others as early as it can. If two
-days that aren't the last can't both be within 5%, the earlier one is.
+### Tomorrow's jobs
+- The 5% is counted from when work begins, whatever the clock says.
+- The rule needs the late jobs to be released no sooner than the first schedule has done the others.
+  In the tests' paint line of 30 jobs, that's at 938. With one more job released at 938, `solve` has
+  the 30 done by 628, but a release at 937 leaves them done at 938.
+- Where the rule doesn't apply, only the finish counts, so a job that doesn't decide it may be done
+  late. `improve` only ever counts the finish, and may reorder today's jobs for it.
+- The 5% gives way where keeping it would make the finish later, however little, which takes
+  changeovers. Today may have to end on the color that tomorrow starts with, or a piece may be held
+  over to save a changeover. The search then keeps the others as early as it can.
+- If two days that aren't the last can't both be within 5%, the earlier one is.
 
-`solve` searches each such day as a shop of its own, and then makes a short search across them. So
-five days take about five times as long as one. After the first, a day gets at most 1,000 steps for
-each of its operations, however high `max_steps` is. 1,000 days of two jobs took 4 s.
+### How well it searches
+- The search finds a good schedule, which may not be the best.
+- It draws an order once in every 100 of its first 20,000 steps. That's what puts a long line in order,
+  so give one a few thousand steps.
+- It tries to move a batch once in every 50 to 150 steps, so a short search moves few. That gains most
+  where a few machines have changeovers, and little where all of them do and the routes all differ.
+- If every swap on the chain is a circular wait, each step tries a batch instead, which costs as much
+  as dozens of swaps. The search gives up after 1,000 such tries with no gain.
+
+### How long it takes
+The time grows with the steps times the operations, so lower `max_steps` for large shops. With
+changeovers, and the work spread over 15 to 100 machines, the default steps took 0.2 s for 225
+operations, 2 s for 2,000, 9 s for 10,000 and two minutes for 100,000. A paint line of 200 jobs took
+about a second.
+
+**It's only quick for up to a few thousand jobs on one machine.** With all the work on one, the default
+steps took 10 to 20 s for 2,000 jobs, and a minute and a half for 10,000. The first schedule's time
+grows with the square of a machine's queue. It took 0.07 s for 1,000 jobs on 100 machines, but on one
+machine it took 7 s for 30,000 jobs and four minutes for 200,000.
+
+`solve` searches each day of late jobs as a shop of its own, and then briefly across the days, so five
+days take about five times as long as one. After the first, a day gets at most 1,000 steps for each of
+its operations, however high `max_steps` is. 1,000 days of two jobs took 4 s.
 
 ## What's proved
 These hold for every schedule, whichever call made it:
 - Its shop has exactly the steps, drying times, releases, changeover times and machine states that
   you gave, and each step is in its machine's sequence exactly once.
-- Nothing starts before its job's release, or before its machine is free. A machine then has the full
-  changeover from the kind that it's set up for, before its first operation.
-- A machine never runs two operations at once, and always has the full changeover between one
-  operation and the next.
+- Nothing starts before its job's release, or before its machine is free.
+- A machine never runs two operations at once. It has the full changeover before each of them, from
+  the one before or from the kind that it's set up for.
 - Every job keeps its route order, and no step starts before the one before it has ended and dried.
 - Nothing waits in a circle, and with the same sequences no operation could start earlier.
-- The critical chain runs from time 0 to the finish, and its opening wait, durations, changeovers and
-  drying times add up exactly to the finishing time. With the same sequences, delaying an operation on
-  the chain delays the finish.
-- Each link really waited for what it says. An opening wait is for the job's release or the machine's
-  free time. A link that waited for its job has the drying time of the step before, and no other link
-  has any.
+- The critical chain runs from time 0 to the finish, each link really waited for what it says, and
+  the links' times add up exactly to the finish. With the same sequences, delaying an operation on the
+  chain delays the finish.
 - Every start and end is between 0 and the finish, which is when the last operation ends, and is at
-  most 10^18. After a replan, that covers only what was left, so kept work may end after the new
-  finish.
+  most 10^18.
 
 And these hold for the calls:
 - `Shop.new` accepts a shop exactly when all of these hold:
@@ -249,7 +222,7 @@ And these hold for the calls:
   - The durations and drying times, plus the longest listed changeover once for each step, plus the
     latest release or free time, come to at most 10^18.
 - When `Shop.new` refuses a shop, the fault that it names is really there. `:unlisted_kind` names the
-  first step with that fault, in the order that you gave them.
+  first step with that fault.
 - Every accepted shop gets a schedule from `Schedule.first` and from `solve`, and `solve` never
   finishes later than `Schedule.first`.
 - `improve` either makes the finish earlier, or changes nothing.
@@ -258,13 +231,10 @@ And these hold for the calls:
 - `Schedule.new` keeps the sequences that you gave. If they list each operation once on its own
   machine, it refuses them only for a real circular wait.
 - `rest` accepts exactly the times from 0 to 10^18. It keeps just the operations described above, and
-  gives the jobs, changeovers and states in the table. Unedited, those are always a valid shop, and
-  `Schedule.new` accepts the remaining sequences and starts every remaining operation exactly when the
-  old schedule did. That isn't so of `solve`, which starts afresh and may finish later than the old
-  schedule, even if you changed nothing.
+  gives the jobs, changeovers and states in the table. Unedited, those are always a valid shop, in
+  which the remaining sequences start every operation exactly when the old schedule did.
 - Ids follow the order of your jobs and steps. `operation_id` finds every step's id, `job_of` and
-  `step_of` give back the job and the step that you wrote, and `end` is the start plus that step's
-  duration.
+  `step_of` give back what you wrote, and `end` is the start plus that step's duration.
 - `Shop.new`, `Schedule.first`, `Schedule.new`, `swap`, `improve`, `solve` and `rest` always come to
   an end, and never panic or overflow. The lookups panic only for an id or a machine number that
   isn't in the shop. But a negative id or `max_steps` panics in your own code, before the call.
@@ -273,37 +243,33 @@ The proofs don't cover running out of memory, or how long a call takes. They say
 a schedule is, so a search that never found anything would meet them all.
 
 ## What's only tested
-- How good the schedules are. The search finds the known best for two standard benchmarks, and the
-  exact best in shops of three to seven jobs with changeovers. In shops of 10 and 20 jobs with
-  changeovers, it's only compared with what it has reached before.
-- That drawn paint lines of 12 to 200 jobs finish no later on average than running whole colors by
-  hand, and never more than 3% later, whether the search starts from the first schedule or from the
-  jobs as listed. One shop with two routes, and one with two booths, are tested too.
-- That drawn lines of 15 to 200 jobs, listed in any order, finish at most 5% later than by hand, whether
-  you solve them, improve your own sequences or solve what's left. The lines have two products,
-  slow-drying pieces with or without colors, or changeovers on both the saw and the booth.
-- The rule for tomorrow's jobs, in drawn shops of two to six days. In small ones with long changeovers,
-  an exact search confirms that a day is over 5% late only if no schedule with that finish avoids it.
-- That small shops get their best finish even if every swap on the first chain is a circular wait.
-- That the search makes good use of releases and states. It finds the exact best in shops of two to
-  four jobs, and comes within 5% of the best known in one paint line of 30.
-- That the search makes good use of drying. It finds the exact best in 220 drawn shops of two to four
-  jobs, and finishes one paint line of 30 by 725, where the best known is 669. Drying after a job's
-  last step doesn't change which schedule it finds.
-- That a state for a machine with no steps affects no schedule, and the order of a rest's `kept` and
-  `states`.
-- The search's own rules: which swap it takes, its estimates, its bans, going back to the best
-  schedule, which batches it moves, which orders it draws, when it gives up, the default options, and
-  that a seed repeats its search.
-- That moving a batch or drawing an order gives valid sequences, and that planning day by day gives a
-  schedule that's no later than the first. Those are checked on every call, and any that failed would be
-  passed over, so the proved rules don't depend on this.
-- Which operation goes next in the first schedule, and which chain is returned when several are
-  critical.
-- Which error sequences get for a missing, repeated or misplaced operation, the ids in
-  `:not_neighbors`, and the wording of every error.
-- That large shops run: one job of 200,000 steps, 1,000 jobs on 100 machines, and 5,000 jobs on one.
-  Each is replanned from its rest too, and the first two also with drying. So do 1,000 jobs over five
-  days, and 10,000 over 2,000 days.
-- That a search step's time grows in line with the operations, in 100 shapes of shop. The times above
-  were measured by hand.
+**How good the schedules are is only tested.**
+- The search finds the known best for two standard benchmarks. It finds the exact best in drawn shops
+  of up to seven jobs with changeovers, and of up to four with releases, states or drying. In shops of
+  10 and 20 jobs with changeovers, it's only compared with what it has reached before.
+- Small shops get their best finish even if every swap on the first chain is a circular wait.
+- Drawn paint lines of 12 to 200 jobs finish no later on average than running whole colors by hand,
+  and never more than 3% later.
+- Drawn lines of 15 to 200 jobs with two products, slow-drying pieces, or changeovers on two machines
+  finish at most 5% later than by hand, whether you solve them, improve your own sequences or replan.
+- A paint line of 30 jobs finishes by 700 with releases and states, where the best known is 668, and by
+  725 with drying, where it's 669.
+- The rule for tomorrow's jobs is tested in drawn shops of two to six days. In small ones, an exact
+  search confirms that a day is over 5% late only if no schedule with that finish avoids it.
+
+**Some details are only tested.** Tests cover how the search picks its swaps, batches and orders, when
+it gives up, its default options, and that a seed repeats it. They cover how ties are settled in the
+first schedule and the chain, the order of a rest's `kept` and `states`, which error bad sequences or
+a swap of non-neighbors get, and the wording of every error. They also show that neither a state for a
+machine with no steps nor drying after a job's last step changes the schedule.
+
+**Two things are checked on every call, and not proved.** The sequences from a moved batch or a drawn
+order have to be valid, and solving day by day has to finish no later than the first schedule. Any
+answer that failed would be passed over, so the proved rules hold either way.
+
+**Size and speed are only tested.** Scripts solve and replan one job of 200,000 steps, 1,000 jobs on
+100 machines and 5,000 jobs on one, and solve 10,000 jobs over 2,000 days. Another checks, in 100
+shapes of shop, that a search step's time grows in line with the operations. The times above were
+measured by hand.
+
+To check all of this, run `stet prove --thorough` and `stet test --thorough --scripts`.
